@@ -1,0 +1,80 @@
+// Returns the problems on a page, in order.
+fn problems(source: Str) -> List<Text> {
+  judge(outline.parse(source)).filter_map(verdict => verdict.problem)
+}
+
+test "an image with a description, or one that's marked as decoration, passes" {
+  source = each(
+    `<img alt="A barn">`,
+    `<IMG ALT="">`,
+    `<img alt>`,
+    `<img title="A barn">`,
+    `<img aria-label="A barn">`,
+    `<img aria-labelledby="gone caption"><p id=caption><b>A barn</b></p>`,
+    `<img role=presentation>`,
+    `<img aria-hidden=true>`,
+    `<input type=image alt=Search>`,
+    `<area href=a alt=Kitchen><area>`,
+    `<svg role=img><title>A chart</title></svg>`,
+    `<!-- <img> --><script>"<img>"</script><template><img></template>`,
+  )
+  expect problems(source) == []
+}
+
+test "any other image has no description" {
+  source = each(
+    `<img src=barn.jpg>`,
+    `<img alt=" &nbsp;">`,
+    `<img data-alt="A barn" aria-label="" aria-hidden=false>`,
+    `<img aria-labelledby=caption><p id=caption> </p><p id=caption>A barn</p>`,
+    `<div hidden><img></div>`,
+    `<input type=IMAGE alt="">`,
+    `<area href=a alt="">`,
+    `<svg role=img></svg><svg><title>Another chart</title></svg>`,
+    `<span role=img>*</span>`,
+  )
+  expect problems(source) == ["has no description"]
+}
+
+test "a field with a label passes, and so does one that needs none" {
+  source = each(
+    `<label for=a>Name</label><input id=a>`,
+    `<textarea id=a></textarea><label for=a><img alt=Name></label>`,
+    `<label>Name <input type=hidden><span><input></span></label>`,
+    `<select aria-label=Size></select>`,
+    `<p id=a>Name</p><input aria-labelledby=a>`,
+    `<input title=Name>`,
+    `<input type=hidden><input type=Submit><input type=reset><input type=button>`,
+  )
+  expect problems(source) == []
+}
+
+test "any other field has no label" {
+  source = each(
+    `<input placeholder=Name>`,
+    `<label>Name</label><input>`,
+    `<label for=b>Name</label><input id=a>`,
+    `<label for=b>Name <input id=a></label>`,
+    `<label for="">Name</label><input id="">`,
+    `<label for=a> </label><input id=a>`,
+    `<label for=a>Name</label><input id=a><input id=a>`,
+    `<label>Name <input><input></label>`,
+    `<label><select><option>Small</select></label>`,
+    `<label><textarea>Hello</textarea></label>`,
+    `<input aria-labelledby=gone>`,
+  )
+  expect problems(source) == ["has no label"]
+}
+
+test "a heading may go one level deeper, or any number back" {
+  expect problems("<h1>a</h1><h2>b</h2><h3>c</h3><h1>d</h1>") == []
+  expect problems("<h3>a</h3><h4>b</h4>") == []
+  expect problems("<h1>a</h1><h3>b</h3><h3>c</h3><h2>d</h2><h6>e</h6>")
+    == ["skips from level 1 to 3", "skips from level 2 to 6"]
+}
+
+test "ARIA can make a heading, or change its level" {
+  expect problems("<h1>a</h1><p role=heading>b</p><h5 aria-level=3>c</h5>") == []
+  expect problems("<h1>a</h1><p role=heading aria-level=4>b</p>") == ["skips from level 1 to 4"]
+  expect problems("<h1 aria-level=9223372036854775807>a</h1><h6 aria-level=-1>b</h6>") == []
+}
