@@ -1,0 +1,156 @@
+// Describes each checked element by what it is and what surrounds it.
+import codec
+import sha256
+import ./checks { Check }
+import ./outline { Node, Outline }
+
+// All that an element is recognized by in a later build. A line number must never go in here.
+pub data Place {
+  check: Check,
+  subject: Text,  // an image's file, a field's name or a heading's text
+  parents: Text,  // the elements that it's in, such as "main > form#signup > p"
+  title: Text,    // what heads its section, list item or row
+  // The nearest text on each side, within the smallest element around it that has other text. So
+  // a card's picture is known by that card's words, and not by those of the card beside it.
+  before: Text,
+  after: Text,
+  slot: Size = 0,  // how many earlier elements have these surroundings
+  twin: Size = 0,  // how many of those have this subject too
+}
+
+// An element that was checked. `problem` is none if it passed.
+pub data Element { place: Place, line: Int, problem: Text? }
+
+// These keep a place small, and keep distant edits from changing it.
+const clue_bytes = 80
+const max_parents = 6
+
+// Checks a page, and returns its images, fields and headings in order.
+pub fn inspect(source: Str) -> List<Element> {
+  page = outline.parse(source)
+  enclosures = find_enclosures(page)
+  var elements = List<Element>(), heading: Size? = none
+  var slots = Map<Place, Size>(), twins = Map<Place, Size>()
+  for verdict in take checks.judge(page) {
+    node = page.nodes[verdict.node]
+    around = enclosures[verdict.node]
+    var place = Place {
+      check: verdict.check,
+      subject: "",
+      parents: parents_of(page, node),
+      title: title_of(page, around.item, heading),
+      before: text_before(page, node, around.wider),
+      after: text_after(page, node, around.wider),
+    }
+
+    slot = count_in(edit slots, place)
+    place.subject = subject_of(page, node, verdict.check)
+    place.twin = count_in(edit twins, place)
+    place.slot = slot
+    if verdict.check is :heading_order { heading = verdict.node }
+    elements.push(Element { place, line: node.line, problem: verdict.problem })
+  }
+
+  elements
+}
+
+// Counts one more of a place, and returns how many came before it.
+fn count_in(edit counts: Map<Place, Size>, place: Place) -> Size {
+  edit count = counts.get_or_insert(place, 0)
+  count += 1
+  count - 1
+}
+
+// Two of a node's ancestors: the nearest that has more text than it, and the nearest that's an
+// item in a collection and has some text.
+data Enclosure { wider: Size? = none, item: Size? = none }
+
+fn find_enclosures(page: Outline) -> List<Enclosure> {
+  var enclosures = List.filled(page.nodes.size, Enclosure {})
+  for index, node in page.nodes {
+    at = node.parent else continue
+    parent = page.nodes[at]
+    is_item = parent.tag.name is "li" | "tr" | "article" | "figure" | "fieldset" | "details"
+    enclosures[index] = Enclosure {
+      wider: if parent.text_count() > node.text_count() { at } else { enclosures[at].wider },
+      item: if is_item and parent.text_count() > 0 { at } else { enclosures[at].item },
+    }
+  }
+
+  enclosures
+}
+
+fn text_before(page: Outline, node: Node, wider: Size?) -> Text {
+  start = if wider is some(at) { page.nodes[at].text_start } else { 0 }
+  copy (page.texts[start..node.text_start].last() else return "").last_bytes(clue_bytes)
+}
+
+fn text_after(page: Outline, node: Node, wider: Size?) -> Text {
+  end = if wider is some(at) { page.nodes[at].text_end } else { page.texts.size }
+  copy (page.texts[node.text_end..end].first() else return "").first_bytes(clue_bytes)
+}
+
+// An item's first words head it, until it has a heading of its own.
+fn title_of(page: Outline, item: Size?, heading: Size?) -> Text {
+  if item is some(at) and not (heading is some(latest) and latest > at) {
+    return copy page.texts[page.nodes[at].text_start].first_bytes(clue_bytes)
+  }
+
+  page.text_of(page.nodes[heading else return ""], clue_bytes)
+}
+
+// Classes are left out, because many tools generate new ones in each build.
+fn parents_of(page: Outline, node: Node) -> Text {
+  var names = List<Text>(), next = node.parent
+  while next is some(at) and names.size < max_parents {
+    parent = page.nodes[at]
+    name = parent.tag.name.first_bytes(clue_bytes)
+    id = parent.attribute("id").first_bytes(clue_bytes)
+    names.push(if id.is_empty() { "{name}" } else { "{name}#{id}" })
+    next = parent.parent
+  }
+
+  names.reversed().join(" > ")
+}
+
+// A fix shouldn't change the subject, so it leaves out an image's description and a heading's
+// level, and has a field's id only as a last resort.
+fn subject_of(page: Outline, node: Node, check: Check) -> Text {
+  match check {
+    :image_description =>
+      abridge(without_version(first_of(node, ["data-src", "src", "srcset", "href", "id"])))
+    :field_label => {
+      name = first_of(node, ["name", "placeholder", "id", "type"])
+      is_choice = checks.input_type(node) is "radio" | "checkbox"
+      value = node.attribute("value")
+      abridge(if is_choice and not value.is_empty() { "{name}={value}" } else { name })
+    }
+    :heading_order => page.text_of(node, clue_bytes)
+  }
+}
+
+// Returns the first of these attributes that isn't blank, or else the element's name.
+fn first_of(node: Node, attributes: [Str]) -> Text {
+  for name in attributes {
+    value = node.attribute(name)
+    if not value.is_empty() { return value.words().list().join(" ") }
+  }
+
+  copy node.tag.name
+}
+
+// A query after a picture's file name, as in logo.png?v=42, only defeats caches. After anything
+// else, as in thumbnail?id=42, it may choose the picture.
+fn without_version(address: Str) -> Str {
+  (file, _) = address.cut('?')
+  (_, extension) = file.cut_last('.')
+  is_picture =
+    (extension else "").lower_ascii() is "png" | "jpg" | "jpeg" | "gif" | "svg" | "webp" | "avif"
+  if is_picture { file } else { address }
+}
+
+// Long addresses, such as data: URLs, often differ only near their ends.
+fn abridge(text: Str) -> Text {
+  if text.size <= clue_bytes { return copy text }
+  "{text.first_bytes(clue_bytes)}…{codec.hex(sha256.sha256(text)[..8])}"
+}

@@ -1,0 +1,80 @@
+fn places_in(source: Str) -> List<Place> { inspect(source).map(element => copy element.place) }
+fn subjects(source: Str) -> List<Text> { inspect(source).map(element => element.place.subject) }
+
+test "an element is described by what surrounds it" {
+  source = "<h1>Team</h1>\n<main id=top class=x1><p>Meet <a><img src=ann.jpg></a> Ann</p></main>"
+  place = Place {
+    check: :image_description,
+    subject: "ann.jpg",
+    parents: "main#top > p > a",
+    title: "Team",
+    before: "Meet",
+    after: "Ann",
+  }
+
+  expect inspect(source)[1] == Element { place, line: 2, problem: "has no description" }
+}
+
+test "an item's place doesn't depend on the items beside it" {
+  row = "<tr><td>Bo</td><td><a><img src=edit.png> Edit</a></td></tr>"
+  alone = places_in("<table>{row}</table>")[0]
+  expect places_in("<table>{row.replace("Bo", "Ann")}{row}<tr><td>Cy</table>")[1] == alone
+  expect alone.title == "Bo" and alone.before == "" and alone.after == "Edit"
+}
+
+test "a heading inside an item heads what follows it" {
+  expect places_in("<article>Today<img><h2>News</h2><img></article>").map(place => place.title)
+    == ["Today", "Today", "News"]
+}
+
+test "elements with the same surroundings are counted, whether or not they pass" {
+  expect places_in("<img src=a alt=A><img src=b><input><img src=a>")
+      .map(place => (place.slot, place.twin))
+    == [(0, 0), (1, 0), (0, 0), (2, 1)]
+}
+
+test "a subject is a file, a name or a heading's text" {
+  expect subjects(`<img src=a.PNG?v=7><img src=thumb?id=7><img src=blank.gif data-src=b.jpg><img>`)
+    == ["a.PNG", "thumb?id=7", "b.jpg", "img"]
+  expect subjects(`<input id=x name=q value=1><input type=radio name=size value=s><select>`)
+    == ["q", "size=s", "select"]
+  expect subjects("<h2>Our <em>prices</em></h2>") == ["Our prices"]
+}
+
+test "long addresses are shortened, and stay different" {
+  long = "data:".repeat(100)
+  found = subjects("<img src={long}a><img src={long}b>")
+  expect found[0] != found[1] and found[0].size < 100
+}
+
+// In each piece, ~ marks where a line could break without changing the page.
+table Piece | markup: Str {
+  image     | "<img~ src=a.png~>"
+  described | "<img~ src=a.png ~alt=A>"
+  field     | "<input~ placeholder='your ~name'>"
+  label     | "<label>"
+  words     | "two ~words"
+  title     | "<h1>~Title~</h1>"
+  deep      | "<h4>Deep ~down</h4>"
+  item      | "<li>"
+  paragraph | "<p>"
+  box       | "<div ~id=box>"
+  end_box   | "</div>"
+}
+
+table Gap | markup: Str {
+  nothing | ""
+  line    | "\n"
+  windows | "\r\n\r\n\t  "
+  comment | "<!--\n<img>\n-->"
+}
+
+test "moving lines changes no place and no verdict" (pieces: List<(Gap, Piece, Bool)>) {
+  var tight = "", loose = ""
+  for (gap, piece, is_wrapped) in pieces {
+    tight.add(" {piece.markup.replace("~", "")}")
+    loose.add(" {gap.markup}{piece.markup.replace("~", if is_wrapped { "\n  " } else { "" })}")
+  }
+
+  expect inspect(loose).map(element => Element { ..element, line: 1 }) == inspect(tight)
+}
