@@ -70,7 +70,7 @@ fn find_enclosures(page: Outline) -> List<Enclosure> {
   for index, node in page.nodes {
     at = node.parent else continue
     parent = page.nodes[at]
-    is_item = parent.tag.name is "li" | "tr" | "article" | "figure" | "fieldset" | "details"
+    is_item = parent.tag.name is "li" | "tr" | "article" | "fieldset" | "details"
     enclosures[index] = Enclosure {
       wider: if parent.text_count() > node.text_count() { at } else { enclosures[at].wider },
       item: if is_item and parent.text_count() > 0 { at } else { enclosures[at].item },

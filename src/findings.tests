@@ -1,0 +1,114 @@
+fn build(edit findings: List<Finding>, sources: [(Str, Str)]) -> List<Status> {
+  var pages = Pages()
+  for (page, source) in sources { pages[page] = places.inspect(source) }
+  apply_build(edit findings, pages)
+  findings.map(finding => finding.status)
+}
+
+const broken = "<p>Barn <img src=barn.jpg>"
+const mended = "<p>Barn <img src=barn.jpg alt=Red>"
+
+test "a problem is found, is fixed and returns as one finding" {
+  var findings = List<Finding>()
+  expect build(edit findings, [("a", broken)]) == [:open]
+  expect build(edit findings, [("a", mended)]) == [:fixed]
+  expect build(edit findings, [("a", "\n\n{broken}")]) == [:open]
+  expect findings[0].line == 3
+}
+
+test "an absent page's findings stay as they were" {
+  var findings = List<Finding>()
+  _ = build(edit findings, [("a", broken), ("b", broken)])
+  expect build(edit findings, [("b", mended)]) == [:open, :fixed]
+  before = copy findings
+  _ = build(edit findings, [("c", mended)])
+  expect findings == before
+}
+
+test "a finding isn't fixed while its page still fails that check" {
+  var findings = List<Finding>()
+  _ = build(edit findings, [("a", "{broken}<p>Cow <img src=cow.jpg><input>")])
+  expect build(edit findings, [("a", "{mended}<p>Cow <img src=cow.jpg>")])
+    == [:unconfirmed, :open, :fixed]
+  expect build(edit findings, [("a", "{mended}<input>")]) == [:fixed, :fixed, :open]
+}
+
+test "a fixed finding stays fixed when another element fails its check" {
+  var findings = List<Finding>()
+  _ = build(edit findings, [("a", broken)])
+  _ = build(edit findings, [("a", mended)])
+  expect build(edit findings, [("a", "{mended}<p>Cow <img src=barn.jpg>")]) == [:fixed, :open]
+}
+
+test "a problem is recognized on its return, though the fix changed its element too" {
+  var findings = List<Finding>()
+  _ = build(edit findings, [("a", broken)])
+  _ = build(edit findings, [("a", "<p>Barn <img src=new.jpg alt=Red>")])
+  expect build(edit findings, [("a", "<p>Shed <img src=new.jpg>")]) == [:open]
+}
+
+table Piece | markup: Str {
+  image     | "<img src=a>"
+  described | "<img src=a alt=A>"
+  other     | "<img src=b>"
+  field     | "<input name=a>"
+  label     | "<label>Name"
+  words     | "<p>Words"
+  title     | "<h1>Title</h1>"
+  deep      | "<h3>Deep</h3>"
+  item      | "<li>"
+}
+
+type Page = home | about
+
+// Each piece has its own line, so a line number stands for an element.
+fn pages_of(site: Map<Page, List<Piece>>, gap: Str) -> Pages {
+  Map.of_pairs(
+    site.map(
+      (page, pieces) => (
+        "{page.name}",
+        places.inspect(gap + pieces.map(piece => piece.markup).join(gap)),
+      )
+    )
+  )
+}
+
+test "after any builds, a page's open findings are exactly its problems" (
+  builds: List<Map<Page, List<Piece>>>,
+) {
+  var findings = List<Finding>()
+  for site in builds {
+    pages = pages_of(site, "\n")
+    apply_build(edit findings, pages)
+    for page, elements in pages {
+      open = findings.filter(finding => finding.page == page and finding.status is :open)
+      expect open.map(finding => (finding.line, finding.problem)).sorted()
+        == elements.filter_map(element => (element.line, copy try element.problem))
+    }
+  }
+}
+
+test "after any builds, one that only shifts lines changes only lines" (
+  builds: List<Map<Page, List<Piece>>>,
+) {
+  var findings = List<Finding>()
+  for site in builds {
+    apply_build(edit findings, pages_of(site, "\n"))
+    before = findings.map(finding => Finding { ..finding, line: 0 })
+    apply_build(edit findings, pages_of(site, "\n\n<!-- -->\n"))
+    expect findings.map(finding => Finding { ..finding, line: 0 }) == before
+  }
+}
+
+test "a finding whose element was lost doesn't take up with another in a rebuild" {
+  first: List<Piece> = [:item, :deep, :image, :title, :image, :title]
+  second: List<Piece> = [:described, :title, :image]
+  var findings = List<Finding>()
+  for pieces in [first, second] {
+    apply_build(edit findings, pages_of(Map.of_pairs([(Page.home, pieces)]), "\n"))
+  }
+
+  before = copy findings
+  apply_build(edit findings, pages_of(Map.of_pairs([(Page.home, second)]), "\n"))
+  expect findings == before
+}

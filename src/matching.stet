@@ -1,0 +1,85 @@
+// Recognizes a page's earlier findings among its elements in a new build.
+//
+// It tries one likeness after another, from the closest to the loosest, and never guesses between
+// two candidates. A new number is a nuisance, but a comment on the wrong element misleads.
+import ./places { Place }
+
+// Where a finding's element was last seen.
+pub data Earlier { place: read Place, is_open: Bool }
+
+// The parts of two places that have to be equal.
+table Likeness      | subject: Bool | parents: Bool | title: Bool | before: Bool | after: Bool {
+  exact             | true          | true          | true        | true         | true
+  rewrapped         | true          | false         | true        | true         | true
+  retitled          | true          | true          | false       | true         | true
+  moved_with_text   | true          | false         | false       | true         | true
+  new_text_before   | true          | true          | false       | false        | true
+  new_text_after    | true          | true          | false       | true         | false
+  moved_in_section  | true          | true          | true        | false        | false
+  same_parents      | true          | true          | false       | false        | false
+  same_text_after   | true          | false         | false       | false        | true
+  same_text_before  | true          | false         | false       | true         | false
+  same_section      | true          | false         | true        | false        | false
+  renamed           | false         | true          | true        | true         | true
+  renamed_rewrapped | false         | false         | true        | true         | true
+  renamed_retitled  | false         | true          | false       | true         | true
+}
+
+// Returns a place with only the parts that count, or none if those say too little.
+fn Likeness.key(self, place: Place) -> Place? {
+  key = Place {
+    check: place.check,
+    subject: if @subject { place.subject } else { "" },
+    parents: if @parents { place.parents } else { "" },
+    title: if @title { place.title } else { "" },
+    before: if @before { place.before } else { "" },
+    after: if @after { place.after } else { "" },
+    slot: if @subject { 0 } else { place.slot },
+    twin: if @subject { place.twin } else { 0 },
+  }
+
+  has_text = not (key.title.is_empty() and key.before.is_empty() and key.after.is_empty())
+  if has_text or (@subject and @parents) { key } else { none }
+}
+
+// Returns, for each place in `now`, the index in `earlier` of its finding if it has one. No finding
+// is given to two places.
+pub fn recognize(earlier: [Earlier], now: [Place]) -> List<Size?> {
+  var owners: List<Size?> = List.filled(now.size, none)
+  var waiting = List.filled_by(earlier.size, index => Size(index))
+  for likeness in Likeness.all {
+    if waiting.is_empty() or owners.all(owner => owner is not none) { break }
+
+    // Elements that are taken still count. A key that fits several says nothing about any of them,
+    // as when every row of a table has the same icon.
+    elements = group(List.filled_by(now.size, at => Size(at)), at => likeness.key(now[at]))
+    var found = Set<Size>()
+    for key, findings in group(waiting, index => likeness.key(earlier[index].place)) {
+      [at] = (elements.get(key) else continue) else continue
+      if owners[at] is not none { continue }
+      owner = sole_candidate(findings, earlier) else continue
+      owners[at] = owner
+      found.add(owner)
+    }
+
+    waiting.retain(index => not found.has(index))
+  }
+
+  owners
+}
+
+fn group(indexes: [Size], key_of: fn(Size) -> Place?) -> Map<Place, List<Size>> {
+  var groups = Map<Place, List<Size>>()
+  for index in indexes {
+    groups.get_or_insert(key_of(index) else continue, []).push(index)
+  }
+
+  groups
+}
+
+// An open finding was there in the last build, so it's likelier than one that had gone.
+fn sole_candidate(findings: [Size], earlier: [Earlier]) -> Size? {
+  if findings is [only] { return only }
+  [open] = findings.filter(index => earlier[index].is_open) else return none
+  open
+}

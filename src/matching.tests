@@ -1,0 +1,101 @@
+fn places_in(source: Str) -> List<Place> {
+  places.inspect(source).map(element => copy element.place)
+}
+
+// Takes each element of the first page as an open finding, and names them a, b, c and so on.
+// Returns the second page's elements by those names, with ? for one that's new.
+fn follow(first: Str, second: Str) -> Text {
+  known = places_in(first)
+  earlier = known.map(place => Earlier { place, is_open: true })
+  recognize(earlier, places_in(second))
+    .map(owner => if owner is some(index) { "{Char(u8('a' + index))}" } else { "?" })
+    .join("")
+}
+
+const story = "<main><h1>Farm</h1><p>Our barn</p><img src=barn.jpg><p>is red.</p></main>"
+
+test "an element is recognized after an edit to it or around it" {
+  edited = each(
+    story.replace("<img", "<p>More</p><img"),
+    story.replace("is red", "is blue"),
+    story.replace("is red", "is blue").replace("Our", "The"),
+    story.replace("Farm", "Ranch"),
+    story.replace("main", "div"),
+    story.replace("<img src=barn.jpg>", "<figure><img src=barn.jpg>A caption</figure>"),
+    story.replace("barn.jpg", "barn.3fa9c1.jpg"),
+    story.replace("barn.jpg", "barn.3fa9c1.jpg").replace("main", "div"),
+    story.replace("<img", "<img alt=Barn"),
+  )
+  expect follow(story, edited) == "ab"
+}
+
+test "one thing in common is enough, but none isn't" {
+  // The image keeps its title and the text after it. Nothing around the heading is the same.
+  expect follow(story, story.replace("main", "div").replace("Our", "The")) == "?b"
+}
+
+test "another element in other surroundings is new" {
+  expect follow(story, story.replace("barn", "cow")) == "a?"
+  expect follow("<header>Hi<img src=logo></header>", "<footer>Bye<img src=logo></footer>") == "?"
+  expect follow("<img src=a>", "<img src=b>") == "?"
+  expect follow("Hi <img id=a>", "Hi <input id=a>") == "?"
+}
+
+test "pictures that trade places keep their findings" {
+  expect follow("A<img src=a>B<img src=b>C", "A<img src=b>B<img src=a>C") == "ba"
+}
+
+test "a gallery is followed by its files, or by position if they're all renamed" {
+  gallery = "Photos<img src=a><img src=b><img src=c>"
+  expect follow(gallery, "Photos<img src=b><img src=c><img src=d>") == "bc?"
+  expect follow(gallery, gallery.replace("src=", "src=v2/")) == "abc"
+}
+
+test "identical elements side by side are told apart by their order" {
+  stars = "<p>Rating<img src=star><img src=star></p>"
+  expect follow(stars, stars.replace("Rating", "<img src=new>Score")) == "?ab"
+}
+
+test "an open finding is preferred to one that had gone, and two open ones are left alone" {
+  known = places_in("<p>Ann<img src=x><p>Bo<img src=x>")
+  is_first_open = each(false, true)
+  earlier = [
+    Earlier { place: known[0], is_open: is_first_open },
+    Earlier { place: known[1], is_open: true },
+  ]
+  expected: Size? = if is_first_open { none } else { 1 }
+  expect recognize(earlier, places_in("<p>Cy<img src=x>")) == [expected]
+}
+
+type Person = ann | bo | cy | di | ed
+
+// Every row has the same icon, so only the names tell them apart.
+table Layout | row: Str {
+  list       | "<li><img src=icon>NAME</li>"
+  cards      | "<div><div><a><img src=icon></a></div><p>NAME</p></div>"
+  rows       | "<tr><td>NAME</td><td><a><img src=icon>Edit</a></td></tr>"
+}
+
+fn roster(layout: Layout, people: [Person]) -> Text {
+  rows = people.map(person => layout.row.replace("NAME", person.name))
+  "<p>People</p><table>{rows.join("")}</table>"
+}
+
+test "however rows are added, removed and reordered, each keeps its own finding" (
+  layout: Layout,
+  first: List<Person>,
+  second: List<Person>,
+) {
+  (were, are) = (Set.of(first).keys(), Set.of(second).keys())
+  known = places_in(roster(layout, were))
+  owners =
+    recognize(known.map(place => Earlier { place, is_open: true }), places_in(roster(layout, are)))
+
+  // A list's only row can't be told from the same row with its name corrected.
+  if were.size == 1 and are.size == 1 {
+    expect owners == [0]
+  } else {
+    expect owners.map(owner => owner.map(index => Int(index)))
+      == are.map(person => were.find(person))
+  }
+}
