@@ -1,6 +1,6 @@
 fn build(edit findings: List<Finding>, sources: [(Str, Str)]) -> List<Status> {
   var pages = Pages()
-  for (page, source) in sources { pages[page] = places.inspect(source) }
+  for (page, source) in sources { pages[page] = Page(places.inspect(source)) }
   apply_build(edit findings, pages)
   findings.map(finding => finding.status)
 }
@@ -59,37 +59,37 @@ table Piece | markup: Str {
   item      | "<li>"
 }
 
-type Page = home | about
+type Name = home | about
 
 // Each piece has its own line, so a line number stands for an element.
-fn pages_of(site: Map<Page, List<Piece>>, gap: Str) -> Pages {
+fn pages_of(site: Map<Name, List<Piece>>, gap: Str) -> Pages {
   Map.of_pairs(
     site.map(
       (page, pieces) => (
         "{page.name}",
-        places.inspect(gap + pieces.map(piece => piece.markup).join(gap)),
+        Page(places.inspect(gap + pieces.map(piece => piece.markup).join(gap))),
       )
     )
   )
 }
 
 test "after any builds, a page's open findings are exactly its problems" (
-  builds: List<Map<Page, List<Piece>>>,
+  builds: List<Map<Name, List<Piece>>>,
 ) {
   var findings = List<Finding>()
   for site in builds {
     pages = pages_of(site, "\n")
     apply_build(edit findings, pages)
-    for page, elements in pages {
-      open = findings.filter(finding => finding.page == page and finding.status is :open)
+    for path, page in pages {
+      open = findings.filter(finding => finding.page == path and finding.status is :open)
       expect open.map(finding => (finding.line, finding.problem)).sorted()
-        == elements.filter_map(element => (element.line, copy try element.problem))
+        == page.elements.filter_map(element => (element.line, copy try element.problem))
     }
   }
 }
 
 test "after any builds, one that only shifts lines changes only lines" (
-  builds: List<Map<Page, List<Piece>>>,
+  builds: List<Map<Name, List<Piece>>>,
 ) {
   var findings = List<Finding>()
   for site in builds {
@@ -105,10 +105,10 @@ test "a finding whose element was lost doesn't take up with another in a rebuild
   second: List<Piece> = [:described, :title, :image]
   var findings = List<Finding>()
   for pieces in [first, second] {
-    apply_build(edit findings, pages_of(Map.of_pairs([(Page.home, pieces)]), "\n"))
+    apply_build(edit findings, pages_of(Map.of_pairs([(Name.home, pieces)]), "\n"))
   }
 
   before = copy findings
-  apply_build(edit findings, pages_of(Map.of_pairs([(Page.home, second)]), "\n"))
+  apply_build(edit findings, pages_of(Map.of_pairs([(Name.home, second)]), "\n"))
   expect findings == before
 }
