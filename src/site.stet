@@ -1,0 +1,153 @@
+// Reads one whole build from a folder that may be wiped or rewritten at any moment.
+//
+// It surveys the folder, reads the pages, and then surveys whatever the path leads to by then. The
+// pages count only if the two surveys agree.
+import file_details
+import io
+import system { FileTime }
+import tasks
+import unix { Metadata }
+import extra/mime
+import ./findings { Page, Pages }
+import ./places
+
+// `settle` has to be longer than a tick of the disk's clock, or a page that's rewritten during the
+// read could keep its stamp.
+pub data Site { folder: Path, marker_name: Text, settle: Duration }
+
+// One version of one file. It has the time of the last change and not the modification time, which
+// `cp -p` and reproducible builds set to what they like. An inode isn't enough, since a new file
+// often gets the one that a wipe has just freed.
+pub data Stamp { inode: Int, size: Int, changed: FileTime }
+
+fn Stamp.of(file: Metadata) -> Stamp {
+  Stamp { inode: file.inode, size: file.size, changed: file.changed }
+}
+
+// A page or a folder that wasn't checked, and so counts as absent.
+pub data Skipped { path: Text, reason: Text }
+
+pub data Build { marker: Stamp, pages: Pages, skipped: List<Skipped> }
+
+// Why there's no finished build to audit.
+pub type NotReady =
+  | no_marker
+  | still_writing(path: Text)
+  | altered(marker: Stamp)  // The pages have changed since this marker, so it no longer vouches.
+  | replaced
+
+pub fn Site.explain(self, reason: NotReady) -> LogLine {
+  match reason {
+    :no_marker => "{@folder.display()} has no {@marker_name}"
+    :still_writing(path) => "{path} is still open for writing"
+    :altered(_) => "pages have changed since {@marker_name} was written"
+    :replaced => "the build was replaced while it was being read"
+  }
+}
+
+// Returns the stamp of the marker that's there now.
+pub fn Site.marker(self) -> Stamp? {
+  @marker_in(io.Folder.open_to_read(@folder)) catch e {
+    if is_gone(e) { none } else { fail e }
+  }
+}
+
+fn Site.marker_in(self, folder: io.Folder) -> Stamp? {
+  file = try file_details.metadata_in(folder, @marker_name)
+  if file.kind is :file { Stamp.of(file) } else { none }
+}
+
+// Returns the finished build that's in the folder, or fails with NotReady.
+pub fn Site.read(self) -> Build {
+  marker = @marker() else fail NotReady.no_marker
+  @read_between_surveys(marker) catch failure {
+    match failure {
+      Changed(_) => {}
+      NotReady(reason) => fail reason
+      io.Error(error) => if not is_gone(error) { fail error }
+    }
+
+    fail if @marker() == marker { NotReady.altered(marker) } else { NotReady.replaced }
+  }
+}
+
+// Something in the folder isn't as the marker left it.
+data Changed {}
+
+fn Site.read_between_surveys(self, marker: Stamp) -> Build {
+  folder = io.Folder.open_to_read(@folder)
+  first = @survey(folder)
+  if first.marker != marker or not first.ends_with_marker() { fail Changed {} }
+  for path in [@marker_name] + first.pages.keys() {
+    if folder.is_open_for_writing(path) == true { fail NotReady.still_writing(path) }
+  }
+
+  if tasks.sleep(@settle) is not :woke { fail folder.error("", :canceled) }
+  build = read_pages(folder, first)
+  if @survey(io.Folder.open_to_read(@folder)) != first { fail Changed {} }
+  build
+}
+
+// These are what a path gives once it has been removed, or has become something else.
+fn is_gone(error: io.Error) -> Bool {
+  error.reason is :missing | :not_folder | :is_folder | :not_file | :link | :changed
+}
+
+data Survey { marker: Stamp, pages: Map<Text, Stamp> = Map(), skipped: List<Skipped> = [] }
+
+// A build that writes over the last one leaves the old marker in place meanwhile.
+fn Survey.ends_with_marker(self) -> Bool {
+  @pages.all((_, page) => page.changed <= @marker.changed)
+}
+
+fn is_page(path: Str) -> Bool {
+  name = path.lower_ascii()
+  name.ends_with(".html") or name.ends_with(".htm")
+}
+
+fn Site.survey(self, folder: io.Folder) -> Survey {
+  var survey = Survey { marker: @marker_in(folder) else fail Changed {} }
+  entries = folder.walk(enter: _ => true, on_failure: (path, error) => {
+    if error.reason is not :denied { fail error }
+    survey.skipped.push(Skipped { path, reason: "{error.reason}" })
+  })
+
+  for entry in entries {
+    if not is_page(entry.name) or entry.stat.kind is :folder { continue }
+    file = file_details.metadata_in(folder, entry.name) else fail Changed {}
+    if file.kind is :file {
+      survey.pages[entry.name] = Stamp.of(file)
+    } else {
+      survey.skipped.push(Skipped { path: entry.name, reason: "it isn't a regular file" })
+    }
+  }
+
+  survey
+}
+
+fn read_pages(folder: io.Folder, survey: Survey) -> Build {
+  var build = Build { marker: survey.marker, pages: Map(), skipped: survey.skipped }
+  for path, stamp in survey.pages {
+    source = read_page(folder, path, stamp) catch io.Error { reason: :denied, .. } {
+      build.skipped.push(Skipped { path, reason: "{system.FsError.denied}" })
+      continue
+    }
+
+    // A generator that fails on a page often leaves it empty, and that's no fix.
+    if source.is_blank() {
+      build.skipped.push(Skipped { path, reason: "it's empty" })
+    } else {
+      build.pages[path] = Page(places.inspect(source))
+    }
+  }
+
+  build
+}
+
+// The surveys alone would miss a subfolder that's swapped for another, and then swapped back.
+fn read_page(folder: io.Folder, path: Str, surveyed: Stamp) -> Text {
+  file = folder.open(path)
+  bytes = file.read_all()
+  if Stamp.of(file_details.metadata_of(file)) != surveyed { fail Changed {} }
+  mime.decode_web_page_lossy(bytes, "text/html")
+}
