@@ -1,0 +1,81 @@
+// All that's kept about a site: its findings, and what each build did to them.
+import ./findings { Comment, Finding, Status }
+import ./site { Build, Skipped, Stamp }
+
+// `absent` means that the finding's page was in the build before, and isn't in this one.
+pub type ChangeKind = new | returned | fixed | unconfirmed | absent
+
+pub data Change { number: Int, kind: ChangeKind }
+
+pub data BuildRecord {
+  time: Moment,
+  marker: Stamp,
+  page_count: Int,
+  skipped: List<Skipped>,
+  changes: List<Change>,
+}
+
+// Findings and builds are both numbered from 1, by their positions.
+pub type Audit {
+  pub readonly findings: List<Finding> = [],
+  pub readonly builds: List<BuildRecord> = [],
+  present_pages: Set<Text> = Set(),  // those that were checked in the latest build
+}
+
+pub fn Audit.new() -> Audit { Audit {} }
+
+pub data NoSuchFinding { number: Int }
+
+NoSuchFinding is Shown {
+  fn text(self) -> LogLine { "there's no finding #{@number}" }
+}
+
+pub fn Audit.finding(self, number: Int) -> read Finding {
+  if not (1 <= number <= @findings.size) { fail NoSuchFinding { number } }
+  @findings[number - 1]
+}
+
+pub fn Audit.is_present(self, page: Str) -> Bool { @present_pages.has(page) }
+
+// Returns whether this is the latest build's marker. An older one's is a rollback, which counts as
+// another build.
+pub fn Audit.is_current(self, marker: Stamp) -> Bool {
+  @builds.last() is some(latest) and latest.marker == marker
+}
+
+pub fn Audit.record(edit self, build: Build, time: Moment) {
+  if @is_current(build.marker) { return }
+  statuses = @findings.map(finding => finding.status)
+  findings.apply_build(edit @findings, build.pages)
+
+  var changes = List<Change>()
+  for index, finding in @findings {
+    has_left = @is_present(finding.page) and not build.pages.has(finding.page)
+    kind = change_between(statuses.get(index), finding.status, has_left) else continue
+    changes.push(Change { number: index + 1, kind })
+  }
+
+  @present_pages = Set.of(build.pages.keys())
+  @builds.push(BuildRecord {
+    time,
+    marker: build.marker,
+    page_count: build.pages.size,
+    skipped: build.skipped,
+    changes,
+  })
+}
+
+table change_between(was: Status?, now: Status, has_page_left: Bool) -> ChangeKind? {
+  none                               | _            | _    => :new
+  some(:fixed)                       | :fixed       | _    => none
+  _                                  | _            | true => :absent
+  some(:fixed) or some(:unconfirmed) | :open        | _    => :returned
+  _                                  | :fixed       | _    => :fixed
+  some(:open)                        | :unconfirmed | _    => :unconfirmed
+  _                                  | _            | _    => none
+}
+
+pub fn Audit.comment(edit self, number: Int, take comment: Comment) {
+  if not (1 <= number <= @findings.size) { fail NoSuchFinding { number } }
+  @findings[number - 1].comments.push(comment)
+}

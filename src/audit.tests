@@ -1,0 +1,57 @@
+import system { FileTime }
+import ./findings { Page, Pages }
+import ./places
+
+fn build_of(serial: Int, sources: [(Str, Str)]) -> Build {
+  var pages = Pages()
+  for (path, source) in sources { pages[path] = Page(places.inspect(source)) }
+  marker = Stamp { inode: 1, size: 0, changed: FileTime.from_seconds(serial) }
+  Build { marker, pages, skipped: [] }
+}
+
+// Records another build, and returns its changes.
+fn Audit.next(edit self, sources: [(Str, Str)]) -> Text {
+  @record(build_of(@builds.size, sources), Moment.epoch())
+  @builds[@builds.size - 1].changes.map(change => "{change.number} {change.kind.name}").join(", ")
+}
+
+const barn = "<p>Barn <img src=barn.jpg>"
+const cow = "<p>Cow <img src=cow.jpg>"
+
+test "each build lists what's new, fixed and returned" {
+  var audit = Audit()
+  expect audit.next([("a", barn)]) == "1 new"
+  expect audit.next([("a", barn)]) == ""
+  expect audit.next([("a", "<input>")]) == "1 fixed, 2 new"
+  expect audit.next([("a", "<input>")]) == ""
+  expect audit.next([("a", barn + cow)]) == "1 returned, 2 fixed, 3 new"
+  expect audit.next([("a", barn)]) == "3 unconfirmed"
+  expect audit.next([("a", cow)]) == "1 unconfirmed, 3 returned"
+  expect audit.next([("a", "<p>")]) == "1 fixed, 3 fixed"
+}
+
+test "a page's absence is reported once, and coming back isn't a return" {
+  var audit = Audit()
+  _ = audit.next([("a", barn), ("b", barn)])
+  _ = audit.next([("a", barn), ("b", "<p>")])
+  expect audit.next([]) == "1 absent"
+  expect audit.next([]) == "" and not audit.is_present("a")
+  expect audit.next([("a", barn), ("b", "<p>")]) == "" and audit.is_present("a")
+}
+
+test "a build is recorded once, unless the site goes back to it" {
+  var audit = Audit()
+  for serial in [1, 1, 2, 2, 1] { audit.record(build_of(serial, []), Moment.epoch()) }
+  expect audit.builds.map(build => build.marker.changed.seconds) == [1, 2, 1]
+}
+
+test "a comment goes on the finding with that number, and on no other" {
+  var audit = Audit()
+  _ = audit.next([("a", barn + cow)])
+  comment = Comment { author: "ann", time: Moment.epoch(), text: "Name the breed" }
+  audit.comment(2, comment)
+  expect audit.finding(1).comments == [] and audit.finding(2).comments == [comment]
+
+  number = each(0, 3, Int.min_value())
+  expect audit.comment(number, comment) fails NoSuchFinding { .. }
+}
