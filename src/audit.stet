@@ -1,4 +1,5 @@
 // All that's kept about a site: its findings, and what each build did to them.
+import json { Json }
 import ./findings { Comment, Finding, Status }
 import ./site { Build, Skipped, Stamp }
 
@@ -21,6 +22,8 @@ pub type Audit {
   pub readonly builds: List<BuildRecord> = [],
   present_pages: Set<Text> = Set(),  // those that were checked in the latest build
 }
+
+pub Audit is Json { is_saved = true }
 
 pub fn Audit.new() -> Audit { Audit {} }
 

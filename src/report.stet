@@ -1,0 +1,51 @@
+// What the auditors read.
+import printf
+import time
+import ./audit { Audit, ChangeKind }
+import ./findings { Finding }
+
+// Lists what a build changed. `number` counts from 1.
+pub fn build(audit: Audit, number: Int) -> Text {
+  record = audit.builds[number - 1]
+  var counts = List<Text>(), rows = List<Text>()
+  for kind in ChangeKind.all {
+    changes = record.changes.filter(change => change.kind == kind)
+    if kind is :new | :returned | :fixed or not changes.is_empty() {
+      counts.push("{changes.size} {kind.name}")
+    }
+
+    for change in changes {
+      rows.push(row(kind.name, change.number, audit.findings[change.number - 1]))
+    }
+  }
+
+  for page in record.skipped { rows.push("{column("skipped")}{page.path}: {page.reason}") }
+  pages = record.page_count.with_noun("page", "pages")
+  printable(["Build {number} at {time_text(record.time)}, {pages}: {counts.join(", ")}"] + rows)
+}
+
+fn column(label: Str) -> Text { "  {label.pad_end(12)}" }
+
+fn row(label: Str, number: Int, finding: Finding) -> Text {
+  comments = finding.comments.size
+  note = if comments == 0 { "" } else { " ({comments.with_noun("comment", "comments")})" }
+  "{column(label)}#{number} {summary(finding)}{note}"
+}
+
+fn summary(finding: Finding) -> Text {
+  element = "{finding.place.check.label} \"{finding.place.subject}\""
+  "{finding.page}:{finding.line} {element} {finding.problem}"
+}
+
+fn time_text(moment: Moment) -> Text {
+  clock = time.time_of_day(moment)
+  "{time.date(moment)} {clock.hour.zero_pad(2)}:{clock.minute.zero_pad(2)} UTC"
+}
+
+// Pages and their names come from the client, and mustn't be able to forge a line or drive the
+// terminal.
+fn printable(lines: [Text]) -> Text {
+  var text = ""
+  for line in lines { text.add("{printf.replace_control_chars(line)}\n") }
+  text
+}

@@ -1,0 +1,44 @@
+// Keeps the audit in one file, so that a build or a comment is saved whole or not at all.
+import error
+import io
+import json
+import ./audit { Audit }
+import ./site { Build }
+
+pub data Store { folder: Path }
+
+pub data Damaged { path: Text, cause: json.Error }
+
+Damaged is Shown {
+  fn text(self) -> LogLine { "can't use {@path}: {@cause}" }
+}
+
+fn Store.file(self) -> Path { "{@folder}/audit.json" }
+
+// Only the holder of this lock may record builds. Otherwise a slow reader could record an old
+// build on top of a newer one. Comments don't need it.
+pub fn Store.lock_for_builds(self) -> io.Lock {
+  io.make_folders(@folder)
+  io.lock("{@folder}/", 0s) catch io.Error { reason: :busy, .. } {
+    fail error.other("another watch or check is using {@folder.display()}")
+  }
+}
+
+// Returns the audit as it was saved.
+pub fn Store.record(self, build: Build, time: Moment) -> Audit {
+  var saved = Audit()
+  io.update(@file(), contents => {
+    saved = @decode(contents)
+    saved.record(build, time)
+    json.encode(saved).into_bytes()
+  })
+
+  saved
+}
+
+// A missing file is an empty audit, but a damaged one isn't, since saving would then erase it.
+fn Store.decode(self, contents: [u8]?) -> Audit {
+  json.decode_saved<Audit>(contents else return Audit()) catch cause {
+    fail Damaged { path: @file().display(), cause }
+  }
+}
