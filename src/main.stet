@@ -2,6 +2,8 @@
 import cli
 import error
 import io
+import ./audit { Audit }
+import ./findings { Comment }
 import ./report
 import ./site { NotReady, Site }
 import ./store { Store }
@@ -14,12 +16,25 @@ data Options {
 
 type Command =
   | check(site: cli.File, BuildOptions)  // audit the build that's there now
+  | list(ListOptions)  // list the findings that aren't fixed
+  | show(number: Int)  // show a finding's surroundings, history and comments
+  | comment(number: Int, text: CommentText, CommentOptions)  // comment on a finding
+  | report(build: Int?)  // list what a build changed (default: the latest)
 
 data BuildOptions {
   marker: MarkerName = ".build-complete",  // the file in SITE that a build writes last
   settle: Settle = 200ms,                  // how long a build has to stay still before it's read
 }
 
+data ListOptions {
+  all: Bool,  // include the fixed ones
+}
+
+data CommentOptions {
+  by: Text?,  // who's commenting (default: $USER)
+}
+
+type CommentText = Text where not it.is_blank(), "can't be blank"
 type MarkerName = Text where is_one_name(it), "has to be the name of a file directly in SITE"
 type Settle = Duration where it >= 20ms, "has to be at least 20ms"
 
@@ -27,6 +42,8 @@ fn is_one_name(name: Str) -> Bool { name is not "" | "." | ".." and not name.con
 
 Options is cli.Cli { audit as "--audit FOLDER", command as "COMMAND" }
 BuildOptions is cli.Cli { marker as "--marker NAME", settle as "--settle DURATION" }
+ListOptions is cli.Cli
+CommentOptions is cli.Cli { by as "--by NAME" }
 
 const not_ready_code: u8 = 3
 
@@ -49,10 +66,41 @@ fn check(site: Site, store: Store) -> u8 {
   0
 }
 
+// A mistyped folder mustn't look like a site with no problems.
+fn expect_audit(store: Store) {
+  if not store.has_audit() {
+    fail error.other("no build has been audited in {store.folder.display()}")
+  }
+}
+
+fn load(store: Store) -> Audit {
+  expect_audit(store)
+  store.load()
+}
+
+fn add_comment(store: Store, number: Int, text: Str, by: Text?) {
+  expect_audit(store)
+  author: Text =
+    by else copy Str(Env.get("USER") else fail error.other("say who you are with --by"))
+  store.comment(number, Comment { author, time: Clock.now(), text })
+}
+
+fn print_report(audit: Audit, build: Int?) {
+  number = build else audit.builds.size
+  if not (1 <= number <= audit.builds.size) { fail error.other("there's no build {number}") }
+  io.write_stdout(report.build(audit, number))
+}
+
 fn run(command: Command, store: Store) -> u8 {
   match command {
-    :check(folder, options) => check(site_at(folder, options, store), store)
+    :check(folder, options) => return check(site_at(folder, options, store), store)
+    :list(options) => io.write_stdout(report.list(load(store), options.all))
+    :show(number) => io.write_stdout(report.details(load(store), number))
+    :comment(number, text, options) => add_comment(store, number, text, options.by)
+    :report(build) => print_report(load(store), build)
   }
+
+  0
 }
 
 fn main() -> u8 {

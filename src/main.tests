@@ -1,5 +1,7 @@
 // These tests run the real main on a simulated machine.
-import server/scenarios { CommandResult, check_all_or_nothing, read_file, run_command, write_file }
+import server/scenarios {
+  CommandResult, check_all_or_nothing, check_concurrent, read_file, run_command, write_file,
+}
 import ./machine { barn, build_in, mended_barn, rebuild, without_times }
 
 with scenarios
@@ -87,4 +89,101 @@ test "a page can't forge a line or drive the terminal" {
     expect output_of("check site").lines()[1]
       == "  new         #1 a\u{fffd}.html:1 image \"\u{fffd}[2J\" has no description"
   })
+}
+
+fn audit_build(pages: [(Str, Str)]) {
+  rebuild(pages)
+  _ = output_of("check site")
+}
+
+test "a number and its comments carry over a move, an absence, a fix and a return" {
+  with_tool(() => {
+    audit_build([("a.html", barn)])
+    expect output_of("USER=ann comment 1 'Say that it is red.\nKeep it short.'") == ""
+    audit_build([("a.html", "<h1>Farm</h1>\n<img src=cow.jpg>\n<main>\n{barn} is old")])
+    audit_build([])
+    audit_build([("a.html", "<h1>Farm</h1><main>{mended_barn} is old")])
+    expect output_of("USER=ann comment 1 Thanks --by bo") == ""
+    audit_build([("a.html", "<h1>Farm</h1>\n<main>{barn} is old")])
+    expect output_of("show 1") == """
+      #1 a.html:2 image "barn.jpg" has no description
+        status      open
+        inside      main > p
+        under       Farm
+        follows     Barn
+        precedes    is old
+        new         in build 1
+        absent      in build 3
+        fixed       in build 4
+        returned    in build 5
+        comment     by ann
+                    > Say that it is red.
+                    > Keep it short.
+        comment     by bo
+                    > Thanks
+
+      """
+  })
+}
+
+test "the list tells fixed findings from absent ones" {
+  with_tool(() => {
+    audit_build([("a.html", "{barn}<input name=a><input name=b>"), ("b.html", barn)])
+    _ = output_of("comment 2 Urgent --by ann")
+    audit_build([("a.html", "{mended_barn}<input name=a>")])
+    unfixed = """
+        open        #2 a.html:1 field "a" has no label (1 comment)
+        unconfirmed #3 a.html:1 field "b" has no label
+        absent      #4 b.html:1 image "barn.jpg" has no description
+
+      """
+    counts = "After build 2: 1 open, 1 unconfirmed, 1 absent, 1 fixed\n"
+    expect output_of("list") == counts + unfixed
+    expect output_of("list --all")
+      == "{counts}  fixed       #1 a.html:1 image \"barn.jpg\" has no description\n{unfixed}"
+    expect output_of("report")
+      .starts_with("Build 2, 1 page: 0 new, 0 returned, 1 fixed, 1 unconfirmed, 1 absent\n")
+    expect output_of("report 1").starts_with("Build 1, 2 pages: 4 new, 0 returned, 0 fixed\n")
+  })
+}
+
+test "asking for what isn't there is an error" {
+  with_tool(() => {
+    for command in ["list", "show 1", "report", "comment 1 Hi --by ann"] {
+      expect run_command(command) == refusal(1, "no build has been audited in audit")
+    }
+
+    audit_build([("a.html", barn)])
+    expect run_command("show 0") == refusal(1, "there's no finding #0")
+    expect run_command("comment 2 Hi --by ann") == refusal(1, "there's no finding #2")
+    expect run_command("report 2") == refusal(1, "there's no build 2")
+    expect run_command("comment 1 Hi") == refusal(1, "say who you are with --by")
+    expect run_command("comment 1 ' ' --by ann").exit_code == 2
+  })
+}
+
+// One build has been audited, and the next is waiting.
+fn with_second_build(scene: fn()) {
+  with_tool(() => {
+    audit_build([("a.html", barn)])
+    rebuild([("a.html", "{mended_barn}<input>")])
+    scene()
+  })
+}
+
+table Writer | arguments: Str {
+  check      | "check site"
+  comment    | "comment 1 Hi --by ann"
+}
+
+test "commands that write at the same time lose nothing" (first: Writer, second: Writer) {
+  with_second_build(
+    () => check_concurrent(first.arguments, second.arguments, reads: ["list --all"], busy: [
+      "another watch or check",
+    ])
+  )
+}
+
+test "whatever fails, a build or a comment is saved whole or not at all" (writer: Writer) {
+  with_second_build(() => check_all_or_nothing(writer.arguments, reads: ["list --all"]))
 }

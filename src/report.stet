@@ -24,6 +24,55 @@ pub fn build(audit: Audit, number: Int) -> Text {
   printable(["Build {number} at {time_text(record.time)}, {pages}: {counts.join(", ")}"] + rows)
 }
 
+// Lists the findings, without the fixed ones unless they're asked for.
+pub fn list(audit: Audit, with_fixed: Bool) -> Text {
+  var rows = List<Text>()
+  for index, finding in audit.findings {
+    if with_fixed or finding.status is not :fixed {
+      rows.push(row(state(audit, finding), index + 1, finding))
+    }
+  }
+
+  counts = ["open", "unconfirmed", "absent", "fixed"].map(name => {
+    "{audit.findings.count(finding => state(audit, finding) == name)} {name}"
+  })
+
+  printable(["After build {audit.builds.size}: {counts.join(", ")}"] + rows)
+}
+
+// Shows one finding, with its surroundings, its history and its comments.
+pub fn details(audit: Audit, number: Int) -> Text {
+  finding = audit.finding(number)
+  place = finding.place
+  var lines: List<Text> = ["#{number} {summary(finding)}"]
+  for (label, value) in [
+    ("status", state(audit, finding)),
+    ("inside", place.parents[..]),
+    ("under", place.title[..]),
+    ("follows", place.before[..]),
+    ("precedes", place.after[..]),
+  ] {
+    if not value.is_empty() { lines.push("{column(label)}{value}") }
+  }
+
+  for index, record in audit.builds {
+    change = record.changes.first_where(change => change.number == number) else continue
+    lines.push("{column(change.kind.name)}in build {index + 1} at {time_text(record.time)}")
+  }
+
+  for comment in finding.comments {
+    lines.push("{column("comment")}by {comment.author} at {time_text(comment.time)}")
+    for line in comment.text.lines() { lines.push("{column("")}> {line}") }
+  }
+
+  printable(lines)
+}
+
+fn state(audit: Audit, finding: Finding) -> Str {
+  is_absent = finding.status is not :fixed and not audit.is_present(finding.page)
+  if is_absent { "absent" } else { finding.status.name }
+}
+
 fn column(label: Str) -> Text { "  {label.pad_end(12)}" }
 
 fn row(label: Str, number: Int, finding: Finding) -> Text {

@@ -3,6 +3,7 @@ import error
 import io
 import json
 import ./audit { Audit }
+import ./findings { Comment }
 import ./site { Build }
 
 pub data Store { folder: Path }
@@ -24,6 +25,12 @@ pub fn Store.lock_for_builds(self) -> io.Lock {
   }
 }
 
+pub fn Store.has_audit(self) -> Bool { io.exists(@file()) }
+
+pub fn Store.load(self) -> Audit {
+  if @has_audit() { @decode(io.read(@file())) } else { Audit() }
+}
+
 // Returns the audit as it was saved.
 pub fn Store.record(self, build: Build, time: Moment) -> Audit {
   var saved = Audit()
@@ -34,6 +41,14 @@ pub fn Store.record(self, build: Build, time: Moment) -> Audit {
   })
 
   saved
+}
+
+pub fn Store.comment(self, number: Int, comment: Comment) {
+  io.update(@file(), contents => {
+    var audit = @decode(contents)
+    audit.comment(number, comment)
+    json.encode(audit).into_bytes()
+  })
 }
 
 // A missing file is an empty audit, but a damaged one isn't, since saving would then erase it.
