@@ -7,6 +7,7 @@ import ./findings { Comment }
 import ./report
 import ./site { NotReady, Site }
 import ./store { Store }
+import ./watcher
 
 // Follows a site's accessibility problems from one build to the next.
 data Options {
@@ -15,6 +16,7 @@ data Options {
 }
 
 type Command =
+  | watch(site: cli.File, BuildOptions)  // audit each new build, until stopped
   | check(site: cli.File, BuildOptions)  // audit the build that's there now
   | list(ListOptions)  // list the findings that aren't fixed
   | show(number: Int)  // show a finding's surroundings, history and comments
@@ -93,6 +95,7 @@ fn print_report(audit: Audit, build: Int?) {
 
 fn run(command: Command, store: Store) -> u8 {
   match command {
+    :watch(folder, options) => watcher.run(site_at(folder, options, store), store)
     :check(folder, options) => return check(site_at(folder, options, store), store)
     :list(options) => io.write_stdout(report.list(load(store), options.all))
     :show(number) => io.write_stdout(report.details(load(store), number))

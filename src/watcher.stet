@@ -1,0 +1,65 @@
+// Audits each build that appears in the site's folder, until the program is stopped. A stop at any
+// moment is safe, since a build is saved in one step.
+import io
+import tasks
+import ./attachment { Attachment }
+import ./audit { Audit }
+import ./report
+import ./site { NotReady, Site, Stamp }
+import ./store { Store }
+
+type Watcher {
+  site: Site,
+  store: Store,
+  audited: Stamp?,  // the marker of the latest build in the audit
+  // A marker whose pages have changed. It stays refused, or a slow wipe that takes the marker last
+  // could pass for a smaller build.
+  spoiled: Stamp? = none,
+  last_notice: Text = "",
+}
+
+pub fn run(site: Site, store: Store) {
+  _lock = store.lock_for_builds()
+  var watcher = Watcher { site, store, audited: store.load().builds.last()?.marker }
+  var attachment = Attachment(site.folder)
+  Log.line("watching {site.folder.display()}")
+  while not tasks.is_canceled() {
+    attachment.renew()
+    if watcher.audit_new_build() is some(audit) {
+      io.write_stdout(report.build(audit, audit.builds.size))
+    }
+
+    attachment.wait()
+  }
+}
+
+// Returns the audit if it now has another build.
+fn Watcher.audit_new_build(edit self) -> Audit? {
+  marker = @site.marker() catch e { return @postpone("can't read the site: {e}") }
+  if marker is some(stamp) and (@audited == stamp or @spoiled == stamp) { return none }
+
+  build = @site.read() catch failure {
+    if failure is NotReady(:altered(stamp)) { @spoiled = stamp }
+    return @postpone(match failure {
+      NotReady(reason) => @site.explain(reason)
+      io.Error(error) => "can't read the site: {error}"
+    })
+  }
+
+  // A full disk may clear, but an audit that has been removed won't come back.
+  audit = @store.record(build, Clock.now()) catch io.Error(error) {
+    if error.reason is :missing { fail error }
+    return @postpone("can't save the audit: {error}")
+  }
+
+  (@audited, @last_notice) = (build.marker, "")
+  audit
+}
+
+// Says why there's nothing to report yet, unless that has just been said.
+fn Watcher.postpone(edit self, reason: LogLine) -> Audit? {
+  notice = "{reason}"
+  if notice != @last_notice { Log.line("waiting: {reason}") }
+  @last_notice = notice
+  none
+}

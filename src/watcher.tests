@@ -1,0 +1,121 @@
+import server/scenarios {
+  HostProcess, becomes_true, main_host, run_command, set_disk_fault, start_command, wait,
+  write_file,
+}
+import ./machine { barn, build_in, mended_barn, rebuild, wipe, without_times }
+import ./main
+
+with scenarios
+
+fn with_machine(scene: fn()) { scenarios.run(main.main, autostart: false, scene) }
+
+// Lets the watcher catch up, and returns the first line of each report that it has printed.
+fn headlines(watcher: HostProcess) -> List<Text> {
+  wait(3s)
+  without_times(watcher.stdout())
+    .lines()
+    .filter(line => line.starts_with("Build"))
+    .map(line => { "{line}" })
+}
+
+const first_build = "Build 1, 1 page: 1 new, 0 returned, 0 fixed"
+const fixing_build = "Build 2, 1 page: 0 new, 0 returned, 1 fixed"
+
+// Starts a watcher, and has it audit a build with one problem.
+fn watch_first_build() -> HostProcess {
+  watcher = start_command("watch site")
+  wait(1s)
+  rebuild([("a.html", barn)])
+  expect headlines(watcher) == [first_build]
+  watcher
+}
+
+fn rename(from: Path, to: Path) {
+  main_host().run_function(() => io.rename(from, to) catch e { panic("{e}") })
+}
+
+test "the watcher follows the folder through a wipe, and waits for the marker" {
+  with_machine(() => {
+    watcher = watch_first_build()
+    wipe("site")
+    wait(1m)
+    write_file("site/a.html", mended_barn)
+    expect headlines(watcher) == [first_build]
+
+    // This is sooner than the timer alone would notice.
+    write_file("site/.build-complete", "")
+    expect becomes_true(400ms, () => watcher.stdout().contains("Build 2"))
+    expect headlines(watcher) == [first_build, fixing_build]
+    waiting = "waiting: \"site\" has no .build-complete\n"
+    expect watcher.stderr() == "watching site\n{waiting}{waiting}"
+  })
+}
+
+test "a folder that's moved into place is a build, and so is a rollback" {
+  with_machine(() => {
+    watcher = watch_first_build()
+    build_in("next", [("a.html", mended_barn)])
+    rename("site", "previous")
+    rename("next", "site")
+    expect headlines(watcher) == [first_build, fixing_build]
+    wipe("site")
+    rename("previous", "site")
+    expect headlines(watcher)[2] == "Build 3, 1 page: 0 new, 1 returned, 0 fixed"
+  })
+}
+
+test "a slow wipe that takes the marker last doesn't pass for a build" {
+  with_machine(() => {
+    watcher = watch_first_build()
+    build_in("site", [("a.html", mended_barn), ("b/b.html", barn)])
+    wait(150ms)
+    wipe("site/b")
+    expect headlines(watcher) == [first_build]
+    expect watcher.stderr().ends_with("pages have changed since .build-complete was written\n")
+  })
+}
+
+test "a restart audits a build that it missed, and none twice" {
+  with_machine(() => {
+    watch_first_build().signal(:kill)
+    second = start_command("watch site")
+    expect headlines(second) == []
+    second.signal(:term)
+    rebuild([("a.html", mended_barn)])
+    expect headlines(start_command("watch site")) == [fixing_build]
+  })
+}
+
+test "beside a watcher, auditors can comment but nobody else can record builds" {
+  with_machine(() => {
+    watcher = watch_first_build()
+    for command in ["watch site", "check site"] {
+      result = run_command(command)
+      expect result.exit_code == 1 and result.stderr.contains("another watch or check")
+    }
+
+    expect run_command("comment 1 Red --by ann").exit_code == 0
+    rebuild([("a.html", mended_barn)])
+    expect headlines(watcher).size == 2 and watcher.stdout().ends_with("(1 comment)\n")
+  })
+}
+
+test "a build that couldn't be saved is saved once there's room" {
+  with_machine(() => {
+    watcher = watch_first_build()
+    rebuild([("a.html", mended_barn)])
+    set_disk_fault(:full)
+    expect headlines(watcher) == [first_build] and watcher.stderr().contains("can't save")
+    set_disk_fault(:ok)
+    expect headlines(watcher) == [first_build, fixing_build]
+  })
+}
+
+test "the watcher stops if its audit is removed" {
+  with_machine(() => {
+    watcher = watch_first_build()
+    wipe("audit")
+    rebuild([("a.html", mended_barn)])
+    expect watcher.wait_for_exit(5s) == 1
+  })
+}
