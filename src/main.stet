@@ -9,6 +9,14 @@ import ./site { NotReady, Site }
 import ./store { Store }
 import ./watcher
 
+// Whatever is recorded is what the latest read of the site returned.
+claim before Store.record(_, build, _) {
+  last Site.read returned finished and identical(finished, build)
+}
+
+// There's no other way to change the audit.
+claim never uses files except [files.read, Store.record, Store.comment, Store.lock_for_builds]
+
 // Follows a site's accessibility problems from one build to the next.
 data Options {
   audit: cli.File?,  // where the findings are kept (default: audit)

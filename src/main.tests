@@ -1,8 +1,9 @@
 // These tests run the real main on a simulated machine.
+import sim
 import server/scenarios {
-  CommandResult, check_all_or_nothing, check_concurrent, read_file, run_command, write_file,
+  CommandResult, check_all_or_nothing, check_concurrent, read_file, run_command, wait, write_file,
 }
-import ./machine { barn, build_in, mended_barn, rebuild, without_times }
+import ./machine { barn, build_in, mended_barn, rebuild, wipe, without_times }
 
 with scenarios
 
@@ -186,4 +187,55 @@ test "commands that write at the same time lose nothing" (first: Writer, second:
 
 test "whatever fails, a build or a comment is saved whole or not at all" (writer: Writer) {
   with_second_build(() => check_all_or_nothing(writer.arguments, reads: ["list --all"]))
+}
+
+type Disturbance = wiped | half_rebuilt | rebuilt | overwritten | half_overwritten
+
+// The next build mends the other page, so a mixture of the two would fix both findings.
+fn disturb(how: Disturbance) {
+  next: [(Str, Str)] = [("b.html", mended_barn), ("a.html", barn)]
+  if how is :wiped | :half_rebuilt | :rebuilt { wipe("site") }
+  match how {
+    :wiped => {}
+    :half_rebuilt | :half_overwritten => {
+      wait(10ms)
+      write_file("site/b.html", mended_barn)
+    }
+    :rebuilt | :overwritten => build_in("site", next)
+  }
+}
+
+test "wherever a read is interrupted by another build, it records one whole build or nothing" {
+  (how, last_operation) = (each(Disturbance.all), 120)
+  with_tool(() => {
+    audit_build([("a.html", barn), ("b.html", barn)])
+    var outcomes = List<Text>()
+    for operation in 1..=last_operation {
+      audit_build([("a.html", barn), ("b.html", barn)])
+      before = read_file("audit/audit.json")
+      rebuild([("a.html", mended_barn), ("b.html", barn)])
+      (result, disturbed) = sim.pause_at_file_operation(
+        operation,
+        1m,
+        () => run_command("check site"),
+        _ => disturb(how),
+      )
+      if result.exit_code == 3 {
+        expect read_file("audit/audit.json") == before
+        outcomes.push("nothing")
+      } else {
+        expect result.exit_code == 0
+        [_, change] = result.stdout.lines() else panic("expected one change: {result.stdout}")
+        outcomes.push(change.words().list()[..2].join(" "))
+      }
+
+      if disturbed is none { break }
+      expect operation < last_operation  // So no operation is left out.
+    }
+
+    // A build that was finished before the read is audited. One that's replaced after it stands.
+    outcomes.dedup()
+    start = if how is :rebuilt | :overwritten { "fixed #2, " } else { "" }
+    expect outcomes.join(", ") == "{start}nothing, fixed #1"
+  })
 }

@@ -59,6 +59,25 @@ fn Site.marker_in(self, folder: io.Folder) -> Stamp? {
 
 // Returns the finished build that's in the folder, or fails with NotReady.
 pub fn Site.read(self) -> Build {
+  // There were two surveys, which found the same marker and the same pages, none newer than it.
+  claim if succeeds { Site.survey.calls.size == 2 }
+  claim if succeeds {
+    last Site.survey returned second
+      and second.marker == result.marker
+      and every Site.survey returned survey {
+        survey.marker == second.marker and survey.pages == second.pages
+      }
+  }
+
+  claim if succeeds {
+    any Site.survey returned survey {
+      every _, page in survey.pages { page.changed <= result.marker.changed }
+    }
+  }
+
+  // Every page is read between the two.
+  claim before read_pages(_, _) { Site.survey.calls.size == 1 }
+
   marker = @marker() else fail NotReady.no_marker
   @read_between_surveys(marker) catch failure {
     match failure {
