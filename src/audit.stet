@@ -22,6 +22,15 @@ pub type Audit {
   pub readonly builds: List<BuildRecord> = [],
   present_pages: Set<Text> = Set(),  // those that were checked in the latest build
 }
+  // Whatever is done to an audit, each number keeps its page, its check and its comments.
+  claim every method {
+    @findings.size >= (old @findings).size and every index, was in old @findings {
+      @findings[index].page == was.page
+        and @findings[index].place.check == was.place.check
+        and @findings[index].comments.size >= was.comments.size
+        and @findings[index].comments[..was.comments.size] == was.comments
+    }
+  }
 
 pub Audit is Json { is_saved = true }
 
@@ -42,11 +51,18 @@ pub fn Audit.is_present(self, page: Str) -> Bool { @present_pages.has(page) }
 
 // Returns whether this is the latest build's marker. An older one's is a rollback, which counts as
 // another build.
-pub fn Audit.is_current(self, marker: Stamp) -> Bool {
+fn Audit.is_current(self, marker: Stamp) -> Bool {
   @builds.last() is some(latest) and latest.marker == marker
 }
 
 pub fn Audit.record(edit self, build: Build, time: Moment) {
+  // A finding that this build fixes is on one of its pages, where nothing fails that check.
+  claim every index, now in @findings {
+    if now.status is :fixed and (old @findings).get(index)?.status != :fixed {
+      findings.is_present_and_passes(build.pages, now.page, now.place.check)
+    }
+  }
+
   if @is_current(build.marker) { return }
   statuses = @findings.map(finding => finding.status)
   findings.apply_build(edit @findings, build.pages)

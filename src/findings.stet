@@ -41,7 +41,7 @@ pub fn Page.new(take elements: List<Element>) -> Page {
 // A finished build's pages, by their paths in the site.
 pub type Pages = Map<Text, Page>
 
-spec fn is_present_and_passes(pages: Pages, path: Text, check: Check) -> Bool {
+pub spec fn is_present_and_passes(pages: Pages, path: Text, check: Check) -> Bool {
   pages.get(path) is some(page)
     and every element in page.elements { element.place.check != check or element.problem is none }
 }
