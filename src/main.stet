@@ -57,16 +57,12 @@ CommentOptions is cli.Cli { by as "--by NAME" }
 
 const not_ready_code: u8 = 3
 
-fn site_at(folder: cli.File, options: BuildOptions, store: Store) -> Site {
-  if io.is_within(store.folder, folder.path()) {
-    fail error.other("the audit can't be kept inside the site, where a rebuild would wipe it")
-  }
-
+fn site_at(folder: cli.File, options: BuildOptions) -> Site {
   Site { folder: folder.path(), marker_name: options.marker, settle: options.settle }
 }
 
 fn check(site: Site, store: Store) -> u8 {
-  _lock = store.lock_for_builds()
+  _lock = store.lock_for_builds(site.folder)
   build = site.read() catch NotReady(reason) {
     return io.report(not_ready_code, "findings: no finished build: {site.explain(reason)}")
   }
@@ -103,8 +99,8 @@ fn print_report(audit: Audit, build: Int?) {
 
 fn run(command: Command, store: Store) -> u8 {
   match command {
-    :watch(folder, options) => watcher.run(site_at(folder, options, store), store)
-    :check(folder, options) => return check(site_at(folder, options, store), store)
+    :watch(folder, options) => watcher.run(site_at(folder, options), store)
+    :check(folder, options) => return check(site_at(folder, options), store)
     :list(options) => io.write_stdout(report.list(load(store), options.all))
     :show(number) => io.write_stdout(report.details(load(store), number))
     :comment(number, text, options) => add_comment(store, number, text, options.by)

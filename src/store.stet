@@ -18,8 +18,14 @@ fn Store.file(self) -> Path { "{@folder}/audit.json" }
 
 // Only the holder of this lock may record builds. Otherwise a slow reader could record an old
 // build on top of a newer one. Comments don't need it.
-pub fn Store.lock_for_builds(self) -> io.Lock {
+pub fn Store.lock_for_builds(self, site_folder: Path) -> io.Lock {
   io.make_folders(@folder)
+
+  // Both have to exist first, or is_within would look above them, which the limits don't allow.
+  if io.exists(site_folder) and io.is_within(@folder, site_folder) {
+    fail error.other("the audit can't be kept inside the site, where a rebuild would wipe it")
+  }
+
   io.lock("{@folder}/", 0s) catch io.Error { reason: :busy, .. } {
     fail error.other("another watch or check is using {@folder.display()}")
   }

@@ -19,7 +19,7 @@ type Watcher {
 }
 
 pub fn run(site: Site, store: Store) {
-  _lock = store.lock_for_builds()
+  _lock = store.lock_for_builds(site.folder)
   var watcher = Watcher { site, store, audited: store.load().builds.last()?.marker }
   var attachment = Attachment(site.folder)
   Log.line("watching {site.folder.display()}")
