@@ -124,6 +124,8 @@ fn is_page(path: Str) -> Bool {
   name.ends_with(".html") or name.ends_with(".htm")
 }
 
+fn has_extension(path: Str) -> Bool { path.cut_last('.').1 is some(end) and not end.contains("/") }
+
 fn Site.survey(self, folder: io.Folder) -> Survey {
   var survey = Survey { marker: @marker_in(folder) else fail Changed {} }
   entries = folder.walk(enter: _ => true, on_failure: (path, error) => {
@@ -132,6 +134,11 @@ fn Site.survey(self, folder: io.Folder) -> Survey {
   })
 
   for entry in entries {
+    // A link with no extension probably leads to a folder, whose pages mustn't be missed silently.
+    if entry.stat.kind is :link and not has_extension(entry.name) {
+      survey.skipped.push(Skipped { path: entry.name, reason: "links aren't followed" })
+    }
+
     if not is_page(entry.name) or entry.stat.kind is :folder { continue }
     file = file_details.metadata_in(folder, entry.name) else fail Changed {}
     if file.kind is :file {

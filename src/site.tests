@@ -97,6 +97,13 @@ test "a page that's empty, linked or unreadable is skipped" {
     == ["empty.html", "link.html", "private", "secret.html"]
 }
 
+test "a link to a folder is reported, and one to a picture isn't" {
+  build_in("site")
+  file_details.make_symlink("blog", "site/news")
+  file_details.make_symlink("logo.svg", "site/icon.svg")
+  expect site().read().skipped == [Skipped { path: "news", reason: "links aren't followed" }]
+}
+
 test "a page is read in its own encoding" {
   write("site/a.html", concat(["<meta charset=latin1><h1>Caf", [0xe9]]))
   write("site/done", "")
