@@ -17,3 +17,36 @@
 4. A finding keeps its number and its comments for good, and no number is used twice.
 5. Every problem in a finished build has an open finding of its own.
 6. However the output folder is wiped or replaced, the build that stays there is audited, once.
+
+## Other rules that a user would notice
+Builds
+- A page is a regular file whose name ends in .html or .htm, in any case. Links inside the site
+  aren't followed, though the site's own path may be one.
+- A page that's empty, unreadable or not a regular file is skipped, and so is an unreadable folder.
+- A build isn't finished while a page or the marker is open for writing, where Linux can tell.
+- If a page has changed since the marker, the build waits for the marker to be written again. That
+  goes by the inode's change time, so it includes a `chmod`, a new or removed hard link, and a
+  `cp -r` or `rsync` that copies the marker before the pages.
+- Writing the marker again makes another build, and so does moving an older folder back.
+- Builds that come and go faster than they can be read aren't audited.
+- One audit has one `watch` or `check` at a time, and can't be kept inside the site.
+- The watcher retries when it can't read the site or save, and stops if its audit is damaged or
+  the audit's folder is removed.
+
+Checks
+- They read the HTML as written, without scripts or styles. Hidden elements are checked, since a
+  script may show them, but the contents of a `<template>` aren't.
+- An image is an `<img>`, an image button, a linked `<area>` or anything with `role="img"`. It needs
+  `alt`, `aria-label`, `aria-labelledby`, `title` or an SVG's `<title>`. One that isn't a control may
+  instead be marked as decoration, by `alt=""`, its role or its own `aria-hidden`.
+- A field is a `<select>`, a `<textarea>` or an `<input>` that's neither hidden nor a button. It needs
+  a `<label>` with words, `aria-label`, `aria-labelledby` or `title`. A placeholder isn't a label.
+- A heading may be at most one level deeper than the one before it. A page's first may be any level.
+
+Findings
+- A finding belongs to its page's path. If a page is renamed, its old findings are absent and its
+  problems get new numbers.
+- An element keeps its finding if its file, name or heading text is the same and some of its
+  surroundings are, or if that has changed but the text on both sides hasn't. Where that fits several
+  elements, or none, the problem gets a new number. Identical elements go by their order.
+- An old build's report shows each finding as it was last seen, and not with the line it had then.
