@@ -63,6 +63,16 @@ pub fn Audit.record(edit self, build: Build, time: Moment) {
     }
   }
 
+  // Unless the build is already recorded, it fixes every such finding.
+  claim (old self).is_current(build.marker) or every index, was in old @findings {
+    if findings.is_present_and_passes(build.pages, was.page, was.place.check) {
+      @findings[index].status is :fixed
+    }
+  }
+
+  // A page that's absent changes none of its findings.
+  claim every index, was in old @findings { build.pages.has(was.page) or @findings[index] == was }
+
   if @is_current(build.marker) { return }
   statuses = @findings.map(finding => finding.status)
   findings.apply_build(edit @findings, build.pages)
