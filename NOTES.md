@@ -28,6 +28,8 @@ Builds
   goes by the inode's change time, so it includes a `chmod`, a new or removed hard link, and a
   `cp -r` or `rsync` that copies the marker before the pages.
 - Writing the marker again makes another build, and so does moving an older folder back.
+- Pages that were removed after the marker, but before the read began, are reported as absent. So
+  a slow wipe should remove the marker first.
 - Builds that come and go faster than they can be read aren't audited.
 - One audit has one `watch` or `check` at a time, and can't be kept inside the site.
 - The watcher retries when it can't read the site or save, and stops if its audit is damaged or
