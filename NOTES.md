@@ -27,9 +27,13 @@ Builds
 - If a page has changed since the marker, the build waits for the marker to be written again. That
   goes by the inode's change time, so it includes a `chmod`, a new or removed hard link, and a
   `cp -r` or `rsync` that copies the marker before the pages.
+- It also waits if a folder that holds pages may have been moved in since the marker, which is when
+  both that folder and its parent have changed. Other files may come and go in one of the two, but
+  not in both. Moving the whole site changes its top folder, and so can creating the marker.
+- A change within the same tick of the disk's clock as the marker counts as before it.
 - Writing the marker again makes another build, and so does moving an older folder back.
-- Pages that were removed after the marker, but before the read began, are reported as absent. So
-  a slow wipe should remove the marker first.
+- Pages that were removed after the marker, but before the read began, are reported as absent,
+  unless that makes a folder look moved. So a slow wipe should remove the marker first.
 - Builds that come and go faster than they can be read aren't audited.
 - One audit has one `watch` or `check` at a time, and can't be kept inside the site.
 - The watcher retries when it can't read the site or save, and stops if its audit is damaged or

@@ -103,7 +103,8 @@ fn Site.read_between_surveys(self, marker: Stamp) -> Build {
 
   if tasks.sleep(@settle) is not :woke { fail folder.error("", :canceled) }
   build = read_pages(folder, first)
-  if @survey(io.Folder.open_to_read(@folder)) != first { fail Changed {} }
+  second = @survey(io.Folder.open_to_read(@folder))
+  if not second.agrees_with(first) or not second.ends_with_marker() { fail Changed {} }
   build
 }
 
@@ -112,11 +113,36 @@ fn is_gone(error: io.Error) -> Bool {
   error.reason is :missing | :not_folder | :is_folder | :not_file | :link | :changed
 }
 
-data Survey { marker: Stamp, pages: Map<Text, Stamp> = Map(), skipped: List<Skipped> = [] }
+data Survey {
+  marker: Stamp,
+  pages: Map<Text, Stamp> = Map(),
+  // When each folder that holds a page, at any depth, last changed. The site's own folder is "".
+  folders: Map<Text, FileTime> = Map(),
+  skipped: List<Skipped> = [],
+}
 
 // A build that writes over the last one leaves the old marker in place meanwhile.
 fn Survey.ends_with_marker(self) -> Bool {
   @pages.all((_, page) => page.changed <= @marker.changed)
+    and not @folders.any((path, _) => @may_have_moved(path))
+}
+
+// Moving a folder leaves its pages' times alone, but changes its own and its new parent's. One of
+// the two alone only means that some other file came or went. The site's own folder may move, since
+// it takes the marker along.
+fn Survey.may_have_moved(self, folder: Str) -> Bool {
+  not folder.is_empty()
+    and @folders[folder] > @marker.changed
+    and @folders[parent_of(folder)] > @marker.changed
+}
+
+// The folders' times are left out, because other files may come and go.
+fn Survey.agrees_with(self, other: Survey) -> Bool {
+  @marker == other.marker and @pages == other.pages and @skipped == other.skipped
+}
+
+fn parent_of(path: Str) -> Str {
+  if path.cut_last('/') is (parent, some(_)) { parent } else { "" }
 }
 
 fn is_page(path: Str) -> Bool {
@@ -148,7 +174,22 @@ fn Site.survey(self, folder: io.Folder) -> Survey {
     }
   }
 
+  // The folders come last, so that one that was moved in before its pages were seen is noticed.
+  survey.folders = survey_folders(folder, survey.pages.keys())
   survey
+}
+
+fn survey_folders(site: io.Folder, pages: [Text]) -> Map<Text, FileTime> {
+  var folders = Map<Text, FileTime>()
+  for page in pages {
+    var path = parent_of(page)
+    while not folders.has(path) {
+      folders[path] = (file_details.metadata_in(site, path) else fail Changed {}).changed
+      path = parent_of(path)
+    }
+  }
+
+  folders
 }
 
 fn read_pages(folder: io.Folder, survey: Survey) -> Build {

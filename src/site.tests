@@ -52,6 +52,30 @@ test "the last build's marker doesn't vouch for a newer page" {
   expect site().read().pages.size == 2
 }
 
+fn path_of(text: Str) -> Path {
+  here: Path = "."
+  here.inside(text) else panic("the path leaves the working folder")
+}
+
+fn rename(from: Path, to: Path) {
+  Fs.time += 1_000_000
+  io.rename(from, to)
+}
+
+test "the marker doesn't vouch for an older page in a folder that was moved in after it" {
+  write("staging/2027/a.html", "<img>")
+  build_in("site")
+  folder = each("blog", "news", "blog/drafts")
+  io.remove_tree("site/blog/POST.HTM")
+  rename("staging", path_of("site/{folder}"))
+
+  // This makes the folder look as if only its contents had changed.
+  if each(false, true) { write("site/{folder}/feed.xml", "") }
+  expect site().read() fails NotReady.altered(_)
+  write("site/done", "")
+  expect site().read().pages.has("{folder}/2027/a.html")
+}
+
 test "a build that still has a page or its marker open isn't finished" {
   build_in("site")
   name = each("index.html", "done")
@@ -78,9 +102,26 @@ test "a page that's added, removed or rewritten during the read spoils the build
   }) fails NotReady.altered(_)
 }
 
-test "other files may come and go" {
+test "a folder that's moved away and back during the read spoils the build" {
   build_in("site")
-  expect read_while(() => write("site/sitemap.xml", "")).pages.size == 2
+  expect read_while(() => {
+    rename("site/blog", "aside")
+    rename("aside", "site/blog")
+  }) fails NotReady.altered(_)
+}
+
+test "other files may come and go" {
+  write("site/blog/2027/a.html", "<img>")
+  build_in("site")
+  path = each("site/sitemap.xml", "site/blog/2027/feed.xml", "site/pictures/barn.jpg")
+  expect read_while(() => write(path, "")).pages.size == 3
+  expect site().read().pages.size == 3
+}
+
+test "a whole site may be moved into place after its marker" {
+  build_in("next")
+  rename("next", "site")
+  expect site().read().pages.size == 2
 }
 
 test "a page that's empty, linked or unreadable is skipped" {
@@ -108,4 +149,65 @@ test "a page is read in its own encoding" {
   write("site/a.html", concat(["<meta charset=latin1><h1>Caf", [0xe9]]))
   write("site/done", "")
   expect site().read().pages["a.html"].elements[0].place.subject == "Café"
+}
+
+table Subfolder | path: Str {
+  blog          | "site/blog"
+  year          | "site/blog/2027"
+  news          | "site/news"
+  staging       | "staging"
+  staged_year   | "staging/2027"
+}
+
+type Step =
+  | write_page(Subfolder)
+  | write_feed(Subfolder)
+  | remove(Subfolder)
+  | replace(Subfolder, by: Subfolder)
+  | write_marker
+
+type Steps = List<Step> where it.size <= 12
+
+// No two pages are alike, since each has `serial` for its picture.
+fn Step.perform(self, serial: Int) {
+  match self {
+    :write_page(folder) => write("{folder.path}/a.html", "<img src={serial}>")
+    :write_feed(folder) => write("{folder.path}/feed.xml", "")
+    :remove(folder) => io.remove_tree(path_of(folder.path))
+    :replace(to, from) => {
+      is_nested = to.path.starts_with(from.path) or from.path.starts_with(to.path)
+      if is_nested or not io.exists(path_of(from.path)) { return }
+      io.make_folders(path_of(to.path))
+      io.remove_tree(path_of(to.path))
+      rename(path_of(from.path), path_of(to.path))
+    }
+    :write_marker => write("site/done", "")
+  }
+}
+
+fn pages_on_disk() -> Map<Text, Text> {
+  Map.of_pairs(Fs.files.filter_map((path, contents) => {
+    if not path.ends_with(".html") { return none }
+    (copy try path.strip_prefix("site/"), contents.utf8_lossy())
+  }))
+}
+
+test "whatever is moved or written, a page that's read was at its path when the marker was" (
+  steps: Steps,
+) {
+  start: List<Step> = [:write_page(:blog), :write_page(:staging), :write_page(:staged_year)]
+  var vouched = Map<Text, Text>()
+  for serial, step in start + [Step.write_marker] + steps {
+    step.perform(serial)
+    if step is :write_marker { vouched = pages_on_disk() }
+    build = site().read() catch NotReady(_) {
+      expect step is not :write_marker
+      continue
+    }
+
+    expect build.pages.keys().sorted() == pages_on_disk().keys().sorted()
+    for path, page in build.pages {
+      expect vouched.get(path) == "<img src={page.elements[0].place.subject}>"
+    }
+  }
 }

@@ -17,6 +17,30 @@ grep -qF "skipped     pipe.html: it isn't a regular file" out
 "$PROGRAM" check site --audit clients/farm/audit > out
 test -e clients/farm/audit/audit.json
 
+# The marker never vouched for the page in a folder that's moved in after it.
+mkdir site/blog staging
+echo '<p>Cow <img src=cow.jpg>' > site/blog/a.html
+touch site/.build-complete
+"$PROGRAM" check site > out
+cp audit/audit.json before
+echo '<p>Cow' > staging/a.html
+touch site/.build-complete
+sleep 0.1
+rm -r site/blog
+mv staging site/blog
+status=0
+"$PROGRAM" check site || status=$?
+test $status = 3
+cmp before audit/audit.json
+
+# A marker that's written after the move does, and a feed that's added later makes no difference.
+sleep 0.1
+touch site/.build-complete
+sleep 0.1
+touch site/blog/feed.xml
+"$PROGRAM" check site > out
+grep -qF 'fixed       #2 blog/a.html:1' out
+
 ln -s site alias
 if "$PROGRAM" check site --audit alias/audit 2> err; then exit 1; fi
 grep -q "can't be kept inside the site" err
