@@ -23,6 +23,7 @@ table Likeness      | subject: Bool | parents: Bool | title: Bool | before: Bool
   renamed           | false         | true          | true        | true         | true
   renamed_rewrapped | false         | false         | true        | true         | true
   renamed_retitled  | false         | true          | false       | true         | true
+  renamed_moved     | false         | false         | false       | true         | true
 }
 
 // Returns a place with only the parts that count, or none if those say too little.
@@ -38,6 +39,8 @@ fn Likeness.key(self, place: Place) -> Place? {
     twin: if @subject { place.twin } else { 0 },
   }
 
+  // With nothing else to go by, a text on just one side, such as "Edit", is too little.
+  if self is :renamed_moved and (key.before.is_empty() or key.after.is_empty()) { return none }
   has_text = not (key.title.is_empty() and key.before.is_empty() and key.after.is_empty())
   if has_text or (@subject and @parents) { key } else { none }
 }

@@ -34,6 +34,12 @@ test "one thing in common is enough, but none isn't" {
   expect follow(story, story.replace("main", "div").replace("Our", "The")) == "?b"
 }
 
+test "the text on both sides is enough, but on one side it isn't" {
+  moved = story.replace("barn.jpg", "shed.jpg").replace("main", "div").replace("Farm", "Ranch")
+  expect follow(story, moved) == "ab"
+  expect follow("<li>Ann<a><img src=a>Edit</a>", "<article>Bo<a><img src=b>Edit</a>") == "?"
+}
+
 test "another element in other surroundings is new" {
   expect follow(story, story.replace("barn", "cow")) == "a?"
   expect follow("<header>Hi<img src=logo></header>", "<footer>Bye<img src=logo></footer>") == "?"
