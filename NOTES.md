@@ -53,6 +53,9 @@ Findings
 - A finding belongs to its page's path. If a page is renamed, its old findings are absent and its
   problems get new numbers.
 - An element keeps its finding if its file, name or heading text is the same and some of its
-  surroundings are, or if that has changed but the text on both sides hasn't. Where that fits several
-  elements, or none, the problem gets a new number. Identical elements go by their order.
+  surroundings are, or if that has changed but the text on both sides hasn't. The closest likeness wins,
+  and a name counts for more than surroundings. Where it fits several elements, or there's none, the
+  problem gets a new number. Identical elements go by their order.
+- A problem that comes back is compared with its element as it last failed, and as it was in the
+  first build that mended it. Later edits to a mended element aren't followed.
 - An old build's report shows each finding as it was last seen, and not with the line it had then.

@@ -12,6 +12,7 @@ pub data Comment { author: Text, time: Moment, text: Text }
 pub data Finding {
   page: Text,
   place: Place,
+  failed_place: Place? = none,  // where it last failed, if a fix has since changed `place`
   line: Int,
   problem: Text,
   status: Status = :open,
@@ -97,10 +98,7 @@ fn locate(findings: [Finding], pages: Pages) -> (List<Size?>, List<(Text, Elemen
   for path, page in pages {
     indexes = by_page.get(path) else []
     owners = matching.recognize(
-      indexes.map(index => Earlier {
-        place: findings[index].place,
-        is_open: findings[index].status is :open,
-      }),
+      indexes.map(index => findings[index].as_earlier()),
       page.elements.map(element => copy element.place),
     )
 
@@ -116,6 +114,10 @@ fn locate(findings: [Finding], pages: Pages) -> (List<Size?>, List<(Text, Elemen
   (sightings, unknown)
 }
 
+fn Finding.as_earlier(self) -> Earlier {
+  Earlier { seen: @place, failed: @failed_place else @place, is_open: @status is :open }
+}
+
 // `sighting` is the index of this finding's element in its page, if it's still there.
 fn Finding.update(edit self, page: Page, sighting: Size?) {
   require if sighting is some(at) { page.elements[at].place.check == @place.check }
@@ -124,12 +126,15 @@ fn Finding.update(edit self, page: Page, sighting: Size?) {
     element = page.elements[at]
     if element.problem is some(problem) {
       (@status, @place, @line, @problem) = (:open, element.place, element.line, problem)
+      @failed_place = none
       return
     }
 
     // An open finding follows its element into the fix, so that it's known if the problem returns.
     // The others mustn't, or each rebuild of the same page could attach them to something else.
-    if @status is :open { @place = element.place }
+    if @status is :open and element.place != @place {
+      @failed_place = replace(edit @place, element.place)
+    }
   }
 
   if not page.failed_checks.has(@place.check) {

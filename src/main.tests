@@ -127,6 +127,48 @@ test "a number and its comments carry over a move, an absence, a fix and a retur
   })
 }
 
+test "where a problem last failed is remembered from one run to the next" {
+  with_tool(() => {
+    failing = "<h1>News</h1><form><p>Join us</p><input name=email><p>No spam</p></form>"
+    mended = failing.replace("<input name=email>", "<label>Email <input name=email></label>")
+    for source in [failing, mended, failing.replace("News", "Updates")] {
+      audit_build([("a.html", source)])
+    }
+
+    expect output_of("report") == """
+      Build 3, 1 page: 0 new, 1 returned, 0 fixed
+        returned    #1 a.html:1 field "email" has no label
+
+      """
+  })
+}
+
+// The first release wrote this, before a finding had a `failed_place`.
+const first_layout = """
+  \{"findings":[\{"page":"a.html","place":\{"check":"image_description","subject":"barn.jpg",
+  "parents":"p","title":"","before":"Barn","after":"","slot":0,"twin":0},"line":1,
+  "problem":"has no description","status":"fixed",
+  "comments":[\{"author":"ann","time":"2027-01-07T11:01:52.159877Z","text":"Red"}]}],
+  "builds":[\{"time":"2027-01-07T11:01:52.152507Z",
+  "marker":\{"inode":9978282,"size":0,"changed":"1799319711943181730"},
+  "page_count":1,"skipped":[],"changes":[\{"number":1,"kind":"new"}]},
+  \{"time":"2027-01-07T11:01:52.468668Z",
+  "marker":\{"inode":9978282,"size":0,"changed":"1799319712263181749"},
+  "page_count":1,"skipped":[],"changes":[\{"number":1,"kind":"fixed"}]}],"present_pages":["a.html"]}
+  """
+
+test "an audit that the first release saved carries on" {
+  with_tool(() => {
+    write_file("audit/audit.json", first_layout)
+    rebuild([("a.html", barn)])
+    expect output_of("check site") == """
+      Build 3, 1 page: 0 new, 1 returned, 0 fixed
+        returned    #1 a.html:1 image "barn.jpg" has no description (1 comment)
+
+      """
+  })
+}
+
 test "the list tells fixed findings from absent ones" {
   with_tool(() => {
     audit_build([("a.html", "{barn}<input name=a><input name=b>"), ("b.html", barn)])

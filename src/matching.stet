@@ -4,8 +4,15 @@
 // two candidates. A new number is a nuisance, but a comment on the wrong element misleads.
 import ./places { Place }
 
-// Where a finding's element was last seen.
-pub data Earlier { place: read Place, is_open: Bool }
+// Where a finding's element was last seen, and where it last failed. They differ after a fix that
+// changed its surroundings, and the problem may come back in either place.
+pub data Earlier { seen: read Place, failed: read Place, is_open: Bool }
+
+type Sighting = seen | failed
+
+fn Earlier.place(self, sighting: Sighting) -> read Place {
+  if sighting is :seen { @seen } else { @failed }
+}
 
 // The parts of two places that have to be equal.
 table Likeness      | subject: Bool | parents: Bool | title: Bool | before: Bool | after: Bool {
@@ -45,6 +52,12 @@ fn Likeness.key(self, place: Place) -> Place? {
   if has_text or (@subject and @parents) { key } else { none }
 }
 
+// A finding's two places may each fit an element. One that's between the texts where it failed is
+// probably the fix undone. On less than that, the mended element is likelier to be still there.
+fn Likeness.sightings(self) -> [Sighting; 2] {
+  if @before and @after { [:failed, :seen] } else { [:seen, :failed] }
+}
+
 // Returns, for each place in `now`, the index in `earlier` of its finding if it has one. No finding
 // is given to two places.
 pub fn recognize(earlier: [Earlier], now: [Place]) -> List<Size?> {
@@ -56,16 +69,18 @@ pub fn recognize(earlier: [Earlier], now: [Place]) -> List<Size?> {
     // Elements that are taken still count. A key that fits several says nothing about any of them,
     // as when every row of a table has the same icon.
     elements = group(List.filled_by(now.size, at => Size(at)), at => likeness.key(now[at]))
-    var found = Set<Size>()
-    for key, findings in group(waiting, index => likeness.key(earlier[index].place)) {
-      [at] = (elements.get(key) else continue) else continue
-      if owners[at] is not none { continue }
-      owner = sole_candidate(findings, earlier) else continue
-      owners[at] = owner
-      found.add(owner)
-    }
+    for sighting in likeness.sightings() {
+      var found = Set<Size>()
+      for key, findings in group(waiting, index => likeness.key(earlier[index].place(sighting))) {
+        [at] = (elements.get(key) else continue) else continue
+        if owners[at] is not none { continue }
+        owner = sole_candidate(findings, earlier) else continue
+        owners[at] = owner
+        found.add(owner)
+      }
 
-    waiting.retain(index => not found.has(index))
+      waiting.retain(index => not found.has(index))
+    }
   }
 
   owners

@@ -2,11 +2,13 @@ fn places_in(source: Str) -> List<Place> {
   places.inspect(source).map(element => copy element.place)
 }
 
+fn open_at(place: Place) -> Earlier { Earlier { seen: place, failed: place, is_open: true } }
+
 // Takes each element of the first page as an open finding, and names them a, b, c and so on.
 // Returns the second page's elements by those names, with ? for one that's new.
 fn follow(first: Str, second: Str) -> Text {
   known = places_in(first)
-  earlier = known.map(place => Earlier { place, is_open: true })
+  earlier = known.map(place => open_at(place))
   recognize(earlier, places_in(second))
     .map(owner => if owner is some(index) { "{Char(u8('a' + index))}" } else { "?" })
     .join("")
@@ -66,11 +68,22 @@ test "an open finding is preferred to one that had gone, and two open ones are l
   known = places_in("<p>Ann<img src=x><p>Bo<img src=x>")
   is_first_open = each(false, true)
   earlier = [
-    Earlier { place: known[0], is_open: is_first_open },
-    Earlier { place: known[1], is_open: true },
+    Earlier { seen: known[0], failed: known[0], is_open: is_first_open },
+    open_at(known[1]),
   ]
   expected: Size? = if is_first_open { none } else { 1 }
   expect recognize(earlier, places_in("<p>Cy<img src=x>")) == [expected]
+}
+
+test "if a finding's two places fit two elements, the one where it failed has to have its texts" {
+  failing = "<form>Join us <input name=a> No spam</form>"
+  mended = "<form><label>Email <input name=a></label></form>"
+  (failed, seen) = (places_in(failing)[0], places_in(mended)[0])
+  earlier = [Earlier { seen, failed, is_open: false }]
+  expect recognize(earlier, places_in(mended + failing)) == [none, 0]
+
+  reworded = mended.replace("Email", "Address") + "<form>Sign in <input name=a> Welcome</form>"
+  expect recognize(earlier, places_in(reworded)) == [0, none]
 }
 
 type Person = ann | bo | cy | di | ed
@@ -94,8 +107,7 @@ test "however rows are added, removed and reordered, each keeps its own finding"
 ) {
   (were, are) = (Set.of(first).keys(), Set.of(second).keys())
   known = places_in(roster(layout, were))
-  owners =
-    recognize(known.map(place => Earlier { place, is_open: true }), places_in(roster(layout, are)))
+  owners = recognize(known.map(place => open_at(place)), places_in(roster(layout, are)))
 
   // A list's only row can't be told from the same row with its name corrected.
   if were.size == 1 and are.size == 1 {

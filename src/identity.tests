@@ -1,0 +1,102 @@
+// These tests know which element is which, and follow each through fixes, edits and returns.
+import system { FileTime }
+import ./audit { Audit }
+import ./findings { Page, Pages }
+import ./places
+import ./site { Build, Stamp }
+
+// A wrapper brings words of its own, so that fix changes an element's parents and its texts.
+table Kind | failing: Str        | described: Str              | wrapped: Str {
+  image    | "<img src=NAME>"    | "<img src=NAME alt=A>"      | "<a><img src=NAME alt=A>More</a>"
+  field    | "<input name=NAME>" | "<input name=NAME title=A>" | "<label>Email <input name=NAME></label>"
+  heading  | "<h4>NAME</h4>"     | "<h3>NAME</h3>"             | "<header><h3>NAME</h3>Today</header>"
+}
+
+type State = failing | described | wrapped | removed
+type Part = name | parents | title | before | after
+
+// One element and its section. Each part is known by how often it has been edited.
+data Section {
+  owner: Text,
+  name: Text,
+  kind: Kind,
+  state: State = :failing,
+  edits: List<Part> = [],
+}
+
+fn Section.version(self, part: Part) -> Int { @edits.count(edited => edited == part) }
+
+fn Section.markup(self) -> Text {
+  element = match @state {
+    :failing => @kind.failing
+    :described => @kind.described
+    :wrapped => @kind.wrapped
+    :removed => ""
+  }
+
+  "<h2>Title {@owner} {@version(:title)}</h2><div id=box{@version(:parents)}>"
+    + "<p>Before {@owner} {@version(:before)}</p>"
+    + element.replace("NAME", "{@name}{@version(:name)}")
+    + "<p>After {@owner} {@version(:after)}</p></div>"
+}
+
+// This is the rule in NOTES.md.
+fn Section.is_recognizable_from(self, earlier: Section) -> Bool {
+  kept = Part.all.filter(part => @version(part) == earlier.version(part))
+  if kept.has(:name) { kept.size > 1 } else { kept.has(:before) and kept.has(:after) }
+}
+
+// Records a build with one page. Each section has its own line, so a finding's line says whose it
+// is.
+fn record(edit audit: Audit, sections: [Section]) {
+  source = sections.map(section => section.markup()).join("\n")
+  marker = Stamp { inode: 1, size: 0, changed: FileTime.from_seconds(audit.builds.size) }
+  pages: Pages = Map.of_pairs([("a", Page(places.inspect(source)))])
+  audit.record(Build { marker, pages, skipped: [] }, Moment.epoch())
+}
+
+fn numbers_on_line(audit: Audit, line: Int) -> List<Int> {
+  List.filled_by(audit.findings.size, index => index + 1).filter(number => {
+    audit.findings[number - 1].status is :open and audit.findings[number - 1].line == line
+  })
+}
+
+type Owner = ann | bo | cy
+
+// What the developers do before one build.
+data Round { owner: Owner, state: State, edits: List<Part>, moves_first_to_end: Bool }
+
+test "through any fixes, edits and returns, a number stays with its element" (
+  kinds: [Kind; 3],
+  rounds: List<Round>,
+) {
+  var sections = Owner.all.map(owner => {
+    Section { owner: owner.name, name: owner.name, kind: kinds[Int(owner)] }
+  })
+
+  var audit = Audit(), owners = Map<Int, Text>(), last_failures = Map<Text, (Int, Section)>()
+  start = Round { owner: :ann, state: :failing, edits: [], moves_first_to_end: false }
+  for round in [start] + rounds {
+    for edit section in sections {
+      if section.owner != round.owner.name { continue }
+      section.state = round.state
+      section.edits.extend(round.edits)
+    }
+
+    if round.moves_first_to_end { sections = sections[1..] + sections[..1] }
+    record(edit audit, sections)
+    for at, section in sections {
+      numbers = numbers_on_line(audit, at + 1)
+      expect numbers.size == if section.state is :failing { 1 } else { 0 }
+      [number] = numbers else continue
+
+      // A number never passes to another element, where its comments would mislead.
+      expect owners.get_or_insert(number, section.owner) == section.owner
+      if last_failures.get(section.owner) is some((had, earlier)) {
+        if section.is_recognizable_from(earlier) { expect number == had }
+      }
+
+      last_failures[section.owner] = (number, section)
+    }
+  }
+}
