@@ -100,3 +100,25 @@ test "through any fixes, edits and returns, a number stays with its element" (
     }
   }
 }
+
+test "an element keeps its number beside a namesake, which gets its own" {
+  (kind, fix) = (each(Kind.all), each(State.described, State.wrapped))
+  namesake_state = each(State.failing, State.described, State.wrapped)
+
+  // A new name would look just like the element moving to where its namesake is.
+  part = each(Part.parents, Part.title, Part.before, Part.after)
+  var sections = [
+    Section { owner: "ann", name: "email", kind },
+    Section { owner: "bo", name: "email", kind, state: namesake_state },
+  ]
+
+  var audit = Audit()
+  record(edit audit, sections)
+  sections[0].state = fix
+  record(edit audit, sections)
+  sections[0].edits.push(part)
+  record(edit audit, sections)
+  (sections[0].state, sections[1].state) = (:failing, :failing)
+  record(edit audit, sections)
+  expect numbers_on_line(audit, 1) == [1] and numbers_on_line(audit, 2) == [2]
+}

@@ -14,7 +14,8 @@ fn Earlier.place(self, sighting: Sighting) -> read Place {
   if sighting is :seen { @seen } else { @failed }
 }
 
-// The parts of two places that have to be equal.
+// The parts of two places that have to be equal. Parents alone say less than any text does, since
+// every form or list on a page may have the same ones.
 table Likeness      | subject: Bool | parents: Bool | title: Bool | before: Bool | after: Bool {
   exact             | true          | true          | true        | true         | true
   rewrapped         | true          | false         | true        | true         | true
@@ -23,10 +24,10 @@ table Likeness      | subject: Bool | parents: Bool | title: Bool | before: Bool
   new_text_before   | true          | true          | false       | false        | true
   new_text_after    | true          | true          | false       | true         | false
   moved_in_section  | true          | true          | true        | false        | false
-  same_parents      | true          | true          | false       | false        | false
   same_text_after   | true          | false         | false       | false        | true
   same_text_before  | true          | false         | false       | true         | false
   same_section      | true          | false         | true        | false        | false
+  same_parents      | true          | true          | false       | false        | false
   renamed           | false         | true          | true        | true         | true
   renamed_rewrapped | false         | false         | true        | true         | true
   renamed_retitled  | false         | true          | false       | true         | true
