@@ -1,4 +1,6 @@
 // The findings, and how a finished build changes them.
+part locating
+
 import ./checks { Check }
 import ./matching { Earlier }
 import ./places { Element, Place }
@@ -47,6 +49,44 @@ pub spec fn is_present_and_passes(pages: Pages, path: Text, check: Check) -> Boo
     and every element in page.elements { element.place.check != check or element.problem is none }
 }
 
+pub spec fn is_open_for(finding: Finding, element: Element) -> Bool {
+  finding.status is :open
+    and finding.place == element.place
+    and finding.line == element.line
+    and element.problem == finding.problem
+}
+
+// On the build's pages, the problems and the open findings pair off one to one. `positions` has the
+// index in its page of each finding's element.
+pub spec fn pair_off(findings: [Finding], pages: Pages, positions: [Size?]) -> Bool {
+  positions.size == findings.size
+    and (every index, finding in findings {
+      if finding.status is :open and pages.get(finding.page) is some(page) {
+        positions[index] is some(at)
+          and at < page.elements.size
+          and is_open_for(finding, page.elements[at])
+      }
+    })
+    and (every path, page in pages {
+      every at, element in page.elements {
+        element.problem is none or any index, finding in findings {
+          finding.page == path and positions[index] == at and is_open_for(finding, element)
+        }
+      }
+    })
+    and shares_no_element(findings, positions)
+}
+
+pub spec fn shares_no_element(findings: [Finding], positions: [Size?]) -> Bool {
+  positions.size == findings.size and every index in 0..findings.size {
+    every other in 0..index {
+      positions[index] is none
+        or positions[other] != positions[index]
+        or findings[other].page != findings[index].page
+    }
+  }
+}
+
 // Updates the findings of each page in the build, and adds one for each new problem. Findings are
 // never removed or reordered, since a finding's number is its index plus one.
 pub fn apply_build(edit findings: List<Finding>, pages: Pages) {
@@ -76,46 +116,45 @@ pub fn apply_build(edit findings: List<Finding>, pages: Pages) {
     if is_present_and_passes(pages, was.page, was.place.check) { findings[index].status is :fixed }
   }
 
+  // Every problem has an open finding of its own, and no other finding on these pages is open.
+  claim any positions: List<Size?> { pair_off(findings, pages, positions) }
+
   (sightings, unknown) = locate(findings, pages)
   for index in 0..findings.size {
+    invariant every done in 0..index { follows_sighting(findings[done], pages, sightings[done]) }
+
     page = pages.get(findings[index].page) else continue
     findings[index].update(page, sightings[index])
   }
 
-  for (path, element) in unknown {
-    problem = element.problem else continue
-    findings.push(Finding { page: path, place: element.place, line: element.line, problem })
-  }
-}
+  findings.append(unknown.map(spot => Finding.of(spot.path, pages[spot.path].elements[spot.at])))
 
-// Returns the index in its page of each finding's element, and the failing elements that have no
-// finding. Nothing here can mark a finding fixed, however wrong a match is.
-fn locate(findings: [Finding], pages: Pages) -> (List<Size?>, List<(Text, Element)>) {
-  var by_page = Map<Text, List<Size>>()
-  for index, finding in findings { by_page.get_or_insert(finding.page, []).push(index) }
-
-  var sightings: List<Size?> = List.filled(findings.size, none), unknown = List<(Text, Element)>()
-  for path, page in pages {
-    indexes = by_page.get(path) else []
-    owners = matching.recognize(
-      indexes.map(index => findings[index].as_earlier()),
-      page.elements.map(element => copy element.place),
-    )
-
-    for at, element in page.elements {
-      if owners[at] is some(owner) {
-        sightings[indexes[owner]] = at
-      } else if element.problem is not none {
-        unknown.push((path, element))
-      }
-    }
+  spec positions = sightings + unknown.map(spot => some(spot.at))
+  prove every index, spot in unknown {
+    positions[sightings.size + index] == spot.at
+      and findings[sightings.size + index].page == spot.path
+      and is_open_for(findings[sightings.size + index], pages[spot.path].elements[spot.at])
   }
 
-  (sightings, unknown)
+  prove shares_no_element(findings, positions)
+  prove pair_off(findings, pages, positions)
 }
 
-fn Finding.as_earlier(self) -> Earlier {
-  Earlier { seen: @place, failed: @failed_place else @place, is_open: @status is :open }
+// On a page of the build, a finding is open just when its element was seen to fail.
+spec fn follows_sighting(finding: Finding, pages: Pages, sighting: Size?) -> Bool {
+  page = pages.get(finding.page) else return true
+  if sighting is some(at)
+      and page.elements.get(at) is some(element)
+      and element.problem is not none {
+    return is_open_for(finding, element)
+  }
+
+  finding.status is not :open
+}
+
+fn Finding.of(path: Str, element: Element) -> Finding {
+  problem = element.problem else panic("only an element that fails gets a finding")
+  Finding { page: path, place: element.place, line: element.line, problem }
 }
 
 // `sighting` is the index of this finding's element in its page, if it's still there.

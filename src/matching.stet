@@ -59,27 +59,36 @@ fn Likeness.sightings(self) -> [Sighting; 2] {
   if @before and @after { [:failed, :seen] } else { [:seen, :failed] }
 }
 
-// Returns, for each place in `now`, the index in `earlier` of its finding if it has one. No finding
-// is given to two places.
+// Returns, for each place in `now`, the index in `earlier` of its finding if it has one.
 pub fn recognize(earlier: [Earlier], now: [Place]) -> List<Size?> {
+  claim result.size == now.size
+  claim every owner in result {
+    if owner is some(index) { index < earlier.size }
+  }
+
+  claim gives_each_once(result)
+
   var owners: List<Size?> = List.filled(now.size, none)
   var waiting = List.filled_by(earlier.size, index => Size(index))
   for likeness in Likeness.all {
+    invariant every index in waiting { index < earlier.size and not owners.has(index) }
+
     if waiting.is_empty() or owners.all(owner => owner is not none) { break }
 
     // Elements that are taken still count. A key that fits several says nothing about any of them,
     // as when every row of a table has the same icon.
-    elements = group(List.filled_by(now.size, at => Size(at)), at => likeness.key(now[at]))
+    elements = List.filled_by(now.size, at => Size(at)).group_by(at => likeness.key(now[at]))
     for sighting in likeness.sightings() {
-      var found = Set<Size>()
-      for key, findings in group(waiting, index => likeness.key(earlier[index].place(sighting))) {
-        [at] = (elements.get(key) else continue) else continue
-        if owners[at] is not none { continue }
-        owner = sole_candidate(findings, earlier) else continue
-        owners[at] = owner
-        found.add(owner)
+      invariant every index in waiting { index < earlier.size and not owners.has(index) }
+
+      findings = waiting.group_by(index => likeness.key(earlier[index].place(sighting)))
+      prove every key, group in findings {
+        every index in group {
+          waiting.has(index) and likeness.key(earlier[index].place(sighting)) == key
+        }
       }
 
+      found = give_out(edit owners, elements, findings, earlier)
       waiting.retain(index => not found.has(index))
     }
   }
@@ -87,17 +96,65 @@ pub fn recognize(earlier: [Earlier], now: [Place]) -> List<Size?> {
   owners
 }
 
-fn group(indexes: [Size], key_of: fn(Size) -> Place?) -> Map<Place, List<Size>> {
-  var groups = Map<Place, List<Size>>()
-  for index in indexes {
-    groups.get_or_insert(key_of(index) else continue, []).push(index)
+// No finding is given to two elements.
+pub spec fn gives_each_once(owners: [Size?]) -> Bool {
+  every at, owner in owners {
+    every other in 0..at { owner is none or owners[other] != owner }
+  }
+}
+
+// Indexes, by their places' keys.
+type Groups = Map<Place?, List<Size>>
+
+// Gives each free element that's alone in having its key to the finding with that key. Returns the
+// findings that it gave.
+fn give_out(
+  edit owners: List<Size?>,
+  elements: Groups,
+  findings: Groups,
+  earlier: [Earlier],
+) -> Set<Size> {
+  proved require gives_each_once(owners)
+  proved require every _, group in findings {
+    every index in group { not owners.has(index) }
   }
 
-  groups
+  proved require every key, group in findings {
+    every other_key, other in findings {
+      key == other_key or every index in group { not other.has(index) }
+    }
+  }
+
+  claim owners.size == (old owners).size and gives_each_once(owners)
+  claim every at, owner in owners {
+    owner == (old owners)[at]
+      or ((old owners)[at] is none
+        and owner is some(index)
+        and result.has(index)
+        and any _, group in findings { group.has(index) })
+  }
+
+  var found = Set<Size>()
+  for key, group in findings {
+    invariant every later_key, later in findings {
+      not _rest.has(later_key) or every index in later { not owners.has(index) }
+    }
+
+    if key is none { continue }
+    [at] = (elements.get(key) else continue) else continue
+    if owners[at] is not none { continue }
+    owner = sole_candidate(group, earlier) else continue
+    owners[at] = owner
+    found.add(owner)
+  }
+
+  found
 }
 
 // An open finding was there in the last build, so it's likelier than one that had gone.
 fn sole_candidate(findings: [Size], earlier: [Earlier]) -> Size? {
+  claim if result is some(index) { findings.has(index) }
+
   if findings is [only] { return only }
   [open] = findings.filter(index => earlier[index].is_open) else return none
   open
