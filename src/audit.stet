@@ -1,6 +1,6 @@
 // All that's kept about a site: its findings, and what each build did to them.
 import json { Json }
-import ./findings { Comment, Finding, Status }
+import ./findings { Comment, Finding, Pages, Status }
 import ./site { Build, Skipped, Stamp }
 
 // `absent` means that the finding's page was in the build before, and isn't in this one.
@@ -32,6 +32,16 @@ pub type Audit {
     }
   }
 
+  // Only a build changes a status or adds to the history, and nothing rewrites that.
+  claim every method except [record] {
+    @findings.map(finding => finding.status) == (old @findings).map(finding => finding.status)
+      and @builds == old @builds
+  }
+
+  claim every method {
+    @builds.size >= (old @builds).size and every index, was in old @builds { @builds[index] == was }
+  }
+
 pub Audit is Json { is_saved = true }
 
 pub fn Audit.new() -> Audit { Audit {} }
@@ -55,6 +65,21 @@ fn Audit.is_current(self, marker: Stamp) -> Bool {
   @builds.last() is some(latest) and latest.marker == marker
 }
 
+// What each kind of row in a build's list means, given the audit before that build, and the
+// findings after it.
+spec fn is_true_of(change: Change, earlier: Audit, later: [Finding], pages: Pages) -> Bool {
+  now = later.get(change.number - 1) else return false
+  was = earlier.findings.get(change.number - 1) else return change.kind is :new
+  match change.kind {
+    :new => false
+    :returned => was.status is not :open and now.status is :open
+    :fixed => was.status is not :fixed and now.status is :fixed
+    :unconfirmed => was.status is :open and now.status is :unconfirmed
+    :absent =>
+      was.status is not :fixed and earlier.present_pages.has(was.page) and not pages.has(was.page)
+  }
+}
+
 pub fn Audit.record(edit self, build: Build, time: Moment) {
   // A finding that this build fixes is on one of its pages, where nothing fails that check.
   claim every index, now in @findings {
@@ -73,12 +98,39 @@ pub fn Audit.record(edit self, build: Build, time: Moment) {
   // A page that's absent changes none of its findings.
   claim every index, was in old @findings { build.pages.has(was.page) or @findings[index] == was }
 
+  // The latest build isn't recorded twice, and any other is added to the history.
+  claim if @builds.size == (old @builds).size { identical(self, old self) }
+  claim @builds.size
+    == (old @builds).size + if (old @builds).last()?.marker == build.marker { 0 } else { 1 }
+  claim @builds.last()?.marker == build.marker
+
+  // Its list has exactly the findings that changed, each once and under the right kind.
+  claim if @builds.get((old @builds).size) is some(added) {
+    (every change: Change {
+      added.changes.has(change) == is_true_of(change, old self, @findings, build.pages)
+    })
+      and every at in 1..added.changes.size {
+        added.changes[at - 1].number < added.changes[at].number
+      }
+  }
+
+  // Its pages are then the present ones, and their problems are exactly their open findings.
+  claim if @builds.size > (old @builds).size {
+    (every path: Text { @present_pages.has(path) == build.pages.has(path) })
+      and any positions: List<Size?> { findings.pair_off(@findings, build.pages, positions) }
+  }
+
   if @is_current(build.marker) { return }
   statuses = @findings.map(finding => finding.status)
   findings.apply_build(edit @findings, build.pages)
 
   var changes = List<Change>()
   for index, finding in @findings {
+    invariant every at in 1..changes.size { changes[at - 1].number < changes[at].number }
+    invariant every change in changes {
+      change.number <= index and is_true_of(change, old self, @findings, build.pages)
+    }
+
     has_left = @is_present(finding.page) and not build.pages.has(finding.page)
     kind = change_between(statuses.get(index), finding.status, has_left) else continue
     changes.push(Change { number: index + 1, kind })
@@ -105,6 +157,23 @@ table change_between(was: Status?, now: Status, has_page_left: Bool) -> ChangeKi
 }
 
 pub fn Audit.comment(edit self, number: Int, take comment: Comment) {
+  // The comment goes on the finding with that number, if there is one, and nothing else changes.
+  claim succeeds == (1 <= number <= (old @findings).size)
+  claim @findings.size == (old @findings).size and every index, was in old @findings {
+    @findings[index]
+      == if index == number - 1 {
+        Finding { ..was, comments: @findings[index].comments }
+      } else {
+        was
+      }
+  }
+
+  claim if succeeds {
+    @findings[number - 1].comments == (old @findings)[number - 1].comments + [old comment]
+  }
+
+  claim @present_pages == old @present_pages
+
   if not (1 <= number <= @findings.size) { fail NoSuchFinding { number } }
   @findings[number - 1].comments.push(comment)
 }
