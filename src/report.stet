@@ -1,27 +1,38 @@
 // What the auditors read.
 import printf
 import time
-import ./audit { Audit, ChangeKind }
+import ./audit { Audit, Change, ChangeKind }
 import ./findings { Finding }
 
 // Lists what a build changed. `number` counts from 1.
 pub fn build(audit: Audit, number: Int) -> Text {
   record = audit.builds[number - 1]
-  var counts = List<Text>(), rows = List<Text>()
-  for kind in ChangeKind.all {
-    changes = record.changes.filter(change => change.kind == kind)
-    if kind is :new | :returned | :fixed or not changes.is_empty() {
-      counts.push("{changes.size} {kind.name}")
-    }
+  pages = record.page_count.with_noun("page", "pages")
+  headline = "Build {number} at {time_text(record.time)}, {pages}: {tally(record.changes)}"
+  skipped = record.skipped.map(page => "{column("skipped")}{page.path}: {page.reason}")
+  printable([headline] + change_rows(audit, record.changes) + skipped)
+}
 
-    for change in changes {
-      rows.push(row(kind.name, change.number, audit.findings[change.number - 1]))
-    }
+fn tally(changes: [Change]) -> Text {
+  var counts = List<Text>()
+  for kind in ChangeKind.all {
+    count = changes.count(change => change.kind == kind)
+    if kind is :new | :returned | :fixed or count > 0 { counts.push("{count} {kind.name}") }
   }
 
-  for page in record.skipped { rows.push("{column("skipped")}{page.path}: {page.reason}") }
-  pages = record.page_count.with_noun("page", "pages")
-  printable(["Build {number} at {time_text(record.time)}, {pages}: {counts.join(", ")}"] + rows)
+  counts.join(", ")
+}
+
+fn change_rows(audit: Audit, changes: [Change]) -> List<Text> {
+  // Each change has a row, with its own kind, number and finding, and there are no others.
+  claim result.size == changes.size
+  claim every change in changes {
+    result.has(row(change.kind.name, change.number, audit.findings[change.number - 1]))
+  }
+
+  changes.sorted_by(change => Int(change.kind)).map(change => {
+    row(change.kind.name, change.number, audit.findings[change.number - 1])
+  })
 }
 
 // Lists the findings, without the fixed ones unless they're asked for.

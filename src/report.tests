@@ -1,0 +1,81 @@
+import json
+import system { FileTime }
+import ./findings { Comment, Page, Pages }
+import ./places
+import ./site { Build, Stamp }
+
+table Piece | markup: Str {
+  barn      | "<p>Barn <img src=barn>"
+  red_barn  | "<p>Barn <img src=barn alt=Red>"
+  cow       | "<p>Cow <img src=cow>"
+  field     | "<p>Join <input name=a>"
+  labeled   | "<p>Join <label>Name <input name=a></label>"
+}
+
+type Name = home | about
+type Event = built(Map<Name, List<Piece>>) | commented(Int)
+
+// Returns the first two words of each row below the headline.
+fn rows_in(report: Str) -> List<(Text, Text)> {
+  report.lines()[1..].map(line => {
+    [label, number, ..] = line.words().list() else panic("a row is too short: {line}")
+    ("{label}", "{number}")
+  })
+}
+
+// Says how one finding differs between two audits.
+fn expected_label(earlier: Audit, later: Audit, index: Int) -> Str? {
+  was = earlier.findings.get(index) else return "new"
+  if was.status is not :fixed and earlier.is_present(was.page) and not later.is_present(was.page) {
+    return "absent"
+  }
+
+  status = later.findings[index].status
+  if status == was.status { none } else if status is :open { "returned" } else { status.name }
+}
+
+test "a build's report has a row and a count for just what changed, and keeps them" (
+  events: List<Event>,
+) {
+  var audit = Audit(), printed = List<List<(Text, Text)>>()
+  for serial, event in events {
+    earlier = copy audit
+    match event {
+      :commented(number) => {
+        audit.comment(number, Comment {
+          author: "ann",
+          time: Moment.epoch(),
+          text: "Hi",
+        }) catch _ {}
+
+        expect rows_in(list(audit, true)) == rows_in(list(earlier, true))
+      }
+      :built(site) => {
+        var pages = Pages()
+        for name, pieces in site {
+          pages[name.name] = Page(places.inspect(pieces.map(piece => piece.markup).join("\n")))
+        }
+
+        marker = Stamp { inode: 1, size: 0, changed: FileTime.from_seconds(serial) }
+        audit.record(Build { marker, pages, skipped: [] }, Moment.epoch())
+        report = build(audit, audit.builds.size)
+        var expected = List<(Text, Text)>()
+        for label in ["new", "returned", "fixed", "unconfirmed", "absent"] {
+          indexes = List
+            .filled_by(audit.findings.size, index => Int(index))
+            .filter(index => expected_label(earlier, audit, index) == label)
+          for index in indexes { expected.push(("{label}", "#{index + 1}")) }
+          is_shown = label is "new" | "returned" | "fixed" or not indexes.is_empty()
+          expect report.lines()[0].contains(" {indexes.size} {label}") == is_shown
+        }
+
+        expect rows_in(report) == expected
+        printed.push(expected)
+      }
+    }
+
+    expect json.decode_saved<Audit>(json.encode(audit)) == audit
+  }
+
+  for index, rows in printed { expect rows_in(build(audit, index + 1)) == rows }
+}
