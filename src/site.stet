@@ -75,6 +75,16 @@ pub fn Site.read(self) -> Build {
     }
   }
 
+  // In both, the marker vouched for every folder above those pages too.
+  claim if succeeds {
+    every Site.survey returned survey { stayed_in_place(survey) }
+  }
+
+  // The build has no page that they didn't find.
+  claim if succeeds {
+    last Site.survey returned survey and every path, _ in result.pages { survey.pages.has(path) }
+  }
+
   // Every page is read between the two.
   claim before read_pages(_, _) { Site.survey.calls.size == 1 }
 
@@ -121,6 +131,21 @@ data Survey {
   skipped: List<Skipped> = [],
 }
 
+// The folders include every one on the way from the top to a page.
+spec fn leads_to_top(pages: [Text], folders: Map<Text, FileTime>) -> Bool {
+  (every path in pages { folders.has(parent_of(path)) })
+    and every path, _ in folders { folders.has(parent_of(path)) }
+}
+
+// Each of those, or else its parent, is as the marker left it, so none has been moved in since.
+spec fn stayed_in_place(survey: Survey) -> Bool {
+  leads_to_top(survey.pages.keys(), survey.folders) and every path, changed in survey.folders {
+    path == ""
+      or changed <= survey.marker.changed
+      or survey.folders[parent_of(path)] <= survey.marker.changed
+  }
+}
+
 // A build that writes over the last one leaves the old marker in place meanwhile.
 fn Survey.ends_with_marker(self) -> Bool {
   @pages.all((_, page) => page.changed <= @marker.changed)
@@ -142,6 +167,14 @@ fn Survey.agrees_with(self, other: Survey) -> Bool {
 }
 
 fn parent_of(path: Str) -> Str {
+  claim if path.has('/') {
+    path.starts_with(result)
+      and path[result.size] == '/'
+      and not path.bytes[result.size + 1..].has('/')
+  } else {
+    result == ""
+  }
+
   if path.cut_last('/') is (parent, some(_)) { parent } else { "" }
 }
 
@@ -153,6 +186,8 @@ fn is_page(path: Str) -> Bool {
 fn has_extension(path: Str) -> Bool { path.cut_last('.').1 is some(end) and not end.contains("/") }
 
 fn Site.survey(self, folder: io.Folder) -> Survey {
+  claim if succeeds { leads_to_top(result.pages.keys(), result.folders) }
+
   var survey = Survey { marker: @marker_in(folder) else fail Changed {} }
   entries = folder.walk(enter: _ => true, on_failure: (path, error) => {
     if error.reason is not :denied { fail error }
@@ -180,10 +215,20 @@ fn Site.survey(self, folder: io.Folder) -> Survey {
 }
 
 fn survey_folders(site: io.Folder, pages: [Text]) -> Map<Text, FileTime> {
+  claim if succeeds { leads_to_top(pages, result) }
+
   var folders = Map<Text, FileTime>()
-  for page in pages {
+  for at, page in pages {
+    invariant leads_to_top(pages[..at], folders)
+
     var path = parent_of(page)
     while not folders.has(path) {
+      invariant every done in pages[..at + 1] {
+        folders.has(parent_of(done)) or parent_of(done) == path
+      }
+
+      invariant every done, _ in folders { folders.has(parent_of(done)) or parent_of(done) == path }
+
       folders[path] = (file_details.metadata_in(site, path) else fail Changed {}).changed
       path = parent_of(path)
     }
@@ -193,6 +238,10 @@ fn survey_folders(site: io.Folder, pages: [Text]) -> Map<Text, FileTime> {
 }
 
 fn read_pages(folder: io.Folder, survey: Survey) -> Build {
+  claim if succeeds {
+    result.marker == survey.marker and every path, _ in result.pages { survey.pages.has(path) }
+  }
+
   var build = Build { marker: survey.marker, pages: Map(), skipped: survey.skipped }
   for path, stamp in survey.pages {
     source = read_page(folder, path, stamp) catch io.Error { reason: :denied, .. } {
