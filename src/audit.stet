@@ -120,6 +120,11 @@ pub fn Audit.record(edit self, build: Build, time: Moment) {
       and any positions: List<Size?> { findings.pair_off(@findings, build.pages, positions) }
   }
 
+  // A problem that hasn't moved keeps its number, whatever line it's now on.
+  claim if @builds.size > (old @builds).size {
+    findings.keeps_unmoved(old @findings, @findings, build.pages)
+  }
+
   if @is_current(build.marker) { return }
   statuses = @findings.map(finding => finding.status)
   findings.apply_build(edit @findings, build.pages)

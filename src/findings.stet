@@ -87,6 +87,36 @@ pub spec fn shares_no_element(findings: [Finding], positions: [Size?]) -> Bool {
   }
 }
 
+// An open finding has exactly this element's place, which no other element on the page has, and no
+// other open finding. Lines don't come into it.
+pub spec fn is_unmoved(findings: [Finding], index: Int, page: Page, at: Int) -> Bool {
+  finding = findings.get(index) else return false
+  element = page.elements.get(at) else return false
+  finding.status is :open
+    and finding.last_failed() == element.place
+    and (every other, rival in page.elements {
+      other == at or not places.is_alike(rival.place, element.place)
+    })
+    and every other, rival in findings {
+      other == index
+        or rival.page != finding.page
+        or rival.status is not :open
+        or not places.is_alike(rival.last_failed(), element.place)
+    }
+}
+
+pub spec fn keeps_unmoved(earlier: [Finding], later: [Finding], pages: Pages) -> Bool {
+  later.size >= earlier.size and every index, was in earlier {
+    if pages.get(was.page) is some(page) {
+      every at, element in page.elements {
+        if element.problem is not none and is_unmoved(earlier, index, page, at) {
+          is_open_for(later[index], element)
+        }
+      }
+    }
+  }
+}
+
 // Updates the findings of each page in the build, and adds one for each new problem. Findings are
 // never removed or reordered, since a finding's number is its index plus one.
 pub fn apply_build(edit findings: List<Finding>, pages: Pages) {
@@ -118,6 +148,9 @@ pub fn apply_build(edit findings: List<Finding>, pages: Pages) {
 
   // Every problem has an open finding of its own, and no other finding on these pages is open.
   claim any positions: List<Size?> { pair_off(findings, pages, positions) }
+
+  // A problem that hasn't moved keeps its finding, whatever line it's now on.
+  claim keeps_unmoved(old findings, findings, pages)
 
   (sightings, unknown) = locate(findings, pages)
   for index in 0..findings.size {
@@ -151,6 +184,8 @@ spec fn follows_sighting(finding: Finding, pages: Pages, sighting: Size?) -> Boo
 
   finding.status is not :open
 }
+
+fn Finding.last_failed(self) -> read Place { @failed_place else @place }
 
 fn Finding.of(path: Str, element: Element) -> Finding {
   problem = element.problem else panic("only an element that fails gets a finding")

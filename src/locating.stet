@@ -37,6 +37,12 @@ spec fn is_accounted_for(
   }
 }
 
+spec fn stays_if_unmoved(findings: [Finding], index: Int, page: Page, sighting: Size?) -> Bool {
+  every at in 0..page.elements.size {
+    not is_unmoved(findings, index, page, at) or (sighting is some(seen) and seen == at)
+  }
+}
+
 // Returns the index in its page of each finding's element, and the failing elements that have no
 // finding. Nothing here can mark a finding fixed, however wrong a match is.
 fn locate(findings: [Finding], pages: Pages) -> (List<Size?>, List<Spot>) {
@@ -44,6 +50,12 @@ fn locate(findings: [Finding], pages: Pages) -> (List<Size?>, List<Spot>) {
   claim every path, page in pages {
     every at, element in page.elements {
       element.problem is none or is_accounted_for(findings, result.0, result.1, path, at)
+    }
+  }
+
+  claim every index, finding in findings {
+    if pages.get(finding.page) is some(page) {
+      stays_if_unmoved(findings, index, page, result.0[index])
     }
   }
 
@@ -62,9 +74,15 @@ fn locate(findings: [Finding], pages: Pages) -> (List<Size?>, List<Spot>) {
       }
     }
 
+    invariant every index, finding in findings {
+      if pages.get(finding.page) is some(done) and not _rest.has(finding.page) {
+        stays_if_unmoved(findings, index, done, sightings[index])
+      }
+    }
+
     spec earlier_sightings = sightings
     spec earlier_spots = unknown
-    owners = owners_in(page, findings, by_page.get(path) else [])
+    owners = owners_in(path, page, findings, by_page.get(path) else [])
     prove every owner in owners {
       if owner is some(index) { index < findings.size and findings[index].page == path }
     }
@@ -123,8 +141,16 @@ fn index_by_page(findings: [Finding]) -> Map<Text, List<Size>> {
     }
   }
 
+  claim every index, finding in findings {
+    result.get(finding.page) is some(indexes) and indexes.has(index)
+  }
+
   var by_page = Map<Text, List<Size>>()
   for index, finding in findings {
+    invariant every done, seen in findings[..index] {
+      by_page.get(seen.page) is some(indexes) and indexes.has(done)
+    }
+
     invariant every path, indexes in by_page {
       every at, done in indexes {
         done < index
@@ -140,9 +166,17 @@ fn index_by_page(findings: [Finding]) -> Map<Text, List<Size>> {
 }
 
 // Returns the index of each element's finding, which is one of `indexes`, if it has one.
-fn owners_in(page: Page, findings: [Finding], indexes: [Size]) -> List<Size?> {
+fn owners_in(path: Str, page: Page, findings: [Finding], indexes: [Size]) -> List<Size?> {
   proved require every at, index in indexes {
-    every other in 0..at { indexes[other] < index }
+    index < findings.size
+      and findings[index].page == path
+      and every other in 0..at { indexes[other] < index }
+  }
+
+  claim every index in indexes {
+    every at in 0..page.elements.size {
+      not is_unmoved(findings, index, page, at) or result[at] == index
+    }
   }
 
   claim result.size == page.elements.size and matching.gives_each_once(result)
@@ -159,5 +193,5 @@ fn owners_in(page: Page, findings: [Finding], indexes: [Size]) -> List<Size?> {
 }
 
 fn Finding.as_earlier(self) -> Earlier {
-  Earlier { seen: @place, failed: @failed_place else @place, is_open: @status is :open }
+  Earlier { seen: @place, failed: @last_failed(), is_open: @status is :open }
 }

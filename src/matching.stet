@@ -2,7 +2,9 @@
 //
 // It tries one likeness after another, from the closest to the loosest, and never guesses between
 // two candidates. A new number is a nuisance, but a comment on the wrong element misleads.
-import ./places { Place }
+part proofs/matching
+
+import ./places { Place, is_alike }
 
 // Where a finding's element was last seen, and where it last failed. They differ after a fix that
 // changed its surroundings, and the problem may come back in either place.
@@ -67,25 +69,35 @@ pub fn recognize(earlier: [Earlier], now: [Place]) -> List<Size?> {
   }
 
   claim gives_each_once(result)
+  claim keeps_unmoved(earlier, now, result)
 
   var owners: List<Size?> = List.filled(now.size, none)
   var waiting = List.filled_by(earlier.size, index => Size(index))
-  for likeness in Likeness.all {
+  for round, likeness in Likeness.all {
     invariant every index in waiting { index < earlier.size and not owners.has(index) }
+    invariant if round == 0 {
+      is_start(owners, waiting, earlier)
+    } else {
+      keeps_unmoved(earlier, now, owners)
+    }
 
     if waiting.is_empty() or owners.all(owner => owner is not none) { break }
 
     // Elements that are taken still count. A key that fits several says nothing about any of them,
     // as when every row of a table has the same icon.
-    elements = List.filled_by(now.size, at => Size(at)).group_by(at => likeness.key(now[at]))
-    for sighting in likeness.sightings() {
-      invariant every index in waiting { index < earlier.size and not owners.has(index) }
+    elements = group_elements(now, likeness)
+    for turn, sighting in likeness.sightings() {
+      invariant if round == 0 and turn == 0 {
+        is_start(owners, waiting, earlier)
+      } else {
+        keeps_unmoved(earlier, now, owners)
+      }
 
-      findings = waiting.group_by(index => likeness.key(earlier[index].place(sighting)))
-      prove every key, group in findings {
-        every index in group {
-          waiting.has(index) and likeness.key(earlier[index].place(sighting)) == key
-        }
+      findings = group_findings(earlier, waiting, likeness, sighting)
+      prove if round == 0 and turn == 0 {
+        singles_out_unmoved(earlier, now, elements, findings)
+      } by {
+        exact_keys_single_out(earlier, now, waiting, elements, findings)
       }
 
       found = give_out(edit owners, elements, findings, earlier)
@@ -103,8 +115,46 @@ pub spec fn gives_each_once(owners: [Size?]) -> Bool {
   }
 }
 
+// An open finding stays with an element that's exactly where it was.
+pub spec fn keeps_unmoved(earlier: [Earlier], now: [Place], owners: [Size?]) -> Bool {
+  owners.size == now.size and every index in 0..earlier.size {
+    every at in 0..now.size {
+      not is_unmoved(earlier, now, index, at) or owners[at] == index
+    }
+  }
+}
+
+pub spec fn is_unmoved(earlier: [Earlier], now: [Place], index: Int, at: Int) -> Bool {
+  0 <= index < earlier.size
+    and 0 <= at < now.size
+    and earlier[index].is_open
+    and earlier[index].failed == now[at]
+    and (every other, place in now { other == at or not is_alike(place, now[at]) })
+    and every other, finding in earlier {
+      other == index or not finding.is_open or not is_alike(finding.failed, now[at])
+    }
+}
+
 // Indexes, by their places' keys.
 type Groups = Map<Place?, List<Size>>
+
+fn group_elements(now: [Place], likeness: Likeness) -> Groups {
+  claim groups_elements(result, now, likeness) and are_disjoint(result)
+
+  List.filled_by(now.size, at => Size(at)).group_by(at => likeness.key(now[at]))
+}
+
+fn group_findings(
+  earlier: [Earlier],
+  waiting: [Size],
+  likeness: Likeness,
+  sighting: Sighting,
+) -> Groups {
+  proved require every index in waiting { index < earlier.size }
+  claim groups_findings(result, earlier, waiting, likeness, sighting) and are_disjoint(result)
+
+  waiting.group_by(index => likeness.key(earlier[index].place(sighting)))
+}
 
 // Gives each free element that's alone in having its key to the finding with that key. Returns the
 // findings that it gave.
@@ -119,11 +169,7 @@ fn give_out(
     every index in group { not owners.has(index) }
   }
 
-  proved require every key, group in findings {
-    every other_key, other in findings {
-      key == other_key or every index in group { not other.has(index) }
-    }
-  }
+  proved require are_disjoint(findings) and are_disjoint(elements)
 
   claim owners.size == (old owners).size and gives_each_once(owners)
   claim every at, owner in owners {
@@ -134,8 +180,20 @@ fn give_out(
         and any _, group in findings { group.has(index) })
   }
 
+  claim every key, _ in findings {
+    is_settled(key, old owners, owners, elements, findings, earlier)
+  }
+
   var found = Set<Size>()
   for key, group in findings {
+    invariant every other, _ in findings {
+      if _rest.has(other) {
+        every at in elements.get(other) else [] { owners.get(at) == (old owners).get(at) }
+      } else {
+        is_settled(other, old owners, owners, elements, findings, earlier)
+      }
+    }
+
     invariant every later_key, later in findings {
       not _rest.has(later_key) or every index in later { not owners.has(index) }
     }
@@ -154,6 +212,9 @@ fn give_out(
 // An open finding was there in the last build, so it's likelier than one that had gone.
 fn sole_candidate(findings: [Size], earlier: [Earlier]) -> Size? {
   claim if result is some(index) { findings.has(index) }
+  claim every index in findings {
+    not is_only_open(index, findings, earlier) or result == index
+  }
 
   if findings is [only] { return only }
   [open] = findings.filter(index => earlier[index].is_open) else return none

@@ -18,6 +18,12 @@ pub data Place {
   twin: Size = 0,  // how many of those have this subject too
 }
 
+// Two places that differ at most in their slots. An element's slot changes whenever another is put
+// beside it.
+pub spec fn is_alike(a: Place, b: Place) -> Bool {
+  Place { ..a, slot: 0 } == Place { ..b, slot: 0 }
+}
+
 // An element that was checked. `problem` is none if it passed.
 pub data Element { place: Place, line: Int, problem: Text? }
 
@@ -27,11 +33,21 @@ const max_parents = 6
 
 // Checks a page, and returns its images, fields and headings in order.
 pub fn inspect(source: Str) -> List<Element> {
+  // Even identical elements have different places, so each can be recognized.
+  claim every at, element in result {
+    every other in 0..at { not is_alike(result[other].place, element.place) }
+  }
+
   page = outline.parse(source)
   enclosures = find_enclosures(page)
   var elements = List<Element>(), heading: Size? = none
   var slots = Map<Place, Size>(), twins = Map<Place, Size>()
   for verdict in take checks.judge(page) {
+    invariant every element in elements {
+      twins.get(Place { ..element.place, slot: 0, twin: 0 }) is some(count)
+        and element.place.twin < count
+    }
+
     node = page.nodes[verdict.node]
     around = enclosures[verdict.node]
     var place = Place {

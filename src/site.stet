@@ -219,8 +219,6 @@ fn survey_folders(site: io.Folder, pages: [Text]) -> Map<Text, FileTime> {
 
   var folders = Map<Text, FileTime>()
   for at, page in pages {
-    invariant leads_to_top(pages[..at], folders)
-
     var path = parent_of(page)
     while not folders.has(path) {
       invariant every done in pages[..at + 1] {

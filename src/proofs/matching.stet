@@ -1,0 +1,126 @@
+// Why the first likeness that's tried gives every unmoved element its own finding.
+part of matching
+
+spec fn is_start(owners: [Size?], waiting: [Size], earlier: [Earlier]) -> Bool {
+  (every owner in owners { owner is none }) and lists_all(waiting, earlier.size)
+}
+
+spec fn lists_all(indexes: [Size], count: Int) -> Bool {
+  indexes.size == count and every at, index in indexes { index == at }
+}
+
+spec fn is_rising(indexes: [Size]) -> Bool {
+  every at, index in indexes {
+    every other in 0..at { indexes[other] < index }
+  }
+}
+
+spec fn are_disjoint(groups: Groups) -> Bool {
+  every key, group in groups {
+    every other_key, other in groups {
+      key == other_key or every index in group { not other.has(index) }
+    }
+  }
+}
+
+spec fn groups_elements(groups: Groups, now: [Place], likeness: Likeness) -> Bool {
+  (every at, place in now {
+    groups.get(likeness.key(place)) is some(group) and any member in group { member == at }
+  })
+    and every key, group in groups {
+      is_rising(group) and every at in group { at < now.size and likeness.key(now[at]) == key }
+    }
+}
+
+spec fn groups_findings(
+  groups: Groups,
+  earlier: [Earlier],
+  waiting: [Size],
+  likeness: Likeness,
+  sighting: Sighting,
+) -> Bool {
+  (every index in waiting {
+    index < earlier.size
+      and groups.get(likeness.key(earlier[index].place(sighting))) is some(group)
+      and group.has(index)
+  })
+    and every key, group in groups {
+      (is_rising(group) or not is_rising(waiting)) and every index in group {
+        waiting.has(index) and likeness.key(earlier[index].place(sighting)) == key
+      }
+    }
+}
+
+spec fn singles_out(
+  earlier: [Earlier],
+  elements: Groups,
+  findings: Groups,
+  key: Place?,
+  index: Int,
+  at: Int,
+) -> Bool {
+  key is not none
+    and elements.get(key) is some([only])
+    and only == at
+    and findings.get(key) is some(group)
+    and any owner in group { owner == index and is_only_open(owner, group, earlier) }
+}
+
+spec fn is_only_open(index: Size, group: [Size], earlier: [Earlier]) -> Bool {
+  is_rising(group) and every other in group { earlier.get(other)?.is_open == (other == index) }
+}
+
+// If this key singles out an element that was free, and a finding, then they're now together.
+spec fn is_settled(
+  key: Place?,
+  were: [Size?],
+  owners: [Size?],
+  elements: Groups,
+  findings: Groups,
+  earlier: [Earlier],
+) -> Bool {
+  some([at]) = elements.get(key) else return true
+  group = findings.get(key) else return true
+  if key is none or at >= were.size or at >= owners.size or were[at] is not none { return true }
+  every index in group {
+    not is_only_open(index, group, earlier) or owners[at] == index
+  }
+}
+
+spec fn singles_out_unmoved(
+  earlier: [Earlier],
+  now: [Place],
+  elements: Groups,
+  findings: Groups,
+) -> Bool {
+  every index in 0..earlier.size {
+    every at in 0..now.size {
+      not is_unmoved(earlier, now, index, at)
+        or singles_out(earlier, elements, findings, Likeness.exact.key(now[at]), index, at)
+    }
+  }
+}
+
+proof fn exact_keys_single_out(
+  earlier: [Earlier],
+  now: [Place],
+  waiting: [Size],
+  elements: Groups,
+  findings: Groups,
+) {
+  require lists_all(waiting, earlier.size)
+  require groups_elements(elements, now, :exact)
+  require groups_findings(findings, earlier, waiting, :exact, :failed)
+  claim singles_out_unmoved(earlier, now, elements, findings)
+
+  prove is_rising(waiting)
+  prove every index: Int, at: Int {
+    if is_unmoved(earlier, now, index, at) {
+      singles_out(earlier, elements, findings, Likeness.exact.key(now[at]), index, at)
+    }
+  } by {
+    spec same = elements[Likeness.exact.key(now[at])]
+    prove same[0] == at and same[same.size - 1] == at
+    prove waiting[index] == index
+  }
+}
