@@ -9,6 +9,10 @@ pub fn wipe(folder: Path) {
   main_host().run_function(() => io.remove_tree(folder) catch e { panic("{e}") })
 }
 
+pub fn rename(from: Path, to: Path) {
+  main_host().run_function(() => io.rename(from, to) catch e { panic("{e}") })
+}
+
 // Writes the pages and then the marker, as a site generator does.
 pub fn build_in(folder: Str, pages: [(Str, Str)]) {
   wait(10ms)

@@ -3,7 +3,7 @@ import sim
 import server/scenarios {
   CommandResult, check_all_or_nothing, check_concurrent, read_file, run_command, wait, write_file,
 }
-import ./machine { barn, build_in, mended_barn, rebuild, wipe, without_times }
+import ./machine { barn, build_in, mended_barn, rebuild, rename, wipe, without_times }
 
 with scenarios
 
@@ -279,5 +279,34 @@ test "wherever a read is interrupted by another build, it records one whole buil
     outcomes.dedup()
     start = if how is :rebuilt | :overwritten { "fixed #2, " } else { "" }
     expect outcomes.join(", ") == "{start}nothing, fixed #1"
+  })
+}
+
+test "wherever a folder is swapped in during a read, its page fixes nothing" {
+  last_operation = 120
+  with_tool(() => {
+    audit_build([("blog/a.html", barn)])
+    var exit_codes = List<Int>()
+    for operation in 1..=last_operation {
+      write_file("staging/a.html", mended_barn)
+      rebuild([("blog/a.html", barn)])
+      (result, disturbed) = sim.pause_at_file_operation(
+        operation,
+        1m,
+        () => run_command("check site"),
+        _ => {
+          wait(10ms)
+          wipe("site/blog")
+          rename("staging", "site/blog")
+        },
+      )
+      expect output_of("list").contains("open        #1")
+      exit_codes.push(result.exit_code)
+      if disturbed is none { break }
+      expect operation < last_operation  // So no operation is left out.
+    }
+
+    exit_codes.dedup()
+    expect exit_codes == [3, 0]
   })
 }

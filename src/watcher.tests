@@ -1,8 +1,9 @@
+import file_details
 import server/scenarios {
   HostProcess, becomes_true, main_host, run_command, set_disk_fault, start_command, wait,
   write_file,
 }
-import ./machine { barn, build_in, mended_barn, rebuild, wipe, without_times }
+import ./machine { barn, build_in, mended_barn, rebuild, rename, wipe, without_times }
 import ./main
 
 with scenarios
@@ -28,10 +29,6 @@ fn watch_first_build() -> HostProcess {
   rebuild([("a.html", barn)])
   expect headlines(watcher) == [first_build]
   watcher
-}
-
-fn rename(from: Path, to: Path) {
-  main_host().run_function(() => io.rename(from, to) catch e { panic("{e}") })
 }
 
 test "the watcher follows the folder through a wipe, and waits for the marker" {
@@ -117,5 +114,72 @@ test "the watcher stops if its audit is removed" {
     wipe("audit")
     rebuild([("a.html", mended_barn)])
     expect watcher.wait_for_exit(5s) == 1
+  })
+}
+
+test "a site that can't be read is audited once it can" {
+  with_machine(() => {
+    watcher = watch_first_build()
+    rebuild([("a.html", mended_barn)])
+    set_mode("site", 0)
+    expect headlines(watcher) == [first_build] and watcher.stderr().contains("can't read the site")
+    set_mode("site", 0x1ed)
+    expect headlines(watcher) == [first_build, fixing_build]
+  })
+}
+
+fn set_mode(path: Path, mode: Int) {
+  main_host().run_function(() => file_details.chmod(path, mode) catch e { panic("{e}") })
+}
+
+type Deployment = wipe_and_build | overwrite | move_site | move_folder
+
+// These fall before the watcher looks, while it reads, and after it has saved.
+table Pause | length: Duration {
+  instant   | 1ms
+  short     | 150ms
+  long      | 2s
+}
+
+type Deployments = List<(Deployment, Pause)> where it.size <= 5
+
+// The page's line says which build it's from.
+fn Deployment.perform(self, line: Int) {
+  source = "\n".repeat(line - 1) + barn
+  match self {
+    :wipe_and_build => rebuild([("blog/a.html", source)])
+    :overwrite => build_in("site", [("blog/a.html", source)])
+    :move_site => {
+      build_in("next", [("blog/a.html", source)])
+      wipe("site")
+      rename("next", "site")
+    }
+    :move_folder => {
+      write_file("staging/a.html", source)
+      wipe("site/blog")
+      rename("staging", "site/blog")
+      build_in("site", [])
+    }
+  }
+}
+
+test "however builds follow each other, the one that stays is audited, once" (
+  deployments: Deployments,
+  has_watches: Bool,
+) {
+  with_machine(() => {
+    if not has_watches { main_host().edit_disk(disk => disk.max_watches = 0) }
+    watcher = start_command("watch site")
+    Deployment.wipe_and_build.perform(1)
+    for index, (deployment, pause) in deployments {
+      wait(pause.length)
+      deployment.perform(index + 2)
+    }
+
+    reported = headlines(watcher)
+    expect reported[0] == first_build and reported.size <= deployments.size + 1
+    expect reported[1..].all(line => line.ends_with(" 0 new, 0 returned, 0 fixed"))
+    expect run_command("list").stdout.contains("#1 blog/a.html:{deployments.size + 1} ")
+    expect headlines(watcher) == reported
   })
 }
