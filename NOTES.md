@@ -8,15 +8,21 @@
   that a real fix waits for its neighbors.
 - **What is the completion marker?** We take it to be a file at the top of the output folder,
   `.build-complete` unless `--marker` names another, which the build writes last.
+- **May a build write other files, such as a feed, after its marker?** Only where that can't be
+  mistaken for a folder of pages being moved in (see Builds below). Where the disk's times can't tell
+  the two apart, we wait for a new marker, since a late audit does less harm than a false fix.
 
 ## Rules that must always hold
 1. A finding is marked fixed only when its page is in a finished build and passes that check. A
    page that's merely absent changes none of its findings.
 2. Shifting line numbers never changes a finding's identity.
-3. A build that's unfinished, or is replaced while it's being read, changes no findings.
+3. A build that's unfinished, or is replaced while it's being read, changes no findings. A page
+   isn't part of a finished build unless it was at its path when the marker was written.
 4. A finding keeps its number and its comments for good, and no number is used twice.
 5. Every problem in a finished build has an open finding of its own.
 6. However the output folder is wiped or replaced, the build that stays there is audited, once.
+7. A build's new, fixed and returned rows are exactly the findings that it changed in that way. A
+   comment changes no status.
 
 ## Other rules that a user would notice
 Builds
