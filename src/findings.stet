@@ -87,13 +87,13 @@ pub spec fn shares_no_element(findings: [Finding], positions: [Size?]) -> Bool {
   }
 }
 
-// An open finding has exactly this element's place, which no other element on the page has, and no
+// An open finding has this element's place, which no other element on the page has, and no
 // other open finding. Lines don't come into it.
 pub spec fn is_unmoved(findings: [Finding], index: Int, page: Page, at: Int) -> Bool {
   finding = findings.get(index) else return false
   element = page.elements.get(at) else return false
   finding.status is :open
-    and finding.last_failed() == element.place
+    and places.is_alike(finding.last_failed(), element.place)
     and (every other, rival in page.elements {
       other == at or not places.is_alike(rival.place, element.place)
     })

@@ -128,7 +128,7 @@ pub spec fn is_unmoved(earlier: [Earlier], now: [Place], index: Int, at: Int) ->
   0 <= index < earlier.size
     and 0 <= at < now.size
     and earlier[index].is_open
-    and earlier[index].failed == now[at]
+    and is_alike(earlier[index].failed, now[at])
     and (every other, place in now { other == at or not is_alike(place, now[at]) })
     and every other, finding in earlier {
       other == index or not finding.is_open or not is_alike(finding.failed, now[at])

@@ -113,7 +113,6 @@ proof fn exact_keys_single_out(
   require groups_findings(findings, earlier, waiting, :exact, :failed)
   claim singles_out_unmoved(earlier, now, elements, findings)
 
-  prove is_rising(waiting)
   prove every index: Int, at: Int {
     if is_unmoved(earlier, now, index, at) {
       singles_out(earlier, elements, findings, Likeness.exact.key(now[at]), index, at)
