@@ -112,3 +112,11 @@ test "a finding whose element was lost doesn't take up with another in a rebuild
   apply_build(edit findings, pages_of(Map.of_pairs([(Name.home, second)]), "\n"))
   expect findings == before
 }
+
+test "wrapping a line inside an attribute changes no finding" {
+  source =
+    each(`<img src="data:image/png;base64,iVBO~Rw0K">`, `<input type=radio value="Extra ~large">`)
+  var findings = List<Finding>()
+  _ = build(edit findings, [("a", source.replace("~", ""))])
+  expect build(edit findings, [("a", source.replace("~", "\n"))]) == [:open]
+}
