@@ -78,3 +78,40 @@ test "moving lines changes no place and no verdict" (pieces: List<(Gap, Piece, B
 
   expect inspect(loose).map(element => Element { ..element, line: 1 }) == inspect(tight)
 }
+
+// Every attribute that can name an element. ~ marks where a formatter may wrap and indent, and ^
+// where a browser ignores a bare line break.
+table Named   | markup: Str {
+  file        | `<img src="~photos/^our ^barn.j^pg?v=1~">`
+  lazy_file   | `<img data-src="~photos/^barn.jpg~">`
+  inline_file | `<img src="data:image/png;base64,~iVBO~Rw0K^Ggo=">`
+  file_set    | `<img srcset="~small.jpg ~1x~,~large.jpg ~2x">`
+  link        | `<area href="~rooms/^kitchen.html">`
+  id          | `<span role=img id="~stars~">`
+  name        | `<input name="~your ~name~">`
+  placeholder | `<input placeholder="~Your ~name~">`
+  choice      | `<input type=radio name=size value="~Extra ~large~">`
+}
+
+test "wherever an attribute's lines break, its element has the same place" (
+  named: Named,
+  breaks: [Bool; 8],
+  is_windows: Bool,
+) {
+  newline = if is_windows { "\r\n" } else { "\n" }
+  var wrapped = "", marks = 0
+  for char in named.markup.chars {
+    if char is not '~' | '^' {
+      wrapped.push_char(char)
+      continue
+    }
+
+    if breaks[marks] {
+      wrapped.add(if char == '~' { "{newline}\t " } else { "{newline}" })
+    }
+
+    marks += 1
+  }
+
+  expect places_in(wrapped) == places_in(named.markup.replace("~", "").replace("^", ""))
+}
