@@ -133,12 +133,11 @@ fn parents_of(page: Outline, node: Node) -> Text {
 // level, and has a field's id only as a last resort.
 fn subject_of(page: Outline, node: Node, check: Check) -> Text {
   match check {
-    :image_description =>
-      abridge(without_version(first_of(node, ["data-src", "src", "srcset", "href", "id"])))
+    :image_description => abridge(without_version(address_of(node) else first_of(node, ["id"])))
     :field_label => {
       name = first_of(node, ["name", "placeholder", "id", "type"])
       is_choice = checks.input_type(node) is "radio" | "checkbox"
-      value = node.attribute("value")
+      value = single_spaced(node.attribute("value"))
       abridge(if is_choice and not value.is_empty() { "{name}={value}" } else { name })
     }
     :heading_order => page.text_of(node, clue_bytes)
@@ -149,10 +148,23 @@ fn subject_of(page: Outline, node: Node, check: Check) -> Text {
 fn first_of(node: Node, attributes: [Str]) -> Text {
   for name in attributes {
     value = node.attribute(name)
-    if not value.is_empty() { return value.words().list().join(" ") }
+    if not value.is_empty() { return single_spaced(value) }
   }
 
   copy node.tag.name
+}
+
+fn single_spaced(text: Str) -> Text { text.words().list().join(" ") }
+
+// Returns an image's address, without the white space that a browser would ignore in it.
+fn address_of(node: Node) -> Text? {
+  names = ["data-src", "src", "srcset", "href"]
+  name = try names.first_where(name => not node.attribute(name).is_empty())
+  written = node.attribute(name)
+  if name == "srcset" { return copy (try written.words().first()).trim_suffix(",") }
+
+  address = written.replace("\n", "").replace("\r", "")
+  address.words().list().join(if address.contains(";base64,") { "" } else { " " })
 }
 
 // A query after a picture's file name, as in logo.png?v=42, only defeats caches. After anything
