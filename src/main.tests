@@ -310,3 +310,16 @@ test "wherever a folder is swapped in during a read, its page fixes nothing" {
     expect exit_codes == [3, 0]
   })
 }
+
+test "a removed element's number doesn't pass to one that was beside it all along" {
+  (removed, other) = each(
+    ("<img src=a.jpg>", "<img src=b.jpg title=B>"),
+    ("<form>News <input name=email> No spam</form>", "<form>Hi <input name=email title=B></form>"),
+  )
+  with_tool(() => {
+    audit_build([("a.html", "<h1>Farm</h1>{removed}{other}")])
+    audit_build([("a.html", "<h1>Farm</h1>{other}")])
+    audit_build([("a.html", "<h1>Farm</h1>{other.replace(" title=B", "")}")])
+    expect output_of("report").starts_with("Build 3, 1 page: 1 new, 0 returned, 0 fixed")
+  })
+}
