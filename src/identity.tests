@@ -49,7 +49,10 @@ fn Section.is_recognizable_from(self, earlier: Section) -> Bool {
 // Records a build with one page. Each section has its own line, so a finding's line says whose it
 // is.
 fn record(edit audit: Audit, sections: [Section]) {
-  source = sections.map(section => section.markup()).join("\n")
+  record_page(edit audit, sections.map(section => section.markup()).join("\n"))
+}
+
+fn record_page(edit audit: Audit, source: Str) {
   marker = Stamp { inode: 1, size: 0, changed: FileTime.from_seconds(audit.builds.size) }
   pages: Pages = Map.of_pairs([("a", Page(places.inspect(source)))])
   audit.record(Build { marker, pages, skipped: [] }, Moment.epoch())
@@ -104,9 +107,7 @@ test "through any fixes, edits and returns, a number stays with its element" (
 test "an element keeps its number beside a namesake, which gets its own" {
   (kind, fix) = (each(Kind.all), each(State.described, State.wrapped))
   namesake_state = each(State.failing, State.described, State.wrapped)
-
-  // A new name would look just like the element moving to where its namesake is.
-  part = each(Part.parents, Part.title, Part.before, Part.after)
+  part = each(Part.all)
   var sections = [
     Section { owner: "ann", name: "email", kind },
     Section { owner: "bo", name: "email", kind, state: namesake_state },
@@ -121,4 +122,73 @@ test "an element keeps its number beside a namesake, which gets its own" {
   (sections[0].state, sections[1].state) = (:failing, :failing)
   record(edit audit, sections)
   expect numbers_on_line(audit, 1) == [1] and numbers_on_line(audit, 2) == [2]
+}
+
+// Each problem has the number that its element had before, and no other element has had it.
+fn expect_own_numbers(audit: Audit, is_failing: [Bool], edit numbers: Map<Int, Int>) {
+  for at, has_problem in is_failing {
+    if not has_problem { continue }
+    [number] = numbers_on_line(audit, at + 1) else panic("a problem has one finding")
+    expect numbers.get_or_insert(at, number) == number
+    expect numbers.count((_, given) => given == number) == 1
+  }
+}
+
+// A removal is for good, since an element that appears where a lookalike was can't be told from it.
+type Event = breaks | is_described | is_removed
+
+fn State.after(self, event: Event) -> State {
+  if self is :removed { return :removed }
+  match event {
+    :breaks => :failing
+    :is_described => :described
+    :is_removed => :removed
+  }
+}
+
+test "whichever namesakes pass, are edited or are removed, a number stays with its element" (
+  kind: Kind,
+  start: [Event; 3],
+  rounds: List<(Owner, Event, Part?)>,
+) {
+  var sections = Owner.all.map(owner => {
+    Section {
+      owner: owner.name,
+      name: "email",
+      kind,
+      state: State.failing.after(start[Int(owner)]),
+    }
+  })
+
+  var audit = Audit(), numbers = Map<Int, Int>()
+  record(edit audit, sections)
+  expect_own_numbers(audit, sections.map(section => section.state is :failing), edit numbers)
+  for (owner, event, part) in rounds {
+    edit section = sections[Int(owner)]
+
+    // A mended element isn't followed through later edits.
+    if section.state is not :failing and numbers.has(Int(owner)) and part is not none { continue }
+    section.state = section.state.after(event)
+    if part is some(edited) { section.edits.push(edited) }
+    record(edit audit, sections)
+    expect_own_numbers(audit, sections.map(each_one => each_one.state is :failing), edit numbers)
+  }
+}
+
+test "whichever pictures of a gallery pass or are removed, a number stays with its picture" (
+  rounds: List<[Event; 4]>,
+) {
+  var audit = Audit(), numbers = Map<Int, Int>(), states = [State.failing; 4]
+  for events in rounds {
+    var source = "<p>Photos"
+    for at, event in events {
+      states[at] = states[at].after(event)
+      if states[at] is :failing { source.add("<img src={at}>") }
+      if states[at] is :described { source.add("<img src={at} alt=A>") }
+      source.add("\n")
+    }
+
+    record_page(edit audit, source)
+    expect_own_numbers(audit, states.map(state => state is :failing), edit numbers)
+  }
 }
