@@ -1,6 +1,6 @@
 // All that's kept about a site: its findings, and what each build did to them.
 import json { Json }
-import ./findings { Comment, Finding, Pages, Status }
+import ./findings { Bystanders, Comment, Finding, Pages, Status }
 import ./site { Build, Skipped, Stamp }
 
 // `absent` means that the finding's page was in the build before, and isn't in this one.
@@ -21,6 +21,7 @@ pub type Audit {
   pub readonly findings: List<Finding> = [],
   pub readonly builds: List<BuildRecord> = [],
   present_pages: Set<Text> = Set(),  // those that were checked in the latest build
+  bystanders: Bystanders = Map(),
 }
   // Whatever is done to an audit, each number keeps its page, its check and its comments.
   claim every method {
@@ -127,7 +128,7 @@ pub fn Audit.record(edit self, build: Build, time: Moment) {
 
   if @is_current(build.marker) { return }
   statuses = @findings.map(finding => finding.status)
-  findings.apply_build(edit @findings, build.pages)
+  findings.apply_build(edit @findings, edit @bystanders, build.pages)
 
   var changes = List<Change>()
   for index, finding in @findings {
@@ -177,7 +178,7 @@ pub fn Audit.comment(edit self, number: Int, take comment: Comment) {
     @findings[number - 1].comments == (old @findings)[number - 1].comments + [old comment]
   }
 
-  claim @present_pages == old @present_pages
+  claim @present_pages == old @present_pages and @bystanders == old @bystanders
 
   if not (1 <= number <= @findings.size) { fail NoSuchFinding { number } }
   @findings[number - 1].comments.push(comment)

@@ -1,5 +1,5 @@
 // The findings, and how a finished build changes them.
-part locating
+part locating, bystanders
 
 import ./checks { Check }
 import ./matching { Earlier }
@@ -40,6 +40,8 @@ pub fn Page.new(take elements: List<Element>) -> Page {
 
   Page { elements, failed_checks }
 }
+
+fn Page.places(self) -> List<Place> { @elements.map(element => copy element.place) }
 
 // A finished build's pages, by their paths in the site.
 pub type Pages = Map<Text, Page>
@@ -119,7 +121,7 @@ pub spec fn keeps_unmoved(earlier: [Finding], later: [Finding], pages: Pages) ->
 
 // Updates the findings of each page in the build, and adds one for each new problem. Findings are
 // never removed or reordered, since a finding's number is its index plus one.
-pub fn apply_build(edit findings: List<Finding>, pages: Pages) {
+pub fn apply_build(edit findings: List<Finding>, edit bystanders: Bystanders, pages: Pages) {
   // Each number stays with the same page, the same check and the same comments.
   claim findings.size >= (old findings).size
   claim every index, was in old findings {
@@ -152,7 +154,7 @@ pub fn apply_build(edit findings: List<Finding>, pages: Pages) {
   // A problem that hasn't moved keeps its finding, whatever line it's now on.
   claim keeps_unmoved(old findings, findings, pages)
 
-  (sightings, unknown) = locate(findings, pages)
+  (sightings, unknown) = locate(findings, bystanders, pages)
   for index in 0..findings.size {
     invariant every done in 0..index { follows_sighting(findings[done], pages, sightings[done]) }
 
@@ -161,6 +163,7 @@ pub fn apply_build(edit findings: List<Finding>, pages: Pages) {
   }
 
   findings.append(unknown.map(spot => Finding.of(spot.path, pages[spot.path].elements[spot.at])))
+  note_bystanders(edit bystanders, findings, sightings, pages)
 
   spec positions = sightings + unknown.map(spot => some(spot.at))
   prove every index, spot in unknown {

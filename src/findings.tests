@@ -1,7 +1,11 @@
-fn build(edit findings: List<Finding>, sources: [(Str, Str)]) -> List<Status> {
+fn build(
+  edit findings: List<Finding>,
+  edit bystanders: Bystanders,
+  sources: [(Str, Str)],
+) -> List<Status> {
   var pages = Pages()
   for (page, source) in sources { pages[page] = Page(places.inspect(source)) }
-  apply_build(edit findings, pages)
+  apply_build(edit findings, edit bystanders, pages)
   findings.map(finding => finding.status)
 }
 
@@ -9,42 +13,44 @@ const broken = "<p>Barn <img src=barn.jpg>"
 const mended = "<p>Barn <img src=barn.jpg alt=Red>"
 
 test "a problem is found, is fixed and returns as one finding" {
-  var findings = List<Finding>()
-  expect build(edit findings, [("a", broken)]) == [:open]
-  expect build(edit findings, [("a", mended)]) == [:fixed]
-  expect build(edit findings, [("a", "\n\n{broken}")]) == [:open]
+  var findings = List<Finding>(), bystanders = Bystanders()
+  expect build(edit findings, edit bystanders, [("a", broken)]) == [:open]
+  expect build(edit findings, edit bystanders, [("a", mended)]) == [:fixed]
+  expect build(edit findings, edit bystanders, [("a", "\n\n{broken}")]) == [:open]
   expect findings[0].line == 3
 }
 
 test "an absent page's findings stay as they were" {
-  var findings = List<Finding>()
-  _ = build(edit findings, [("a", broken), ("b", broken)])
-  expect build(edit findings, [("b", mended)]) == [:open, :fixed]
+  var findings = List<Finding>(), bystanders = Bystanders()
+  _ = build(edit findings, edit bystanders, [("a", broken), ("b", broken)])
+  expect build(edit findings, edit bystanders, [("b", mended)]) == [:open, :fixed]
   before = copy findings
-  _ = build(edit findings, [("c", mended)])
+  _ = build(edit findings, edit bystanders, [("c", mended)])
   expect findings == before
 }
 
 test "a finding isn't fixed while its page still fails that check" {
-  var findings = List<Finding>()
-  _ = build(edit findings, [("a", "{broken}<p>Cow <img src=cow.jpg><input>")])
-  expect build(edit findings, [("a", "{mended}<p>Cow <img src=cow.jpg>")])
+  var findings = List<Finding>(), bystanders = Bystanders()
+  _ = build(edit findings, edit bystanders, [("a", "{broken}<p>Cow <img src=cow.jpg><input>")])
+  expect build(edit findings, edit bystanders, [("a", "{mended}<p>Cow <img src=cow.jpg>")])
     == [:unconfirmed, :open, :fixed]
-  expect build(edit findings, [("a", "{mended}<input>")]) == [:fixed, :fixed, :open]
+  expect build(edit findings, edit bystanders, [("a", "{mended}<input>")])
+    == [:fixed, :fixed, :open]
 }
 
 test "a fixed finding stays fixed when another element fails its check" {
-  var findings = List<Finding>()
-  _ = build(edit findings, [("a", broken)])
-  _ = build(edit findings, [("a", mended)])
-  expect build(edit findings, [("a", "{mended}<p>Cow <img src=barn.jpg>")]) == [:fixed, :open]
+  var findings = List<Finding>(), bystanders = Bystanders()
+  _ = build(edit findings, edit bystanders, [("a", broken)])
+  _ = build(edit findings, edit bystanders, [("a", mended)])
+  expect build(edit findings, edit bystanders, [("a", "{mended}<p>Cow <img src=barn.jpg>")])
+    == [:fixed, :open]
 }
 
 test "a problem is recognized on its return, though the fix changed its element too" {
-  var findings = List<Finding>()
-  _ = build(edit findings, [("a", broken)])
-  _ = build(edit findings, [("a", "<p>Barn <img src=new.jpg alt=Red>")])
-  expect build(edit findings, [("a", "<p>Shed <img src=new.jpg>")]) == [:open]
+  var findings = List<Finding>(), bystanders = Bystanders()
+  _ = build(edit findings, edit bystanders, [("a", broken)])
+  _ = build(edit findings, edit bystanders, [("a", "<p>Barn <img src=new.jpg alt=Red>")])
+  expect build(edit findings, edit bystanders, [("a", "<p>Shed <img src=new.jpg>")]) == [:open]
 }
 
 table Piece | markup: Str {
@@ -76,10 +82,10 @@ fn pages_of(site: Map<Name, List<Piece>>, gap: Str) -> Pages {
 test "after any builds, a page's open findings are exactly its problems" (
   builds: List<Map<Name, List<Piece>>>,
 ) {
-  var findings = List<Finding>()
+  var findings = List<Finding>(), bystanders = Bystanders()
   for site in builds {
     pages = pages_of(site, "\n")
-    apply_build(edit findings, pages)
+    apply_build(edit findings, edit bystanders, pages)
     for path, page in pages {
       open = findings.filter(finding => finding.page == path and finding.status is :open)
       expect open.map(finding => (finding.line, finding.problem)).sorted()
@@ -91,11 +97,11 @@ test "after any builds, a page's open findings are exactly its problems" (
 test "after any builds, one that only shifts lines changes only lines" (
   builds: List<Map<Name, List<Piece>>>,
 ) {
-  var findings = List<Finding>()
+  var findings = List<Finding>(), bystanders = Bystanders()
   for site in builds {
-    apply_build(edit findings, pages_of(site, "\n"))
+    apply_build(edit findings, edit bystanders, pages_of(site, "\n"))
     before = findings.map(finding => Finding { ..finding, line: 0 })
-    apply_build(edit findings, pages_of(site, "\n\n<!-- -->\n"))
+    apply_build(edit findings, edit bystanders, pages_of(site, "\n\n<!-- -->\n"))
     expect findings.map(finding => Finding { ..finding, line: 0 }) == before
   }
 }
@@ -103,20 +109,20 @@ test "after any builds, one that only shifts lines changes only lines" (
 test "a finding whose element was lost doesn't take up with another in a rebuild" {
   first: List<Piece> = [:item, :deep, :image, :title, :image, :title]
   second: List<Piece> = [:described, :title, :image]
-  var findings = List<Finding>()
+  var findings = List<Finding>(), bystanders = Bystanders()
   for pieces in [first, second] {
-    apply_build(edit findings, pages_of(Map.of_pairs([(Name.home, pieces)]), "\n"))
+    apply_build(edit findings, edit bystanders, pages_of(Map.of_pairs([(Name.home, pieces)]), "\n"))
   }
 
   before = copy findings
-  apply_build(edit findings, pages_of(Map.of_pairs([(Name.home, second)]), "\n"))
+  apply_build(edit findings, edit bystanders, pages_of(Map.of_pairs([(Name.home, second)]), "\n"))
   expect findings == before
 }
 
 test "wrapping a line inside an attribute changes no finding" {
   source =
     each(`<img src="data:image/png;base64,iVBO~Rw0K">`, `<input type=radio value="Extra ~large">`)
-  var findings = List<Finding>()
-  _ = build(edit findings, [("a", source.replace("~", ""))])
-  expect build(edit findings, [("a", source.replace("~", "\n"))]) == [:open]
+  var findings = List<Finding>(), bystanders = Bystanders()
+  _ = build(edit findings, edit bystanders, [("a", source.replace("~", ""))])
+  expect build(edit findings, edit bystanders, [("a", source.replace("~", "\n"))]) == [:open]
 }

@@ -170,6 +170,9 @@ test "whichever namesakes pass, are edited or are removed, a number stays with i
     if section.state is not :failing and numbers.has(Int(owner)) and part is not none { continue }
     section.state = section.state.after(event)
     if part is some(edited) { section.edits.push(edited) }
+
+    // Taking a name that a removed element had would look just like that element moving here.
+    if part == :name { section.name = section.owner }
     record(edit audit, sections)
     expect_own_numbers(audit, sections.map(each_one => each_one.state is :failing), edit numbers)
   }

@@ -45,7 +45,7 @@ spec fn stays_if_unmoved(findings: [Finding], index: Int, page: Page, sighting: 
 
 // Returns the index in its page of each finding's element, and the failing elements that have no
 // finding. Nothing here can mark a finding fixed, however wrong a match is.
-fn locate(findings: [Finding], pages: Pages) -> (List<Size?>, List<Spot>) {
+fn locate(findings: [Finding], bystanders: Bystanders, pages: Pages) -> (List<Size?>, List<Spot>) {
   claim is_located(findings, pages, result.0, result.1)
   claim every path, page in pages {
     every at, element in page.elements {
@@ -82,7 +82,8 @@ fn locate(findings: [Finding], pages: Pages) -> (List<Size?>, List<Spot>) {
 
     spec earlier_sightings = sightings
     spec earlier_spots = unknown
-    owners = owners_in(path, page, findings, by_page.get(path) else [])
+    owners =
+      owners_in(path, page, findings, by_page.get(path) else [], bystanders.get(path) else [])
     prove every owner in owners {
       if owner is some(index) { index < findings.size and findings[index].page == path }
     }
@@ -166,7 +167,13 @@ fn index_by_page(findings: [Finding]) -> Map<Text, List<Size>> {
 }
 
 // Returns the index of each element's finding, which is one of `indexes`, if it has one.
-fn owners_in(path: Str, page: Page, findings: [Finding], indexes: [Size]) -> List<Size?> {
+fn owners_in(
+  path: Str,
+  page: Page,
+  findings: [Finding],
+  indexes: [Size],
+  bystanders: [Place],
+) -> List<Size?> {
   proved require every at, index in indexes {
     index < findings.size
       and findings[index].page == path
@@ -184,12 +191,15 @@ fn owners_in(path: Str, page: Page, findings: [Finding], indexes: [Size]) -> Lis
     if owner is some(index) { indexes.has(index) }
   }
 
-  owners = matching.recognize(
-    indexes.map(index => findings[index].as_earlier()),
-    page.elements.map(element => copy element.place),
-  )
-
-  owners.map(owner => if owner is some(at) { some(indexes[at]) } else { none })
+  // The bystanders compete for their elements as the findings do.
+  earlier = indexes.map(index => findings[index].as_earlier())
+    + bystanders.map(place => Earlier.of_bystander(place))
+  owners = matching.recognize(earlier, page.places())
+  owners.map(owner => if owner is some(at) and at < indexes.size {
+    some(indexes[at])
+  } else {
+    none
+  })
 }
 
 fn Finding.as_earlier(self) -> Earlier {

@@ -4,11 +4,21 @@
 // two candidates. A new number is a nuisance, but a comment on the wrong element misleads.
 part proofs/matching
 
+import ./checks { Check }
 import ./places { Place, is_alike }
 
 // Where a finding's element was last seen, and where it last failed. They differ after a fix that
 // changed its surroundings, and the problem may come back in either place.
-pub data Earlier { seen: read Place, failed: read Place, is_open: Bool }
+pub data Earlier {
+  seen: read Place,
+  failed: read Place,
+  is_open: Bool,
+  is_bystander: Bool = false,  // It has no finding, and is only here to keep its element from them.
+}
+
+pub fn Earlier.of_bystander(place: Place) -> Earlier {
+  Earlier { seen: place, failed: place, is_open: false, is_bystander: true }
+}
 
 type Sighting = seen | failed
 
@@ -36,6 +46,8 @@ table Likeness      | subject: Bool | parents: Bool | title: Bool | before: Bool
   renamed_moved     | false         | false         | false       | true         | true
 }
 
+claim every likeness: Likeness { likeness.subject or (likeness.before and likeness.after) }
+
 // Returns a place with only the parts that count, or none if those say too little.
 fn Likeness.key(self, place: Place) -> Place? {
   key = Place {
@@ -53,6 +65,15 @@ fn Likeness.key(self, place: Place) -> Place? {
   if self is :renamed_moved and (key.before.is_empty() or key.after.is_empty()) { return none }
   has_text = not (key.title.is_empty() and key.before.is_empty() and key.after.is_empty())
   if has_text or (@subject and @parents) { key } else { none }
+}
+
+// Every likeness needs the subject or both texts, so places that share neither clue can't match.
+pub fn clues(place: Place) -> [Place; 2] {
+  blank = Place { check: place.check, subject: "", parents: "", title: "", before: "", after: "" }
+  [
+    Place { ..blank, subject: place.subject },
+    Place { ..blank, before: place.before, after: place.after },
+  ]
 }
 
 // A finding's two places may each fit an element. One that's between the texts where it failed is
@@ -93,11 +114,12 @@ pub fn recognize(earlier: [Earlier], now: [Place]) -> List<Size?> {
         keeps_unmoved(earlier, now, owners)
       }
 
-      findings = group_findings(earlier, waiting, likeness, sighting)
+      candidates = likeness.candidates(earlier, waiting)
+      findings = group_findings(earlier, candidates, likeness, sighting)
       prove if round == 0 and turn == 0 {
         singles_out_unmoved(earlier, now, elements, findings)
       } by {
-        exact_keys_single_out(earlier, now, waiting, elements, findings)
+        exact_keys_single_out(earlier, now, candidates, elements, findings)
       }
 
       found = give_out(edit owners, elements, findings, earlier)
@@ -134,6 +156,22 @@ pub spec fn is_unmoved(earlier: [Earlier], now: [Place], index: Int, at: Int) ->
       other == index or not finding.is_open or not is_alike(finding.failed, now[at])
     }
 }
+
+// Returns those of `waiting` that this likeness may be tried on.
+fn Likeness.candidates(self, earlier: [Earlier], waiting: [Size]) -> List<Size> {
+  claim every index in result { waiting.has(index) }
+  claim if self is :exact { result == waiting }
+
+  if @before or @after { return copy waiting }
+
+  // With no text to go by, an element that has a missing bystander's name may be that bystander, so
+  // the name decides nothing.
+  bystanders = waiting.filter(index => earlier[index].is_bystander)
+  names = Set.of(bystanders.map(index => name_of(earlier[index].seen)))
+  waiting.filter(index => not names.has(name_of(earlier[index].seen)))
+}
+
+fn name_of(place: Place) -> (Check, Text) { (place.check, place.subject) }
 
 // Indexes, by their places' keys.
 type Groups = Map<Place?, List<Size>>
