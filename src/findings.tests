@@ -126,3 +126,17 @@ test "wrapping a line inside an attribute changes no finding" {
   _ = build(edit findings, edit bystanders, [("a", source.replace("~", ""))])
   expect build(edit findings, edit bystanders, [("a", source.replace("~", "\n"))]) == [:open]
 }
+
+test "a problem is recognized on its return, after its mended element was edited bit by bit" {
+  var findings = List<Finding>(), bystanders = Bystanders()
+  for source in [
+    broken,
+    mended,
+    "<p>Barn <img src=new.jpg alt=Red>",
+    "<p>Shed <img src=new.jpg alt=Red>",
+  ] {
+    _ = build(edit findings, edit bystanders, [("a", source)])
+  }
+
+  expect build(edit findings, edit bystanders, [("a", "<p>Shed <img src=new.jpg>")]) == [:open]
+}
