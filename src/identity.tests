@@ -165,9 +165,6 @@ test "whichever namesakes pass, are edited or are removed, a number stays with i
   expect_own_numbers(audit, sections.map(section => section.state is :failing), edit numbers)
   for (owner, event, part) in rounds {
     edit section = sections[Int(owner)]
-
-    // A mended element isn't followed through later edits.
-    if section.state is not :failing and numbers.has(Int(owner)) and part is not none { continue }
     section.state = section.state.after(event)
     if part is some(edited) { section.edits.push(edited) }
 
