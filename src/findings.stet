@@ -15,6 +15,7 @@ pub data Finding {
   page: Text,
   place: Place,
   failed_place: Place? = none,  // where it last failed, if a fix has since changed `place`
+  is_lost: Bool = false,  // whether it has stopped following its element, until that fails again
   line: Int,
   problem: Text,
   status: Status = :open,
@@ -203,15 +204,20 @@ fn Finding.update(edit self, page: Page, sighting: Size?) {
     element = page.elements[at]
     if element.problem is some(problem) {
       (@status, @place, @line, @problem) = (:open, element.place, element.line, problem)
-      @failed_place = none
+      (@failed_place, @is_lost) = (none, false)
       return
     }
 
-    // An open finding follows its element into the fix, so that it's known if the problem returns.
-    // The others mustn't, or each rebuild of the same page could attach them to something else.
-    if @status is :open and element.place != @place {
-      @failed_place = replace(edit @place, element.place)
+    // A finding follows its mended element, so that it's known if the problem returns. It stops
+    // once the trail is doubtful, or each rebuild could attach it to something else.
+    is_close = element.place.subject == @place.subject or element.place.title == @place.title
+    if @status is not :open and not is_close { @is_lost = true }
+    if not @is_lost and element.place != @place {
+      @failed_place = copy @last_failed()
+      @place = element.place
     }
+  } else {
+    @is_lost = true
   }
 
   if not page.failed_checks.has(@place.check) {

@@ -192,3 +192,21 @@ test "whichever pictures of a gallery pass or are removed, a number stays with i
     expect_own_numbers(audit, states.map(state => state is :failing), edit numbers)
   }
 }
+
+test "a mended element that's removed doesn't leave its finding on one with just the same link text" {
+  var sections = [
+    Section { owner: "ann", name: "ann", kind: :image },
+    Section { owner: "bo", name: "bo", kind: :image },
+  ]
+
+  var audit = Audit()
+  for state in [State.failing, State.wrapped, State.removed] {
+    sections[0].state = if state is :removed { :wrapped } else { :removed }
+    sections[1].state = state
+    record(edit audit, sections)
+  }
+
+  (sections[1].state, sections[1].edits) = (:failing, [:title])
+  record(edit audit, sections)
+  expect numbers_on_line(audit, 2) == [1]
+}
