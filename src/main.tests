@@ -323,3 +323,12 @@ test "a removed element's number doesn't pass to one that was beside it all alon
     expect output_of("report").starts_with("Build 3, 1 page: 1 new, 0 returned, 0 fixed")
   })
 }
+
+test "a fixed row names the element that had the problem" {
+  with_tool(() => {
+    audit_build([("a.html", barn)])
+    audit_build([("a.html", mended_barn.replace("barn.jpg", "shed.jpg"))])
+    expect output_of("report").lines()[1]
+      == `  fixed       #1 a.html:1 image "barn.jpg" has no description`
+  })
+}
