@@ -7,6 +7,7 @@ import ./site { Build, Stamp }
 table Piece | markup: Str {
   barn      | "<p>Barn <img src=barn>"
   red_barn  | "<p>Barn <img src=barn alt=Red>"
+  red_shed  | "<p>Barn <img src=shed alt=Red>"
   cow       | "<p>Cow <img src=cow>"
   field     | "<p>Join <input name=a>"
   labeled   | "<p>Join <label>Name <input name=a></label>"
@@ -78,4 +79,23 @@ test "a build's report has a row and a count for just what changed, and keeps th
   }
 
   for index, rows in printed { expect rows_in(build(audit, index + 1)) == rows }
+}
+
+test "until its problem is seen again, a finding is described as it was when it last failed" (
+  builds: List<List<Piece>>,
+) {
+  var audit = Audit(), descriptions = Map<Int, List<Text>>()
+  for serial, pieces in builds {
+    page = Page(places.inspect(pieces.map(piece => piece.markup).join("\n")))
+    marker = Stamp { inode: 1, size: 0, changed: FileTime.from_seconds(serial) }
+    audit.record(Build { marker, pages: Map.of_pairs([("a", page)]), skipped: [] }, Moment.epoch())
+    for index, finding in audit.findings {
+      description = details(audit, index + 1)
+        .lines()
+        .filter(line => not line.contains("status") and not line.contains("in build"))
+        .map(line => { "{line}" })
+      if finding.status is :open { descriptions[index] = description }
+      expect descriptions[index] == description
+    }
+  }
 }
