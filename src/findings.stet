@@ -189,7 +189,7 @@ spec fn follows_sighting(finding: Finding, pages: Pages, sighting: Size?) -> Boo
   finding.status is not :open
 }
 
-fn Finding.last_failed(self) -> read Place { @failed_place else @place }
+pub fn Finding.last_failed(self) -> read Place { @failed_place else @place }
 
 fn Finding.of(path: Str, element: Element) -> Finding {
   problem = element.problem else panic("only an element that fails gets a finding")

@@ -54,7 +54,7 @@ pub fn list(audit: Audit, with_fixed: Bool) -> Text {
 // Shows one finding, with its surroundings, its history and its comments.
 pub fn details(audit: Audit, number: Int) -> Text {
   finding = audit.finding(number)
-  place = finding.place
+  place = finding.last_failed()
   var lines: List<Text> = ["#{number} {summary(finding)}"]
   for (label, value) in [
     ("status", state(audit, finding)),
@@ -93,7 +93,7 @@ fn row(label: Str, number: Int, finding: Finding) -> Text {
 }
 
 fn summary(finding: Finding) -> Text {
-  element = "{finding.place.check.label} \"{finding.place.subject}\""
+  element = "{finding.place.check.label} \"{finding.last_failed().subject}\""
   "{finding.page}:{finding.line} {element} {finding.problem}"
 }
 
