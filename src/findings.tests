@@ -140,3 +140,11 @@ test "a problem is recognized on its return, after its mended element was edited
 
   expect build(edit findings, edit bystanders, [("a", "<p>Shed <img src=new.jpg>")]) == [:open]
 }
+
+test "labeling the first of three identical fields leaves the others their numbers" {
+  var findings = List<Finding>(), bystanders = Bystanders()
+  form = "<form>Code FIRST <input name=digit> <input name=digit></form>"
+  _ = build(edit findings, edit bystanders, [("a", form.replace("FIRST", "<input name=digit>"))])
+  labeled = form.replace("FIRST", "<label>First <input name=digit></label>")
+  expect build(edit findings, edit bystanders, [("a", labeled)]) == [:unconfirmed, :open, :open]
+}
