@@ -210,3 +210,34 @@ test "a mended element that's removed doesn't leave its finding on one with just
   record(edit audit, sections)
   expect numbers_on_line(audit, 2) == [1]
 }
+
+// A label's words come between a field and the ones beside it.
+table Labeling | markup: Str {
+  wrapped      | "<label>Digit AT <input name=digit></label>"
+  preceded     | "<label for=dAT>Digit AT</label><input name=digit id=dAT>"
+  followed     | "<input name=digit id=dAT><label for=dAT>Digit AT</label>"
+}
+
+type Digit = bare | titled | labeled
+
+// A form keeps to one way of labeling. A label that changes sides puts another field exactly where
+// one was, which counts as that one.
+test "however identical fields are labeled and unlabeled, each keeps its number" (
+  labeling: Labeling,
+  rounds: List<[Digit; 4]>,
+) {
+  var audit = Audit(), numbers = Map<Int, Int>()
+  for digits in rounds {
+    var source = "<form>Code"
+    for at, digit in digits {
+      source.add(match digit {
+        :bare => "<input name=digit>\n"
+        :titled => "<input name=digit title=A>\n"
+        :labeled => labeling.markup.replace("AT", "{at}") + "\n"
+      })
+    }
+
+    record_page(edit audit, source)
+    expect_own_numbers(audit, digits.map(digit => digit is :bare), edit numbers)
+  }
+}
