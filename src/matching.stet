@@ -4,8 +4,7 @@
 // two candidates. A new number is a nuisance, but a comment on the wrong element misleads.
 part proofs/matching
 
-import ./checks { Check }
-import ./places { Place, is_alike }
+import ./places { Place, Rank, is_alike }
 
 // Where a finding's element was last seen, and where it last failed. They differ after a fix that
 // changed its surroundings, and the problem may come back in either place.
@@ -30,6 +29,7 @@ fn Earlier.place(self, sighting: Sighting) -> read Place {
 // every form or list on a page may have the same ones.
 table Likeness      | subject: Bool | parents: Bool | title: Bool | before: Bool | after: Bool {
   exact             | true          | true          | true        | true         | true
+  regrouped         | true          | false         | true        | false        | false
   rewrapped         | true          | false         | true        | true         | true
   retitled          | true          | true          | false       | true         | true
   moved_with_text   | true          | false         | false       | true         | true
@@ -59,6 +59,11 @@ fn Likeness.key(self, place: Place) -> Place? {
     after: if @after { place.after } else { "" },
     slot: if @subject { 0 } else { place.slot },
     twin: if @subject { place.twin } else { 0 },
+    rank: none,
+  }
+
+  if self is :regrouped {
+    return Place { ..key, twin: 0, rank: Rank { ..(try place.rank), twins: 0 } }
   }
 
   // With nothing else to go by, a text on just one side, such as "Edit", is too little.
@@ -69,11 +74,8 @@ fn Likeness.key(self, place: Place) -> Place? {
 
 // Every likeness needs the subject or both texts, so places that share neither clue can't match.
 pub fn clues(place: Place) -> [Place; 2] {
-  blank = Place { check: place.check, subject: "", parents: "", title: "", before: "", after: "" }
-  [
-    Place { ..blank, subject: place.subject },
-    Place { ..blank, before: place.before, after: place.after },
-  ]
+  bare = Place { ..place, parents: "", title: "", slot: 0, twin: 0, rank: none }
+  [Place { ..bare, before: "", after: "" }, Place { ..bare, subject: "" }]
 }
 
 // A finding's two places may each fit an element. One that's between the texts where it failed is
@@ -114,7 +116,12 @@ pub fn recognize(earlier: [Earlier], now: [Place]) -> List<Size?> {
         keeps_unmoved(earlier, now, owners)
       }
 
-      candidates = likeness.candidates(earlier, waiting)
+      candidates = if likeness is :regrouped {
+        waiting.filter(index => is_regrouped(earlier[index].place(sighting), now, elements))
+      } else {
+        likeness.candidates(earlier, waiting)
+      }
+
       findings = group_findings(earlier, candidates, likeness, sighting)
       prove if round == 0 and turn == 0 {
         singles_out_unmoved(earlier, now, elements, findings)
@@ -167,11 +174,18 @@ fn Likeness.candidates(self, earlier: [Earlier], waiting: [Size]) -> List<Size> 
   // With no text to go by, an element that has a missing bystander's name may be that bystander, so
   // the name decides nothing.
   bystanders = waiting.filter(index => earlier[index].is_bystander)
-  names = Set.of(bystanders.map(index => name_of(earlier[index].seen)))
-  waiting.filter(index => not names.has(name_of(earlier[index].seen)))
+  names = Set.of(bystanders.map(index => earlier[index].seen.name()))
+  waiting.filter(index => not names.has(earlier[index].seen.name()))
 }
 
-fn name_of(place: Place) -> (Check, Text) { (place.check, place.subject) }
+// Identical elements are counted within their surroundings, so a label that comes between them, or
+// goes, makes those counts useless. They then go by their order on the whole page.
+fn is_regrouped(was: Place, now: [Place], by_rank: Groups) -> Bool {
+  some([at]) = by_rank.get(Likeness.regrouped.key(was)) else return false
+  was.twin != now[at].twin or was.rank != now[at].rank or is_in_label(was) != is_in_label(now[at])
+}
+
+fn is_in_label(place: Place) -> Bool { place.parents.ends_with("label") }
 
 // Indexes, by their places' keys.
 type Groups = Map<Place?, List<Size>>

@@ -14,14 +14,19 @@ pub data Place {
   // a card's picture is known by that card's words, and not by those of the card beside it.
   before: Text,
   after: Text,
-  slot: Size = 0,  // how many earlier elements have these surroundings
-  twin: Size = 0,  // how many of those have this subject too
+  slot: Size = 0,      // how many earlier elements have these surroundings
+  twin: Size = 0,      // how many of those have this subject too
+  rank: Rank? = none,  // none if no other element on the page has this subject
 }
 
-// Two places that differ at most in their slots. An element's slot changes whenever another is put
-// beside it.
+// An element's position among the page's `count` elements with its subject, of which `twins` have
+// its surroundings.
+pub data Rank { index: Size, count: Size, twins: Size }
+
+// Two places that differ at most in their slots and ranks, which change whenever another element
+// is put beside them or given their subject.
 pub spec fn is_alike(a: Place, b: Place) -> Bool {
-  Place { ..a, slot: 0 } == Place { ..b, slot: 0 }
+  Place { ..a, slot: 0, rank: none } == Place { ..b, slot: 0, rank: none }
 }
 
 // An element that was checked. `problem` is none if it passed.
@@ -44,7 +49,8 @@ pub fn inspect(source: Str) -> List<Element> {
   var slots = Map<Place, Size>(), twins = Map<Place, Size>()
   for verdict in take checks.judge(page) {
     invariant every element in elements {
-      twins.get(Place { ..element.place, slot: 0, twin: 0 }) is some(count)
+      element.place.rank is none
+        and twins.get(Place { ..element.place, slot: 0, twin: 0 }) is some(count)
         and element.place.twin < count
     }
 
@@ -67,12 +73,30 @@ pub fn inspect(source: Str) -> List<Element> {
     elements.push(Element { place, line: node.line, problem: verdict.problem })
   }
 
+  add_ranks(edit elements, twins)
   elements
 }
 
-// Counts one more of a place, and returns how many came before it.
-fn count_in(edit counts: Map<Place, Size>, place: Place) -> Size {
-  edit count = counts.get_or_insert(place, 0)
+// Elements are namesakes if this is the same.
+pub fn Place.name(self) -> (Check, Text) { (@check, @subject) }
+
+fn add_ranks(edit elements: List<Element>, twins: Map<Place, Size>) {
+  claim elements.size == (old elements).size
+    and every at, element in elements { is_alike(element.place, (old elements)[at].place) }
+
+  var counts = Map<(Check, Text), Size>()
+  indexes = elements.map(element => count_in(edit counts, element.place.name()))
+  for at, index in indexes {
+    edit place = elements[at].place
+    count = counts[place.name()]
+    if count == 1 { continue }
+    place.rank = Rank { index, count, twins: twins[Place { ..place, slot: 0, twin: 0 }] }
+  }
+}
+
+// Counts one more of something, and returns how many came before it.
+fn count_in<K: Key + Copy + Owned>(edit counts: Map<K, Size>, key: K) -> Size {
+  edit count = counts.get_or_insert(key, 0)
   count += 1
   count - 1
 }

@@ -18,7 +18,8 @@ test "an element is described by what surrounds it" {
 test "an item's place doesn't depend on the items beside it" {
   row = "<tr><td>Bo</td><td><a><img src=edit.png> Edit</a></td></tr>"
   alone = places_in("<table>{row}</table>")[0]
-  expect places_in("<table>{row.replace("Bo", "Ann")}{row}<tr><td>Cy</table>")[1] == alone
+  expect places_in("<table>{row.replace("Bo", "Ann")}{row}<tr><td>Cy</table>")[1]
+    == Place { ..alone, rank: Rank { index: 1, count: 2, twins: 1 } }
   expect alone.title == "Bo" and alone.before == "" and alone.after == "Edit"
 }
 
