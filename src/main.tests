@@ -84,6 +84,16 @@ test "a damaged audit is left alone" {
   })
 }
 
+test "an audit that lists a finding it doesn't have is damaged" {
+  with_tool(() => {
+    audit_build([("a.html", barn)])
+    damaged = (read_file("audit/audit.json") else "").replace(`"number":1`, `"number":2`)
+    write_file("audit/audit.json", damaged)
+    result = run_command(each("report", "check site"))
+    expect result.exit_code == 1 and result.stderr.contains("can't use audit/audit.json")
+  })
+}
+
 test "a page can't forge a line or drive the terminal" {
   with_tool(() => {
     rebuild([("a\n.html", "<img src='&#27;[2J'>")])
