@@ -23,6 +23,11 @@ pub type Audit {
   present_pages: Set<Text> = Set(),  // those that were checked in the latest build
   bystanders: Bystanders = Map(),
 }
+  // A build only lists findings that exist. A saved audit that breaks this is refused as damaged.
+  claim every build in @builds {
+    every change in build.changes { 1 <= change.number <= @findings.size }
+  }
+
   // Whatever is done to an audit, each number keeps its page, its check and its comments.
   claim every method {
     @findings.size >= (old @findings).size and every index, was in old @findings {
