@@ -117,3 +117,10 @@ test "however rows are added, removed and reordered, each keeps its own finding"
       == are.map(person => were.find(person))
   }
 }
+
+test "the text on both sides counts for more than the same parents and the text on one side" {
+  failed = places_in("<h1>Farm</h1><p>Our barn<img src=a>is red.")[1]
+  seen = places_in("<h1>Farm</h1><p>Our barn<a><img src=a>More</a>is red.")[1]
+  now = places_in("<h1>Ranch</h1><div>Our barn<img src=b>is red.</div><p><a><img src=c>More</a>")
+  expect recognize([Earlier { seen, failed, is_open: false }], now) == [none, 0, none]
+}
