@@ -42,8 +42,8 @@ table Likeness      | subject: Bool | parents: Bool | title: Bool | before: Bool
   same_parents      | true          | true          | false       | false        | false
   renamed           | false         | true          | true        | true         | true
   renamed_rewrapped | false         | false         | true        | true         | true
-  renamed_retitled  | false         | true          | false       | true         | true
   renamed_moved     | false         | false         | false       | true         | true
+  renamed_retitled  | false         | true          | false       | true         | true
 }
 
 claim every likeness: Likeness { likeness.subject or (likeness.before and likeness.after) }
