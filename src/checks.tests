@@ -16,6 +16,7 @@ test "an image with a description, or one that's marked as decoration, passes" {
     `<input type=image alt=Search>`,
     `<area href=a alt=Kitchen><area>`,
     `<svg role=img><title>A chart</title></svg>`,
+    `<svg role=img><defs></defs><title>A chart</title></svg>`,
     `<!-- <img> --><script>"<img>"</script><template><img></template>`,
   )
   expect problems(source) == []
