@@ -79,3 +79,18 @@ test "ARIA can make a heading, or change its level" {
   expect problems("<h1>a</h1><p role=heading aria-level=4>b</p>") == ["skips from level 1 to 4"]
   expect problems("<h1 aria-level=9223372036854775807>a</h1><h6 aria-level=-1>b</h6>") == []
 }
+
+table SvgChild | markup: Str {
+  title        | "<title>A chart</title>"
+  shape        | "<path/>"
+  definitions  | "<defs><style>a</style></defs>"
+  titled_group | "<g><title>A bar</title></g>"
+  words        | "<text>2027</text>"
+}
+
+test "an SVG is described just when it has a title of its own, wherever that is" (
+  children: List<SvgChild>,
+) {
+  source = "<svg role=img>{children.map(child => child.markup).join("")}</svg>"
+  expect problems(source).is_empty() == children.has(:title)
+}
