@@ -91,6 +91,7 @@ type Names {
   by_id: Map<Text, Size> = Map(),  // the first element with each id
   has_words: List<Bool>,           // whether a screen reader finds anything to say in each element
   labeled: Set<Size> = Set(),      // the elements that a <label> with words belongs to
+  titled: Set<Size> = Set(),       // the elements that have a <title> with words as a child
 }
 
 fn Names.of(page: Outline) -> Names {
@@ -107,6 +108,7 @@ fn Names.of(page: Outline) -> Names {
     if can_have_label(node) { first_control[index] = index }
     parent = node.parent else continue
     if names.has_words[index] { names.has_words[parent] = true }
+    if node.tag.name == "title" and node.text_count() > 0 { names.titled.add(parent) }
     if first_control[index] is some(control) { first_control[parent] = control }
   }
 
@@ -146,10 +148,7 @@ fn Names.describes_image(self, index: Size) -> Bool {
     "img" => says_something(node, "alt")
       or node.tag.get("alt") == ""
       or role(node) is "presentation" | "none"
-    "svg" => @page.nodes.get(index + 1) is some(child)
-      and child.parent == index
-      and child.tag.name == "title"
-      and child.text_count() > 0
+    "svg" => @titled.has(index)
     else => false
   }
 }
