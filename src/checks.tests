@@ -33,6 +33,7 @@ test "any other image has no description" {
     `<area href=a alt="">`,
     `<svg role=img></svg><svg><title>Another chart</title></svg>`,
     `<span role=img>*</span>`,
+    `<svg><template/></svg><img>`,
   )
   expect problems(source) == ["has no description"]
 }
