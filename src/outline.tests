@@ -74,3 +74,11 @@ test "an element's text is joined, and cut between characters" {
   expect page.text_of(page.nodes[0], 99) == "a b éé"
   expect page.text_of(page.nodes[0], 7) == "a b é"
 }
+
+test "an element that has ended hides nothing after it, whatever special meaning its name has" {
+  name = each(textless + barriers + ignored + ["template", "title", "svg", "math"])
+  markup =
+    each("<NAME></NAME>", "<svg><NAME></NAME></svg>", "<svg><NAME/></svg>", "<math><NAME/></math>")
+  page = parse("{markup.replace("NAME", name)}<img>Barn")
+  expect page.nodes.last()?.tag.name == "img" and page.texts == ["Barn"]
+}
