@@ -91,15 +91,15 @@ type Builder {
 
 fn Builder.start(edit self, take tag: html.Tag, line: Int) {
   @flush_text()
-  if tag.name == "template" { @template_depth += 1 }
+  is_foreign = tag.foreign or tag.name is "svg" | "math"
+  is_empty = html.is_void(tag.name) or (is_foreign and tag.is_self_closing)
+  if tag.name == "template" and not is_empty { @template_depth += 1 }
   if @template_depth > 0 or ignored.has(tag.name) { return }
 
   for rule in implied_ends {
     if rule.starts.has(tag.name) { @close_within(rule.closes, rule.scope) }
   }
 
-  is_foreign = tag.foreign or tag.name is "svg" | "math"
-  is_empty = html.is_void(tag.name) or (is_foreign and tag.is_self_closing)
   parent = @open.last()
   if not is_empty {
     @depths.get_or_insert(tag.name, []).push(@open.size)
