@@ -41,6 +41,13 @@ touch site/blog/feed.xml
 "$PROGRAM" check site > out
 grep -qF 'fixed       #2 blog/a.html:1' out
 
+# Some hosts want their pages compressed under the same name.
+gzip < site/a.html > packed
+mv packed site/a.html
+touch site/.build-complete
+"$PROGRAM" check site > out
+grep -qF 'absent      #1 a.html:1' out
+
 ln -s site alias
 if "$PROGRAM" check site --audit alias/audit 2> err; then exit 1; fi
 grep -q "can't be kept inside the site" err
