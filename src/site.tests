@@ -151,6 +151,31 @@ test "a page is read in its own encoding" {
   expect site().read().pages["a.html"].elements[0].place.subject == "Café"
 }
 
+type Garbling = compressed(List<u8>) | zeroed | unmarked_utf16(is_big_endian: Bool)
+
+fn Garbling.apply(self, source: Str) -> List<u8> {
+  match self {
+    :compressed(rest) => concat([[0x1f, 0x8b, 8], rest])
+    :zeroed => List.filled(source.size, u8(0))
+    :unmarked_utf16(is_big_endian) => source.bytes.flat_map(byte => {
+      pair: List<u8> = if is_big_endian { [0, byte] } else { [byte, 0] }
+      pair
+    })
+  }
+}
+
+test "a page that can't be read as HTML is skipped, and one with a stray byte is checked" (
+  garbling: Garbling,
+  stray: u8,
+) {
+  write("site/garbled.html", garbling.apply("<p>Barn <img src=barn.jpg>"))
+  write("site/stray.html", concat(["\n<!doctype html><p>Barn ", [stray], " <img src=barn.jpg>"]))
+  write("site/done", "")
+  build = site().read()
+  expect build.skipped.map(skipped => skipped.path) == ["garbled.html"]
+  expect build.pages.keys() == ["stray.html"] and build.pages["stray.html"].elements.size == 1
+}
+
 table Subfolder | path: Str {
   blog          | "site/blog"
   year          | "site/blog/2027"
