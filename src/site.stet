@@ -250,12 +250,24 @@ fn read_pages(folder: io.Folder, survey: Survey) -> Build {
     // A generator that fails on a page often leaves it empty, and that's no fix.
     if source.is_blank() {
       build.skipped.push(Skipped { path, reason: "it's empty" })
+    } else if is_binary(source) {
+      build.skipped.push(Skipped { path, reason: "it isn't text" })
     } else {
       build.pages[path] = Page(places.inspect(source))
     }
   }
 
   build
+}
+
+const sniffed_bytes = 1445  // This is as far as a browser looks to guess a file's type.
+
+// A page that's compressed or zeroed has no tags, and would pass every check. One that starts with
+// a tag is HTML, whatever stray bytes it has.
+fn is_binary(source: Str) -> Bool {
+  start = source.trim_start().first_bytes(sniffed_bytes).bytes
+  if start is ['<', next, ..] and (next.is_letter() or next is '!' | '?') { return false }
+  start.any(byte => byte is 0..=8 | 0x0e..=0x1a | 0x1c..=0x1f)
 }
 
 // The surveys alone would miss a subfolder that's swapped for another, and then swapped back.
