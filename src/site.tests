@@ -145,6 +145,12 @@ test "a link to a folder is reported, and one to a picture isn't" {
   expect site().read().skipped == [Skipped { path: "news", reason: "links aren't followed" }]
 }
 
+test "a link to a folder is reported though its name has a dot" {
+  build_in("site")
+  file_details.make_symlink("blog", "site/v1.2")
+  expect site().read().skipped == [Skipped { path: "v1.2", reason: "links aren't followed" }]
+}
+
 test "a page is read in its own encoding" {
   write("site/a.html", concat(["<meta charset=latin1><h1>Caf", [0xe9]]))
   write("site/done", "")
