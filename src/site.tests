@@ -151,6 +151,19 @@ test "a link to a folder is reported though its name has a dot" {
   expect site().read().skipped == [Skipped { path: "v1.2", reason: "links aren't followed" }]
 }
 
+test "whatever a link is called, it's reported if it leads to a folder" {
+  build_in("site")
+  write("manual/a.html", "<img>")
+  name = each("news", "v1.2", "chart.js", ".well-known", "pictures/a.png")
+  target = each("site/blog", "manual", "site/logo.svg")
+  io.make_folders("site/pictures")
+  way_up = if name.contains("/") { "../" } else { "" }
+  relative = way_up
+    + if target.strip_prefix("site/") is some(rest) { "{rest}" } else { "../{target}" }
+  file_details.make_symlink(system.any_path(relative), path_of("site/{name}"))
+  expect site().read().skipped.any(skipped => skipped.path == name) == (target != "site/logo.svg")
+}
+
 test "a page is read in its own encoding" {
   write("site/a.html", concat(["<meta charset=latin1><h1>Caf", [0xe9]]))
   write("site/done", "")
