@@ -183,7 +183,22 @@ fn is_page(path: Str) -> Bool {
   name.ends_with(".html") or name.ends_with(".htm")
 }
 
-fn has_extension(path: Str) -> Bool { path.cut_last('.').1 is some(end) and not end.contains("/") }
+// This doesn't follow the link, which may leave what the program is allowed to read.
+fn is_link_to_own_file(site: io.Folder, link: Str) -> Bool {
+  target = file_details.link_target_in(site, link).utf8_lossy()
+  if target.starts_with("/") { return false }
+  path = "{parent_of(link)}/{target}"
+  var names = List<Str>()
+  for name in path.split('/') {
+    match name {
+      "" | "." => {}
+      ".." => if names.pop() is none { return false }
+      else => names.push(name)
+    }
+  }
+
+  site.stat(names.join("/"))?.kind == :file
+}
 
 fn Site.survey(self, folder: io.Folder) -> Survey {
   claim if succeeds { leads_to_top(result.pages.keys(), result.folders) }
@@ -195,9 +210,12 @@ fn Site.survey(self, folder: io.Folder) -> Survey {
   })
 
   for entry in entries {
-    // A link with no extension probably leads to a folder, whose pages mustn't be missed silently.
-    if entry.stat.kind is :link and not has_extension(entry.name) {
-      survey.skipped.push(Skipped { path: entry.name, reason: "links aren't followed" })
+    // A linked folder's pages mustn't be missed silently.
+    if entry.stat.kind is :link and not is_page(entry.name) {
+      is_file = is_link_to_own_file(folder, entry.name) catch _ { false }
+      if not is_file {
+        survey.skipped.push(Skipped { path: entry.name, reason: "links aren't followed" })
+      }
     }
 
     if not is_page(entry.name) or entry.stat.kind is :folder { continue }
