@@ -183,3 +183,17 @@ test "however builds follow each other, the one that stays is audited, once" (
     expect headlines(watcher) == reported
   })
 }
+
+test "a link that's added during the read doesn't keep the build from being audited" {
+  with_machine(() => {
+    watcher = watch_first_build()
+    build_in("site", [("a.html", mended_barn)])
+    wait(150ms)
+    link("../manual", "site/latest")
+    expect headlines(watcher) == [first_build, fixing_build]
+  })
+}
+
+fn link(target: Path, path: Path) {
+  main_host().run_function(() => file_details.make_symlink(target, path) catch e { panic("{e}") })
+}
