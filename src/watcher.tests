@@ -1,6 +1,7 @@
 import file_details
+import sim
 import server/scenarios {
-  HostProcess, becomes_true, main_host, run_command, set_disk_fault, start_command, wait,
+  HostProcess, becomes_true, main_host, read_file, run_command, set_disk_fault, start_command, wait,
   write_file,
 }
 import ./machine { barn, build_in, mended_barn, rebuild, rename, wipe, without_times }
@@ -196,4 +197,51 @@ test "a link that's added during the read doesn't keep the build from being audi
 
 fn link(target: Path, path: Path) {
   main_host().run_function(() => file_details.make_symlink(target, path) catch e { panic("{e}") })
+}
+
+// None of these touches a page or the marker.
+type Distraction = link_added | link_removed | cache_removed | site_moved_and_back
+
+test "wherever a read is distracted, the build that stays is audited" {
+  (distraction, last_operation) = (each(Distraction.all), 200)
+  with_machine(() => {
+    for operation in 1..=last_operation {
+      wipe("audit")
+      wipe("site")
+      write_file("site/cache/parts/a.txt", "")
+      link("../manual", "site/manual")
+      link("a.html", "site/b.html")
+      build_in("site", [("a.html", barn)])
+      (watcher, distracted) = sim.pause_at_file_operation(
+        operation,
+        1m,
+        () => {
+          started = start_command("watch site")
+          for _ in 0..400 {
+            wait(1ms)
+            if read_file("aside/a.html") is not none { rename("aside", "site") }
+          }
+
+          started
+        },
+        _ => distraction.perform(),
+      )
+      expect headlines(watcher) == [first_build]
+      watcher.signal(:kill)
+      if distracted is none { break }
+      expect operation < last_operation  // So no operation is left out.
+    }
+  })
+}
+
+fn Distraction.perform(self) {
+  match self {
+    :link_added => link("../manual", "site/latest")
+    :link_removed => {
+      wipe("site/manual")
+      wipe("site/b.html")
+    }
+    :cache_removed => wipe("site/cache")
+    :site_moved_and_back => rename("site", "aside")  // The test soon moves it back.
+  }
 }
