@@ -106,7 +106,8 @@ data Changed {}
 fn Site.read_between_surveys(self, marker: Stamp) -> Build {
   folder = io.Folder.open_to_read(@folder)
   first = @survey(folder)
-  if first.marker != marker or not first.ends_with_marker() { fail Changed {} }
+  if first.marker != marker { fail NotReady.replaced }
+  if not first.ends_with_marker() { fail Changed {} }
   for path in [@marker_name] + first.pages.keys() {
     if folder.is_open_for_writing(path) == true { fail NotReady.still_writing(path) }
   }
@@ -114,7 +115,10 @@ fn Site.read_between_surveys(self, marker: Stamp) -> Build {
   if tasks.sleep(@settle) is not :woke { fail folder.error("", :canceled) }
   build = read_pages(folder, first)
   second = @survey(io.Folder.open_to_read(@folder))
-  if not second.agrees_with(first) or not second.ends_with_marker() { fail Changed {} }
+  if second.marker != marker { fail NotReady.replaced }
+
+  // Only the pages are compared, because other files and links may come and go.
+  if second.pages != first.pages or not second.ends_with_marker() { fail Changed {} }
   build
 }
 
@@ -159,11 +163,6 @@ fn Survey.may_have_moved(self, folder: Str) -> Bool {
   not folder.is_empty()
     and @folders[folder] > @marker.changed
     and @folders[parent_of(folder)] > @marker.changed
-}
-
-// The folders' times are left out, because other files may come and go.
-fn Survey.agrees_with(self, other: Survey) -> Bool {
-  @marker == other.marker and @pages == other.pages and @skipped == other.skipped
 }
 
 fn parent_of(path: Str) -> Str {
@@ -219,8 +218,8 @@ fn Site.survey(self, folder: io.Folder) -> Survey {
     }
 
     if not is_page(entry.name) or entry.stat.kind is :folder { continue }
-    file = file_details.metadata_in(folder, entry.name) else fail Changed {}
-    if file.kind is :file {
+    if entry.stat.kind is :file {
+      file = file_details.metadata_in(folder, entry.name) else fail Changed {}
       survey.pages[entry.name] = Stamp.of(file)
     } else {
       survey.skipped.push(Skipped { path: entry.name, reason: "it isn't a regular file" })
