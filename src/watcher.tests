@@ -245,3 +245,12 @@ fn Distraction.perform(self) {
     :site_moved_and_back => rename("site", "aside")  // The test soon moves it back.
   }
 }
+
+test "the watcher doesn't start numbering again if the audit's file is removed" {
+  with_machine(() => {
+    watcher = watch_first_build()
+    wipe("audit/audit.json")
+    rebuild([("b.html", "<input>")])
+    expect headlines(watcher) == [first_build]
+  })
+}
