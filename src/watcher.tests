@@ -254,3 +254,30 @@ test "the watcher doesn't start numbering again if the audit's file is removed" 
     expect headlines(watcher) == [first_build]
   })
 }
+
+type Loss = file_removed | folder_emptied | older_file_restored | folder_swapped_for_copy
+
+// A folder that's swapped has lost its lock, so a second watcher could be recording in it.
+test "however its audit is taken from under it, the watcher stops and saves nothing" {
+  loss = each(Loss.all)
+  with_machine(() => {
+    watcher = watch_first_build()
+    older = read_file("audit/audit.json") else panic("the first build was saved")
+    rebuild([("a.html", "{barn}<input>")])
+    expect headlines(watcher).size == 2
+    latest = read_file("audit/audit.json") else panic("the second build was saved")
+
+    wipe(if loss is :file_removed | :older_file_restored { "audit/audit.json" } else { "audit" })
+    match loss {
+      :file_removed => {}
+      :folder_emptied => write_file("audit/notes.txt", "")
+      :older_file_restored => write_file("audit/audit.json", older)
+      :folder_swapped_for_copy => write_file("audit/audit.json", latest)
+    }
+
+    left = read_file("audit/audit.json")
+    rebuild([("a.html", "{barn}<h1>a</h1><h3>b</h3>")])
+    expect watcher.wait_for_exit(5s) == 1
+    expect read_file("audit/audit.json") == left
+  })
+}
