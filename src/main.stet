@@ -10,7 +10,7 @@ import ./store { Store }
 import ./watcher
 
 // Whatever is recorded is what the latest read of the site returned.
-claim before Store.record(_, build, _) {
+claim before Store.record(_, build, _, _, _) {
   last Site.read returned finished and identical(finished, build)
 }
 
@@ -62,12 +62,12 @@ fn site_at(folder: cli.File, options: BuildOptions) -> Site {
 }
 
 fn check(site: Site, store: Store) -> u8 {
-  _lock = store.lock_for_builds(site.folder)
+  lock = store.lock_for_builds(site.folder)
   build = site.read() catch NotReady(reason) {
     return io.report(not_ready_code, "findings: no finished build: {site.explain(reason)}")
   }
 
-  audit = store.record(build, Clock.now())
+  audit = store.record(build, Clock.now(), lock)
   io.write_stdout(report.build(audit, audit.builds.size))
   0
 }

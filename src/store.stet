@@ -1,5 +1,6 @@
 // Keeps the audit in one file, so that a build or a comment is saved whole or not at all.
 import error
+import file_details
 import io
 import json
 import ./audit { Audit }
@@ -31,17 +32,34 @@ pub fn Store.lock_for_builds(self, site_folder: Path) -> io.Lock {
   }
 }
 
+// A lock stays with its folder, even once another has taken that name.
+fn Store.is_locked_by(self, lock: io.Lock) -> Bool {
+  file_details.metadata(@folder, follow: true) is some(folder)
+    and folder.is_same_file(file_details.metadata_of(lock.file))
+}
+
 pub fn Store.has_audit(self) -> Bool { io.exists(@file()) }
 
 pub fn Store.load(self) -> Audit {
   if @has_audit() { @decode(io.read(@file())) } else { Audit() }
 }
 
-// Returns the audit as it was saved.
-pub fn Store.record(self, build: Build, time: Moment) -> Audit {
+// Returns the audit as it was saved. The caller has seen it with `known_builds`, and if some of
+// those have gone, their numbers would be given out again.
+pub fn Store.record(
+  self,
+  build: Build,
+  time: Moment,
+  lock: io.Lock,
+  known_builds: Int = 0,
+) -> Audit {
   var saved = Audit()
   io.update(@file(), contents => {
     saved = @decode(contents)
+    if saved.builds.size < known_builds or not @is_locked_by(lock) {
+      fail error.other("the audit in {@folder.display()} has been removed or replaced")
+    }
+
     saved.record(build, time)
     json.encode(saved).into_bytes()
   })

@@ -11,16 +11,23 @@ import ./store { Store }
 type Watcher {
   site: Site,
   store: Store,
-  audited: Stamp?,  // the marker of the latest build in the audit
+  lock: io.Lock,
+  known_builds: Int,  // how many the audit had when it was last read
+  audited: Stamp?,    // the marker of the latest build in the audit
   // A marker whose pages have changed. It stays refused, or a slow wipe that takes the marker last
   // could pass for a smaller build.
   spoiled: Stamp? = none,
   last_notice: Text = "",
 }
 
+fn Watcher.new(site: Site, store: Store) -> Watcher {
+  lock = store.lock_for_builds(site.folder)
+  builds = store.load().builds
+  Watcher { site, store, lock, known_builds: builds.size, audited: builds.last()?.marker }
+}
+
 pub fn run(site: Site, store: Store) {
-  _lock = store.lock_for_builds(site.folder)
-  var watcher = Watcher { site, store, audited: store.load().builds.last()?.marker }
+  var watcher = Watcher(site, store)
   var attachment = Attachment(site.folder)
   Log.line("watching {site.folder.display()}")
   while not tasks.is_canceled() {
@@ -47,12 +54,12 @@ fn Watcher.audit_new_build(edit self) -> Audit? {
   }
 
   // A full disk may clear, but an audit that has been removed won't come back.
-  audit = @store.record(build, Clock.now()) catch io.Error(error) {
+  audit = @store.record(build, Clock.now(), @lock, @known_builds) catch io.Error(error) {
     if error.reason is :missing { fail error }
     return @postpone("can't save the audit: {error}")
   }
 
-  (@audited, @last_notice) = (build.marker, "")
+  (@known_builds, @audited, @last_notice) = (audit.builds.size, build.marker, "")
   audit
 }
 
