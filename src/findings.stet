@@ -55,6 +55,7 @@ pub spec fn is_present_and_passes(pages: Pages, path: Text, check: Check) -> Boo
 pub spec fn is_open_for(finding: Finding, element: Element) -> Bool {
   finding.status is :open
     and finding.place == element.place
+    and finding.failed_place is none
     and finding.line == element.line
     and element.problem == finding.problem
 }
