@@ -11,6 +11,22 @@
 - **May a build write other files, such as a feed, after its marker?** Only where that can't be
   mistaken for a folder of pages being moved in (see Builds below). Where the disk's times can't tell
   the two apart, we wait for a new marker, since a late audit does less harm than a false fix.
+- **May we ask more of the marker, such as a build's id and its list of pages?** Today only its
+  change time counts, which leaves three gaps that such a marker would close:
+  - A `chmod`, `chown` or hard link on an old marker looks like writing it. If a build is writing
+    over the last one just then, a half-written page can be called fixed.
+  - A finished build is never audited if its pages are touched in those ways after the marker, or
+    are copied after it.
+  - A wipe that stalls before the read, with the marker still there, looks like a smaller build.
+- **Is a page present if it's only a redirect, or is cut short?** We say yes, so its findings are
+  fixed. It could count as absent instead, but then a page that has moved never closes its findings.
+- **How closely should the checks follow a screen reader?** They don't look in a declarative shadow
+  root, which is a `<template>`. A heading with `role="none"` still counts, and so do a label's
+  `aria-hidden` words. Each can make a page pass that a fuller checker would fail.
+- **Should an old build's report read as it did then?** Its numbers and kinds do, but each row has
+  its finding's latest line, name and problem. Keeping the old words means saving every row.
+- **Should an audit remember its site?** It doesn't, so that a site can move. But checking another
+  site into the same audit fixes the findings of any page with the same path that passes.
 
 ## Rules that must always hold
 1. A finding is marked fixed only when its page is in a finished build and passes that check. A
@@ -20,15 +36,18 @@
    isn't part of a finished build unless it was at its path when the marker was written.
 4. A finding keeps its number and its comments for good, and no number is used twice.
 5. Every problem in a finished build has an open finding of its own.
-6. However the output folder is wiped or replaced, the build that stays there is audited, once.
+6. However the output folder is wiped or replaced, the build that stays there is audited, once, if
+   its marker vouches for its pages (see Builds below).
 7. A build's new, fixed and returned rows are exactly the findings that it changed in that way. A
    comment changes no status.
 
 ## Other rules that a user would notice
 Builds
 - A page is a regular file whose name ends in .html or .htm, in any case. Links inside the site
-  aren't followed, though the site's own path may be one.
-- A page that's empty, unreadable or not a regular file is skipped, and so is an unreadable folder.
+  aren't followed, though the site's own path may be one. A link is reported as skipped unless it
+  is a relative one to a file in the site, and isn't named like a page.
+- A page that's empty, unreadable, not text or not a regular file is skipped, and so is an
+  unreadable folder.
 - A build isn't finished while a page or the marker is open for writing, where Linux can tell.
 - If a page has changed since the marker, the build waits for the marker to be written again. That
   goes by the inode's change time, so it includes a `chmod`, a new or removed hard link, and a
@@ -42,8 +61,8 @@ Builds
   unless that makes a folder look moved. So a slow wipe should remove the marker first.
 - Builds that come and go faster than they can be read aren't audited.
 - One audit has one `watch` or `check` at a time, and can't be kept inside the site.
-- The watcher retries when it can't read the site or save, and stops if its audit is damaged or
-  the audit's folder is removed.
+- The watcher retries when it can't read the site or save, and stops if its audit is damaged,
+  removed or put back to an earlier build, or the audit's folder is replaced.
 
 Checks
 - They read the HTML as written, without scripts or styles. Hidden elements are checked, since a
@@ -53,6 +72,7 @@ Checks
   instead be marked as decoration, by `alt=""`, its role or its own `aria-hidden`.
 - A field is a `<select>`, a `<textarea>` or an `<input>` that's neither hidden nor a button. It needs
   a `<label>` with words, `aria-label`, `aria-labelledby` or `title`. A placeholder isn't a label.
+- `aria-labelledby` doesn't count if it names an `<option>`, the `<body>` or a table's row group.
 - A heading may be at most one level deeper than the one before it. A page's first may be any level.
 
 Findings
@@ -61,7 +81,11 @@ Findings
 - An element keeps its finding if its file, name or heading text is the same and some of its
   surroundings are, or if that has changed but the text on both sides hasn't. The closest likeness wins,
   and a name counts for more than surroundings. Where it fits several elements, or there's none, the
-  problem gets a new number. Identical elements go by their order.
-- A problem that comes back is compared with its element as it last failed, and as it was in the
-  first build that mended it. Later edits to a mended element aren't followed.
-- An old build's report shows each finding as it was last seen, and not with the line it had then.
+  problem gets a new number. Identical elements go by their order. If labels come between them, that's
+  their order among the page's elements of that name, as long as there are as many as before.
+- An element that passed beside a finding's element doesn't take over that finding. One that first
+  appears as or after the other goes may, since that looks like a move or a rename.
+- A problem that comes back is compared with its element as it last failed, and as it was last
+  followed. A mended element is followed until its page lacks it, or its name and the heading above
+  it change in one build.
+- A finding is shown with the line, name and surroundings that it had when it last failed.
