@@ -120,6 +120,5 @@ proof fn exact_keys_single_out(
   } by {
     spec same = elements[Likeness.exact.key(now[at])]
     prove same[0] == at and same[same.size - 1] == at
-    prove waiting[index] == index
   }
 }
