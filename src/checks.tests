@@ -95,3 +95,8 @@ test "an SVG is described just when it has a title of its own, wherever that is"
   source = "<svg role=img>{children.map(child => child.markup).join("")}</svg>"
   expect problems(source).is_empty() == children.has(:title)
 }
+
+test "an icon's hidden word doesn't label a field" {
+  expect problems(`<label for="q"><i aria-hidden="true">search</i></label><input id="q">`)
+    == ["has no label"]
+}
