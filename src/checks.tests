@@ -100,3 +100,36 @@ test "an icon's hidden word doesn't label a field" {
   expect problems(`<label for="q"><i aria-hidden="true">search</i></label><input id="q">`)
     == ["has no label"]
 }
+
+type LabelPart = word | picture | named_icon | open(is_hidden: Bool) | close
+type Tie = by_for | by_nesting | by_labelledby
+
+test "a label names its field just when some of its words aren't hidden" (
+  parts: List<LabelPart>,
+  tie: Tie,
+) {
+  var markup = "", spans = List<Bool>(), is_heard = false
+  for part in parts {
+    match part {
+      :word => markup.add("Find")
+      :picture => markup.add("<img alt=Find>")
+      :named_icon => markup.add("<i aria-label=Find></i>")
+      :open(is_hidden) => {
+        markup.add("<span aria-hidden={is_hidden}>")
+        spans.push(is_hidden)
+      }
+      :close => if spans.pop() is not none { markup.add("</span>") }
+    }
+
+    if part is :word | :picture | :named_icon and not spans.has(true) { is_heard = true }
+  }
+
+  markup.add("</span>".repeat(spans.size))
+  source = match tie {
+    :by_for => "<label for=q>{markup}</label><input id=q>"
+    :by_nesting => "<label>{markup}<input></label>"
+    :by_labelledby => "<label id=a>{markup}</label><input aria-labelledby=a>"
+  }
+
+  expect problems(source).is_empty() == is_heard
+}
