@@ -85,6 +85,26 @@ fn says_something(node: Node, attribute: Str) -> Bool {
   not unicode.trim(node.attribute(attribute)).is_empty()
 }
 
+fn has_text_alternative(node: Node) -> Bool {
+  says_something(node, "alt") or says_something(node, "aria-label")
+}
+
+fn is_aria_hidden(node: Node) -> Bool { node.attribute("aria-hidden").lower_ascii() == "true" }
+
+// Returns whether each element has words that aren't in an aria-hidden element inside it.
+fn find_unhidden_words(page: Outline) -> List<Bool> {
+  var found = List.filled(page.nodes.size, false)
+  var own_texts = page.nodes.map(node => node.text_count())
+  for index, node in reverse page.nodes {
+    if own_texts[index] > 0 or has_text_alternative(node) { found[index] = true }
+    parent = node.parent else continue
+    own_texts[parent] -= node.text_count()
+    if found[index] and not is_aria_hidden(node) { found[parent] = true }
+  }
+
+  found
+}
+
 // What a page's elements say about each other.
 type Names {
   page: read Outline,
@@ -101,10 +121,7 @@ fn Names.of(page: Outline) -> Names {
   // Going backward, each element is complete before its parent is reached.
   for index, node in reverse page.nodes {
     if node.tag.get("id") is some(id) and not id.is_empty() { names.by_id[id] = index }
-    if node.text_count() > 0 or says_something(node, "alt") or says_something(node, "aria-label") {
-      names.has_words[index] = true
-    }
-
+    if node.text_count() > 0 or has_text_alternative(node) { names.has_words[index] = true }
     if can_have_label(node) { first_control[index] = index }
     parent = node.parent else continue
     if names.has_words[index] { names.has_words[parent] = true }
@@ -112,8 +129,13 @@ fn Names.of(page: Outline) -> Names {
     if first_control[index] is some(control) { first_control[parent] = control }
   }
 
+  has_unhidden_words = find_unhidden_words(page)
   for index, node in page.nodes {
-    if node.tag.name != "label" or not names.has_words[index] { continue }
+    if node.tag.name != "label" { continue }
+
+    // This also holds where aria-labelledby names the label.
+    names.has_words[index] = has_unhidden_words[index]
+    if not names.has_words[index] { continue }
     target = if node.tag.get("for") is some(id) {
       names.by_id.get(id)
     } else {
@@ -143,7 +165,7 @@ fn Names.describes_image(self, index: Size) -> Bool {
   node = @page.nodes[index]
   if @has_name(node) { return true }
   if is_image_control(node) { return says_something(node, "alt") }
-  if node.attribute("aria-hidden").lower_ascii() == "true" { return true }
+  if is_aria_hidden(node) { return true }
   match node.tag.name {
     "img" => says_something(node, "alt")
       or node.tag.get("alt") == ""

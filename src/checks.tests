@@ -45,6 +45,8 @@ test "a field with a label passes, and so does one that needs none" {
     `<label>Name <input type=hidden><span><input></span></label>`,
     `<select aria-label=Size></select>`,
     `<p id=a>Name</p><input aria-labelledby=a>`,
+    `<label for=a aria-hidden=true>Name</label><input id=a>`,
+    `<p id=a aria-hidden=true>Name</p><input aria-labelledby=a>`,
     `<input title=Name>`,
     `<input type=hidden><input type=Submit><input type=reset><input type=button>`,
   )
@@ -63,6 +65,7 @@ test "any other field has no label" {
     `<label>Name <input><input></label>`,
     `<label><select><option>Small</select></label>`,
     `<label><textarea>Hello</textarea></label>`,
+    `<label><svg aria-hidden=TRUE><title>Find</title></svg><input></label>`,
     `<input aria-labelledby=gone>`,
   )
   expect problems(source) == ["has no label"]
