@@ -136,3 +136,7 @@ test "a label names its field just when some of its words aren't hidden" (
 
   expect problems(source).is_empty() == is_heard
 }
+
+test "a heading whose role is none doesn't bridge a skip" {
+  expect problems(`<h1>a</h1><h2 role="none">b</h2><h3>c</h3>`) == ["skips from level 1 to 3"]
+}
