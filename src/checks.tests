@@ -140,3 +140,26 @@ test "a label names its field just when some of its words aren't hidden" (
 test "a heading whose role is none doesn't bridge a skip" {
   expect problems(`<h1>a</h1><h2 role="none">b</h2><h3>c</h3>`) == ["skips from level 1 to 3"]
 }
+
+table Role      | markup: Str              | is_ignored: Bool {
+  unset         | ""                       | false
+  heading       | "role=heading"           | false
+  heading_first | "role='heading none'"    | false
+  no_role       | "role=none"              | true
+  presentation  | "role=' Presentation '"  | true
+  with_level    | "role=none aria-level=2" | true
+}
+
+type Level = Int where 1 <= it <= 6
+
+test "a page is judged as if the headings that a screen reader ignores weren't there" (
+  headings: List<(Level, Role)>,
+) {
+  var written = "", heard = ""
+  for (level, role) in headings {
+    written.add("<h{level} {role.markup}>a</h{level}>")
+    if not role.is_ignored { heard.add("<h{level}>a</h{level}>") }
+  }
+
+  expect problems(written) == problems(heard)
+}
