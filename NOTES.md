@@ -21,8 +21,7 @@
 - **Is a page present if it's only a redirect, or is cut short?** We say yes, so its findings are
   fixed. It could count as absent instead, but then a page that has moved never closes its findings.
 - **How closely should the checks follow a screen reader?** They don't look in a declarative shadow
-  root, which is a `<template>`. A heading with `role="none"` still counts.
-  Each can make a page pass that a fuller checker would fail.
+  root, which is a `<template>`. That can make a page pass that a fuller checker would fail.
 - **Should an old build's report read as it did then?** Its numbers and kinds do, but each row has
   its finding's latest line, name and problem. Keeping the old words means saving every row.
 - **Should an audit remember its site?** It doesn't, so that a site can move. But checking another
@@ -76,6 +75,8 @@ Checks
   `aria-labelledby` names it. A label that's hidden as a whole still counts.
 - `aria-labelledby` doesn't count if it names an `<option>`, the `<body>` or a table's row group.
 - A heading may be at most one level deeper than the one before it. A page's first may be any level.
+  An element whose role is `none` or `presentation` isn't a heading, though the findings below it
+  are still recognized by its words.
 
 Findings
 - A finding belongs to its page's path. If a page is renamed, its old findings are absent and its

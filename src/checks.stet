@@ -10,24 +10,28 @@ pub table Check     | label: Str {
 }
 
 // `node` is an index in the outline. `problem` ends a sentence about the element, and is none if
-// the element passes.
-pub data Verdict { node: Size, check: Check, problem: Text? }
+// the element passes. `heading` is the last earlier node that looks like one, whatever its role.
+pub data Verdict { node: Size, check: Check, problem: Text?, heading: Size? }
 
 // Returns the verdicts in the page's order.
 pub fn judge(page: Outline) -> List<Verdict> {
   names = Names.of(page)
-  var verdicts = List<Verdict>(), previous_level: Int? = none
+  var verdicts = List<Verdict>(), previous_level: Int? = none, heading: Size? = none
   for index, node in page.nodes {
     if is_image(node) {
       problem: Text? = if names.describes_image(index) { none } else { "has no description" }
-      verdicts.push(Verdict { node: index, check: :image_description, problem })
+      verdicts.push(Verdict { node: index, check: :image_description, problem, heading })
     } else if is_field(node) {
       problem: Text? = if names.labels_field(index) { none } else { "has no label" }
-      verdicts.push(Verdict { node: index, check: :field_label, problem })
+      verdicts.push(Verdict { node: index, check: :field_label, problem, heading })
     } else if heading_level(node) is some(level) {
-      problem = skip(previous_level, level)
-      verdicts.push(Verdict { node: index, check: :heading_order, problem })
-      previous_level = level
+      if not is_presentational(node) {
+        problem = skip(previous_level, level)
+        verdicts.push(Verdict { node: index, check: :heading_order, problem, heading })
+        previous_level = level
+      }
+
+      heading = index
     }
   }
 
@@ -37,6 +41,8 @@ pub fn judge(page: Outline) -> List<Verdict> {
 fn role(node: Node) -> Text {
   (node.attribute("role").words().first() else "").lower_ascii()
 }
+
+fn is_presentational(node: Node) -> Bool { role(node) is "presentation" | "none" }
 
 // Returns "" for an element that isn't an input.
 pub fn input_type(node: Node) -> Text {
@@ -167,9 +173,7 @@ fn Names.describes_image(self, index: Size) -> Bool {
   if is_image_control(node) { return says_something(node, "alt") }
   if is_aria_hidden(node) { return true }
   match node.tag.name {
-    "img" => says_something(node, "alt")
-      or node.tag.get("alt") == ""
-      or role(node) is "presentation" | "none"
+    "img" => says_something(node, "alt") or node.tag.get("alt") == "" or is_presentational(node)
     "svg" => @titled.has(index)
     else => false
   }

@@ -45,7 +45,7 @@ pub fn inspect(source: Str) -> List<Element> {
 
   page = outline.parse(source)
   enclosures = find_enclosures(page)
-  var elements = List<Element>(), heading: Size? = none
+  var elements = List<Element>()
   var slots = Map<Place, Size>(), twins = Map<Place, Size>()
   for verdict in take checks.judge(page) {
     invariant every element in elements {
@@ -60,7 +60,7 @@ pub fn inspect(source: Str) -> List<Element> {
       check: verdict.check,
       subject: "",
       parents: parents_of(page, node),
-      title: title_of(page, around.item, heading),
+      title: title_of(page, around.item, verdict.heading),
       before: text_before(page, node, around.wider),
       after: text_after(page, node, around.wider),
     }
@@ -69,7 +69,6 @@ pub fn inspect(source: Str) -> List<Element> {
     place.subject = subject_of(page, node, verdict.check)
     place.twin = count_in(edit twins, place)
     place.slot = slot
-    if verdict.check is :heading_order { heading = verdict.node }
     elements.push(Element { place, line: node.line, problem: verdict.problem })
   }
 
