@@ -342,3 +342,18 @@ test "a fixed row names the element that had the problem" {
       == `  fixed       #1 a.html:1 image "barn.jpg" has no description`
   })
 }
+
+const redirect = `<meta http-equiv="refresh" content="0; url=/new/">`
+
+test "a page that has moved is absent, and isn't fixed" {
+  with_tool(() => {
+    audit_build([("a.html", barn)])
+    rebuild([("a.html", redirect), ("b.html", "{redirect}<img src=logo.png>")])
+    expect output_of("check site") == """
+      Build 2, 0 pages: 0 new, 0 returned, 0 fixed, 1 absent
+        absent      #1 a.html:1 image "barn.jpg" has no description
+        skipped     a.html: it's a redirect
+
+      """
+  })
+}
