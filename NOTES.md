@@ -18,8 +18,6 @@
   - A finished build is never audited if its pages are touched in those ways after the marker, or
     are copied after it.
   - A wipe that stalls before the read, with the marker still there, looks like a smaller build.
-- **Is a page present if it's only a redirect, or is cut short?** We say yes, so its findings are
-  fixed. It could count as absent instead, but then a page that has moved never closes its findings.
 - **How closely should the checks follow a screen reader?** They don't look in a declarative shadow
   root, which is a `<template>`. That can make a page pass that a fuller checker would fail.
 - **Should an old build's report read as it did then?** Its numbers and kinds do, but each row has
@@ -29,7 +27,7 @@
 
 ## Rules that must always hold
 1. A finding is marked fixed only when its page is in a finished build and passes that check. A
-   page that's merely absent changes none of its findings.
+   page that's merely absent, or is a redirect, changes none of its findings.
 2. Shifting line numbers never changes a finding's identity.
 3. A build that's unfinished, or is replaced while it's being read, changes no findings. A page
    isn't part of a finished build unless it was at its path when the marker was written.
@@ -46,7 +44,9 @@ Builds
   aren't followed, though the site's own path may be one. A link is reported as skipped unless it
   is a relative one to a file in the site, and isn't named like a page.
 - A page that's empty, unreadable, not text or not a regular file is skipped, and so is an
-  unreadable folder.
+  unreadable folder. A page that's cut short is present if its marker vouches for it.
+- A redirect's tag is read as a browser reads it, so `url=` and quotes are optional, and it doesn't
+  count in a comment or a `<template>`. A delay of `0.0` is 0, but one of `0.5` isn't.
 - A build isn't finished while a page or the marker is open for writing, where Linux can tell.
 - If a page has changed since the marker, the build waits for the marker to be written again. That
   goes by the inode's change time, so it includes a `chmod`, a new or removed hard link, and a

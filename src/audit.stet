@@ -152,9 +152,27 @@ pub fn Audit.record(edit self, build: Build, time: Moment) {
     time,
     marker: build.marker,
     page_count: build.pages.size,
-    skipped: build.skipped,
+    skipped: worth_reporting(build.skipped, @findings),
     changes,
   })
+}
+
+// Sites have hundreds of redirects, so only those that hide an unfixed finding get a row.
+fn worth_reporting(skipped: [Skipped], findings: [Finding]) -> List<Skipped> {
+  claim every page: Skipped {
+    result.has(page)
+      == (skipped.has(page)
+        and (not page.is_redirect() or any finding in findings {
+          finding.page == page.path and finding.status is not :fixed
+        }))
+  }
+
+  var unfixed = Set<Text>()
+  for finding in findings {
+    if finding.status is not :fixed { unfixed.add(finding.page) }
+  }
+
+  skipped.filter(page => not page.is_redirect() or unfixed.has(page.path))
 }
 
 table change_between(was: Status?, now: Status, has_page_left: Bool) -> ChangeKind? {

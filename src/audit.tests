@@ -1,10 +1,11 @@
 import system { FileTime }
 import ./findings { Page, Pages }
 import ./places
+import ./outline
 
 fn build_of(serial: Int, sources: [(Str, Str)]) -> Build {
   var pages = Pages()
-  for (path, source) in sources { pages[path] = Page(places.inspect(source)) }
+  for (path, source) in sources { pages[path] = Page(places.inspect(outline.parse(source))) }
   marker = Stamp { inode: 1, size: 0, changed: FileTime.from_seconds(serial) }
   Build { marker, pages, skipped: [] }
 }

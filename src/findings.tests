@@ -1,10 +1,12 @@
+import ./outline
+
 fn build(
   edit findings: List<Finding>,
   edit bystanders: Bystanders,
   sources: [(Str, Str)],
 ) -> List<Status> {
   var pages = Pages()
-  for (page, source) in sources { pages[page] = Page(places.inspect(source)) }
+  for (page, source) in sources { pages[page] = Page(places.inspect(outline.parse(source))) }
   apply_build(edit findings, edit bystanders, pages)
   findings.map(finding => finding.status)
 }
@@ -73,7 +75,7 @@ fn pages_of(site: Map<Name, List<Piece>>, gap: Str) -> Pages {
     site.map(
       (page, pieces) => (
         "{page.name}",
-        Page(places.inspect(gap + pieces.map(piece => piece.markup).join(gap))),
+        Page(places.inspect(outline.parse(gap + pieces.map(piece => piece.markup).join(gap)))),
       )
     )
   )

@@ -4,6 +4,7 @@ import ./audit { Audit }
 import ./findings { Page, Pages }
 import ./places
 import ./site { Build, Stamp }
+import ./outline
 
 // A wrapper brings words of its own, so that fix changes an element's parents and its texts.
 table Kind | failing: Str        | described: Str              | wrapped: Str {
@@ -54,7 +55,7 @@ fn record(edit audit: Audit, sections: [Section]) {
 
 fn record_page(edit audit: Audit, source: Str) {
   marker = Stamp { inode: 1, size: 0, changed: FileTime.from_seconds(audit.builds.size) }
-  pages: Pages = Map.of_pairs([("a", Page(places.inspect(source)))])
+  pages: Pages = Map.of_pairs([("a", Page(places.inspect(outline.parse(source))))])
   audit.record(Build { marker, pages, skipped: [] }, Moment.epoch())
 }
 

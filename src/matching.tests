@@ -1,5 +1,7 @@
+import ./outline
+
 fn places_in(source: Str) -> List<Place> {
-  places.inspect(source).map(element => copy element.place)
+  places.inspect(outline.parse(source)).map(element => copy element.place)
 }
 
 fn open_at(place: Place) -> Earlier { Earlier { seen: place, failed: place, is_open: true } }

@@ -5,13 +5,14 @@
 // tags.
 import html
 import unicode
+import ./redirects
 
 // One element. It holds the page's texts from `text_start` up to `text_end`.
 pub data Node { tag: html.Tag, line: Int, parent: Size?, text_start: Size, text_end: Size }
 
 // `nodes` is in the page's order, so a parent comes before its children. `texts` has each run of
 // text between two tags that isn't blank, with single spaces between its words.
-pub data Outline { nodes: List<Node> = [], texts: List<Text> = [] }
+pub data Outline { nodes: List<Node> = [], texts: List<Text> = [], is_redirect: Bool = false }
 
 pub fn Node.text_count(self) -> Int { @text_end - @text_start }
 
@@ -87,6 +88,8 @@ type Builder {
   depths: Map<Text, List<Size>> = Map(),
   pending_text: Text = "",
   template_depth: Int = 0,  // What's in a template isn't part of the page.
+  // A noscript lasts until its own end tag, even if a tag inside it closes its parent.
+  is_in_noscript: Bool = false,
 }
 
 fn Builder.start(edit self, take tag: html.Tag, line: Int) {
@@ -95,6 +98,8 @@ fn Builder.start(edit self, take tag: html.Tag, line: Int) {
   is_empty = html.is_void(tag.name) or (is_foreign and tag.is_self_closing)
   if tag.name == "template" and not is_empty { @template_depth += 1 }
   if @template_depth > 0 or ignored.has(tag.name) { return }
+  if tag.name == "noscript" and not is_empty { @is_in_noscript = true }
+  if not @is_in_noscript and redirects.is_redirect(tag) { @outline.is_redirect = true }
 
   for rule in implied_ends {
     if rule.starts.has(tag.name) { @close_within(rule.closes, rule.scope) }
@@ -116,6 +121,8 @@ fn Builder.end(edit self, name: Str) {
     if name == "template" { @template_depth -= 1 }
     return
   }
+
+  if name == "noscript" { @is_in_noscript = false }
 
   // Any heading's end tag closes any heading.
   depth = (if headings.has(name) { @innermost(headings) } else { @depth_of(name) }) else return

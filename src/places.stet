@@ -37,13 +37,12 @@ const clue_bytes = 80
 const max_parents = 6
 
 // Checks a page, and returns its images, fields and headings in order.
-pub fn inspect(source: Str) -> List<Element> {
+pub fn inspect(page: Outline) -> List<Element> {
   // Even identical elements have different places, so each can be recognized.
   claim every at, element in result {
     every other in 0..at { not is_alike(result[other].place, element.place) }
   }
 
-  page = outline.parse(source)
   enclosures = find_enclosures(page)
   var elements = List<Element>()
   var slots = Map<Place, Size>(), twins = Map<Place, Size>()

@@ -1,5 +1,10 @@
-fn places_in(source: Str) -> List<Place> { inspect(source).map(element => copy element.place) }
-fn subjects(source: Str) -> List<Text> { inspect(source).map(element => element.place.subject) }
+fn places_in(source: Str) -> List<Place> {
+  inspect(outline.parse(source)).map(element => copy element.place)
+}
+
+fn subjects(source: Str) -> List<Text> {
+  inspect(outline.parse(source)).map(element => element.place.subject)
+}
 
 test "an element is described by what surrounds it" {
   source = "<h1>Team</h1>\n<main id=top class=x1><p>Meet <a><img src=ann.jpg></a> Ann</p></main>"
@@ -12,7 +17,8 @@ test "an element is described by what surrounds it" {
     after: "Ann",
   }
 
-  expect inspect(source)[1] == Element { place, line: 2, problem: "has no description" }
+  expect inspect(outline.parse(source))[1]
+    == Element { place, line: 2, problem: "has no description" }
 }
 
 test "an item's place doesn't depend on the items beside it" {
@@ -77,7 +83,8 @@ test "moving lines changes no place and no verdict" (pieces: List<(Gap, Piece, B
     loose.add(" {gap.markup}{piece.markup.replace("~", if is_wrapped { "\n  " } else { "" })}")
   }
 
-  expect inspect(loose).map(element => Element { ..element, line: 1 }) == inspect(tight)
+  expect inspect(outline.parse(loose)).map(element => Element { ..element, line: 1 })
+    == inspect(outline.parse(tight))
 }
 
 // Every attribute that can name an element. ~ marks where a formatter may wrap and indent, and ^

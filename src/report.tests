@@ -3,6 +3,7 @@ import system { FileTime }
 import ./findings { Comment, Page, Pages }
 import ./places
 import ./site { Build, Stamp }
+import ./outline
 
 table Piece | markup: Str {
   barn      | "<p>Barn <img src=barn>"
@@ -54,7 +55,8 @@ test "a build's report has a row and a count for just what changed, and keeps th
       :built(site) => {
         var pages = Pages()
         for name, pieces in site {
-          pages[name.name] = Page(places.inspect(pieces.map(piece => piece.markup).join("\n")))
+          pages[name.name] =
+            Page(places.inspect(outline.parse(pieces.map(piece => piece.markup).join("\n"))))
         }
 
         marker = Stamp { inode: 1, size: 0, changed: FileTime.from_seconds(serial) }
@@ -86,7 +88,7 @@ test "until its problem is seen again, a finding is described as it was when it 
 ) {
   var audit = Audit(), descriptions = Map<Int, List<Text>>()
   for serial, pieces in builds {
-    page = Page(places.inspect(pieces.map(piece => piece.markup).join("\n")))
+    page = Page(places.inspect(outline.parse(pieces.map(piece => piece.markup).join("\n"))))
     marker = Stamp { inode: 1, size: 0, changed: FileTime.from_seconds(serial) }
     audit.record(Build { marker, pages: Map.of_pairs([("a", page)]), skipped: [] }, Moment.epoch())
     for index, finding in audit.findings {

@@ -9,6 +9,7 @@ import tasks
 import unix { Metadata }
 import extra/mime
 import ./findings { Page, Pages }
+import ./outline
 import ./places
 
 // `settle` has to be longer than a tick of the disk's clock, or a page that's rewritten during the
@@ -26,6 +27,10 @@ fn Stamp.of(file: Metadata) -> Stamp {
 
 // A page or a folder that wasn't checked, and so counts as absent.
 pub data Skipped { path: Text, reason: Text }
+
+const redirect_reason = "it's a redirect"
+
+pub fn Skipped.is_redirect(self) -> Bool { @reason == redirect_reason }
 
 pub data Build { marker: Stamp, pages: Pages, skipped: List<Skipped> }
 
@@ -87,6 +92,9 @@ pub fn Site.read(self) -> Build {
 
   // Every page is read between the two.
   claim before read_pages(_, _) { Site.survey.calls.size == 1 }
+
+  // A redirect is never checked.
+  claim before places.inspect(page) { not page.is_redirect }
 
   marker = @marker() else fail NotReady.no_marker
   @read_between_surveys(marker) catch failure {
@@ -270,7 +278,12 @@ fn read_pages(folder: io.Folder, survey: Survey) -> Build {
     } else if is_binary(source) {
       build.skipped.push(Skipped { path, reason: "it isn't text" })
     } else {
-      build.pages[path] = Page(places.inspect(source))
+      page = outline.parse(source)
+      if page.is_redirect {
+        build.skipped.push(Skipped { path, reason: redirect_reason })
+      } else {
+        build.pages[path] = Page(places.inspect(page))
+      }
     }
   }
 
