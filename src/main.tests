@@ -390,3 +390,14 @@ test "in any history, a redirect is as good as no page, but for a row while a fi
     for index, report in reports { expect output_of("report {index + 1}") == report }
   })
 }
+
+test "feeds that are written after the marker aren't blamed on the pages" {
+  with_tool(() => {
+    rebuild([("blog/a.html", barn)])
+    wait(10ms)
+    for path in ["site/blog/feed.xml", "site/sitemap.xml"] { write_file(path, "") }
+    reason = "the folder blog may have moved since .build-complete was written"
+    expect run_command("check site")
+      == refusal(3, "no finished build: {reason}, so write the marker again")
+  })
+}
