@@ -255,3 +255,36 @@ test "whatever is moved or written, a page that's read was at its path when the 
     }
   }
 }
+
+fn refusal_of(attempt: fn() -> Build fails NotReady | io.Error) -> Text? {
+  _ = attempt() catch NotReady(reason) { return "{site().explain(reason)}" }
+  none
+}
+
+fn is_newer_than_marker(path: Str) -> Bool {
+  times = [path, "done"].map(name => file_details.metadata(path_of("site/{name}"), follow: false))
+  times is [some(file), some(marker)] and file.changed > marker.changed
+}
+
+const write_again = "since done was written, so write the marker again"
+
+test "whatever is moved or written, the reason for waiting names a page that changed, or a folder" (
+  steps: Steps,
+) {
+  start: List<Step> = [:write_page(:blog), :write_page(:staging), :write_page(:staged_year)]
+  for serial, step in start + [Step.write_marker] + steps {
+    step.perform(serial)
+    if serial < start.size { continue }
+    reason = refusal_of(() => site().read()) else continue
+    changed = pages_on_disk().keys().filter(path => is_newer_than_marker(path))
+    true_reasons = if changed.is_empty() {
+      ["blog", "blog/2027", "news", "news/2027"]
+        .filter(folder => is_newer_than_marker(folder))
+        .map(folder => "the folder {folder} may have moved {write_again}")
+    } else {
+      changed.map(path => "\"{path}\" has changed {write_again}")
+    }
+
+    expect true_reasons.has(reason)
+  }
+}
