@@ -34,18 +34,24 @@ pub fn Skipped.is_redirect(self) -> Bool { @reason == redirect_reason }
 
 pub data Build { marker: Stamp, pages: Pages, skipped: List<Skipped> }
 
+// Something in the folder that isn't as the marker left it.
+pub type Changed = page(path: Text) | folder(path: Text)
+
 // Why there's no finished build to audit.
 pub type NotReady =
   | no_marker
   | still_writing(path: Text)
-  | altered(marker: Stamp)  // The pages have changed since this marker, so it no longer vouches.
+  | altered(marker: Stamp, what: Changed)  // This marker no longer vouches for the pages.
   | replaced
 
 pub fn Site.explain(self, reason: NotReady) -> LogLine {
   match reason {
     :no_marker => "{@folder.display()} has no {@marker_name}"
     :still_writing(path) => "{path} is still open for writing"
-    :altered(_) => "pages have changed since {@marker_name} was written"
+    :altered(_, :page(path)) =>
+      "{path} has changed since {@marker_name} was written, so write the marker again"
+    :altered(_, :folder(path)) =>
+      "the folder {path} may have moved since {@marker_name} was written, so write the marker again"
     :replaced => "the build was replaced while it was being read"
   }
 }
@@ -99,23 +105,20 @@ pub fn Site.read(self) -> Build {
   marker = @marker() else fail NotReady.no_marker
   @read_between_surveys(marker) catch failure {
     match failure {
-      Changed(_) => {}
+      Changed(what) => if @marker() == marker { fail NotReady.altered(marker, what) }
       NotReady(reason) => fail reason
       io.Error(error) => if not is_gone(error) { fail error }
     }
 
-    fail if @marker() == marker { NotReady.altered(marker) } else { NotReady.replaced }
+    fail NotReady.replaced
   }
 }
-
-// Something in the folder isn't as the marker left it.
-data Changed {}
 
 fn Site.read_between_surveys(self, marker: Stamp) -> Build {
   folder = io.Folder.open_to_read(@folder)
   first = @survey(folder)
   if first.marker != marker { fail NotReady.replaced }
-  if not first.ends_with_marker() { fail Changed {} }
+  first.expect_marker_last()
   for path in [@marker_name] + first.pages.keys() {
     if folder.is_open_for_writing(path) == true { fail NotReady.still_writing(path) }
   }
@@ -126,8 +129,17 @@ fn Site.read_between_surveys(self, marker: Stamp) -> Build {
   if second.marker != marker { fail NotReady.replaced }
 
   // Only the pages are compared, because other files and links may come and go.
-  if second.pages != first.pages or not second.ends_with_marker() { fail Changed {} }
+  if second.pages != first.pages {
+    fail Changed.page(first_difference(first.pages, second.pages))
+  }
+
+  second.expect_marker_last()
   build
+}
+
+fn first_difference(a: Map<Text, Stamp>, b: Map<Text, Stamp>) -> Text {
+  paths = a.keys() + b.keys()
+  copy paths.first_where(path => a.get(path) != b.get(path)) else panic("the two have to differ")
 }
 
 // These are what a path gives once it has been removed, or has become something else.
@@ -159,9 +171,14 @@ spec fn stayed_in_place(survey: Survey) -> Bool {
 }
 
 // A build that writes over the last one leaves the old marker in place meanwhile.
-fn Survey.ends_with_marker(self) -> Bool {
-  @pages.all((_, page) => page.changed <= @marker.changed)
-    and not @folders.any((path, _) => @may_have_moved(path))
+fn Survey.expect_marker_last(self) {
+  for path, page in @pages {
+    if page.changed > @marker.changed { fail Changed.page(path) }
+  }
+
+  for path, _ in @folders {
+    if @may_have_moved(path) { fail Changed.folder(path) }
+  }
 }
 
 // Moving a folder leaves its pages' times alone, but changes its own and its new parent's. One of
@@ -210,7 +227,7 @@ fn is_link_to_own_file(site: io.Folder, link: Str) -> Bool {
 fn Site.survey(self, folder: io.Folder) -> Survey {
   claim if succeeds { leads_to_top(result.pages.keys(), result.folders) }
 
-  var survey = Survey { marker: @marker_in(folder) else fail Changed {} }
+  var survey = Survey { marker: @marker_in(folder) else fail NotReady.replaced }
   entries = folder.walk(enter: _ => true, on_failure: (path, error) => {
     if error.reason is not :denied { fail error }
     survey.skipped.push(Skipped { path, reason: "{error.reason}" })
@@ -227,7 +244,7 @@ fn Site.survey(self, folder: io.Folder) -> Survey {
 
     if not is_page(entry.name) or entry.stat.kind is :folder { continue }
     if entry.stat.kind is :file {
-      file = file_details.metadata_in(folder, entry.name) else fail Changed {}
+      file = file_details.metadata_in(folder, entry.name) else fail Changed.page(entry.name)
       survey.pages[entry.name] = Stamp.of(file)
     } else {
       survey.skipped.push(Skipped { path: entry.name, reason: "it isn't a regular file" })
@@ -252,7 +269,7 @@ fn survey_folders(site: io.Folder, pages: [Text]) -> Map<Text, FileTime> {
 
       invariant every done, _ in folders { folders.has(parent_of(done)) or parent_of(done) == path }
 
-      folders[path] = (file_details.metadata_in(site, path) else fail Changed {}).changed
+      folders[path] = (file_details.metadata_in(site, path) else fail Changed.folder(path)).changed
       path = parent_of(path)
     }
   }
@@ -302,8 +319,12 @@ fn is_binary(source: Str) -> Bool {
 
 // The surveys alone would miss a subfolder that's swapped for another, and then swapped back.
 fn read_page(folder: io.Folder, path: Str, surveyed: Stamp) -> Text {
-  file = folder.open(path)
+  file = folder.open(path) catch e {
+    if is_gone(e) { fail Changed.page(path) }
+    fail e
+  }
+
   bytes = file.read_all()
-  if Stamp.of(file_details.metadata_of(file)) != surveyed { fail Changed {} }
+  if Stamp.of(file_details.metadata_of(file)) != surveyed { fail Changed.page(path) }
   mime.decode_web_page_lossy(bytes, "text/html")
 }

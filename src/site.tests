@@ -47,7 +47,7 @@ test "a build isn't read until it has its marker" {
 test "the last build's marker doesn't vouch for a newer page" {
   build_in("site")
   write("site/index.html", "<p>Half a pa")
-  expect site().read() fails NotReady.altered(_)
+  expect site().read() fails NotReady.altered(_, :page("index.html"))
   write("site/done", "")
   expect site().read().pages.size == 2
 }
@@ -71,7 +71,7 @@ test "the marker doesn't vouch for an older page in a folder that was moved in a
 
   // This makes the folder look as if only its contents had changed.
   if each(false, true) { write("site/{folder}/feed.xml", "") }
-  expect site().read() fails NotReady.altered(_)
+  expect site().read() fails NotReady.altered(_, :folder(path)) and path == folder
   write("site/done", "")
   expect site().read().pages.has("{folder}/2027/a.html")
 }
@@ -99,7 +99,8 @@ test "a page that's added, removed or rewritten during the read spoils the build
     "add" => write("site/new.html", "<img>")
     "remove" => io.remove("site/index.html")
     else => write("site/index.html", "<br/>")
-  }) fails NotReady.altered(_)
+  }) fails NotReady.altered(_, :page(path))
+    and path == if way == "add" { "new.html" } else { "index.html" }
 }
 
 test "a folder that's moved away and back during the read spoils the build" {
@@ -107,7 +108,7 @@ test "a folder that's moved away and back during the read spoils the build" {
   expect read_while(() => {
     rename("site/blog", "aside")
     rename("aside", "site/blog")
-  }) fails NotReady.altered(_)
+  }) fails NotReady.altered(_, :folder("blog"))
 }
 
 test "other files may come and go" {

@@ -46,7 +46,7 @@ fn Watcher.audit_new_build(edit self) -> Audit? {
   if marker is some(stamp) and (@audited == stamp or @spoiled == stamp) { return none }
 
   build = @site.read() catch failure {
-    if failure is NotReady(:altered(stamp)) { @spoiled = stamp }
+    if failure is NotReady(:altered(stamp, _)) { @spoiled = stamp }
     return @postpone(match failure {
       NotReady(reason) => @site.explain(reason)
       io.Error(error) => "can't read the site: {error}"

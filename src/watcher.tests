@@ -69,7 +69,8 @@ test "a slow wipe that takes the marker last doesn't pass for a build" {
     wait(150ms)
     wipe("site/b")
     expect headlines(watcher) == [first_build]
-    expect watcher.stderr().ends_with("pages have changed since .build-complete was written\n")
+    reason = `"b/b.html" has changed since .build-complete was written`
+    expect watcher.stderr().ends_with("{reason}, so write the marker again\n")
   })
 }
 

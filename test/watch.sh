@@ -66,7 +66,7 @@ wait_for '"a.html" is still open for writing' log
 sleep 0.1
 echo '<img src=barn.jpg>' >&3
 exec 3>&-
-wait_for 'pages have changed since' log
+wait_for '"a.html" has changed since' log
 touch client/site/.build-complete
 expect_build 8 0 0
 
