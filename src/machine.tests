@@ -1,5 +1,8 @@
 // Helpers for tests that run the real program on a simulated machine.
+import codec
+import file_details
 import io
+import sha256
 import server/scenarios { main_host, wait, write_file }
 
 pub const barn = "<p>Barn <img src=barn.jpg>"
@@ -11,6 +14,15 @@ pub fn wipe(folder: Path) {
 
 pub fn rename(from: Path, to: Path) {
   main_host().run_function(() => io.rename(from, to) catch e { panic("{e}") })
+}
+
+pub fn set_mode(path: Path, mode: Int) {
+  main_host().run_function(() => file_details.chmod(path, mode) catch e { panic("{e}") })
+}
+
+// Returns what sha256sum prints for these pages.
+pub fn list_of(pages: [(Str, Str)]) -> Text {
+  pages.map(((path, source)) => "{codec.hex(sha256.sha256(source))}  ./{path}\n").join("")
 }
 
 // Writes the pages and then the marker, as a site generator does.

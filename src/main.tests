@@ -3,7 +3,9 @@ import sim
 import server/scenarios {
   CommandResult, check_all_or_nothing, check_concurrent, read_file, run_command, wait, write_file,
 }
-import ./machine { barn, build_in, mended_barn, rebuild, rename, wipe, without_times }
+import ./machine {
+  barn, build_in, list_of, mended_barn, rebuild, rename, set_mode, wipe, without_times,
+}
 
 with scenarios
 
@@ -399,5 +401,20 @@ test "feeds that are written after the marker aren't blamed on the pages" {
     reason = "the folder blog may have moved since .build-complete was written"
     expect run_command("check site")
       == refusal(3, "no finished build: {reason}, so write the marker again")
+  })
+}
+
+test "a chmod of the last build's list doesn't vouch for a half-written page" {
+  with_tool(() => {
+    whole = `<h1>Barn</h1><img src="barn.jpg">`
+    write_file("site/a.html", whole)
+    write_file("site/.build-complete", list_of([("a.html", whole)]))
+    expect output_of("check site").contains("1 new")
+    write_file("site/a.html", "<h1>Barn</h1>")
+    wait(10ms)
+    set_mode("site/.build-complete", 0x1b4)
+    expect run_command("check site")
+      == refusal(3, `no finished build: "a.html" is different from what .build-complete lists`)
+    expect output_of("list").contains("open        #1")
   })
 }

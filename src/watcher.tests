@@ -4,7 +4,9 @@ import server/scenarios {
   HostProcess, becomes_true, main_host, read_file, run_command, set_disk_fault, start_command, wait,
   write_file,
 }
-import ./machine { barn, build_in, mended_barn, rebuild, rename, wipe, without_times }
+import ./machine {
+  barn, build_in, list_of, mended_barn, rebuild, rename, set_mode, wipe, without_times,
+}
 import ./main
 
 with scenarios
@@ -128,10 +130,6 @@ test "a site that can't be read is audited once it can" {
     set_mode("site", 0x1ed)
     expect headlines(watcher) == [first_build, fixing_build]
   })
-}
-
-fn set_mode(path: Path, mode: Int) {
-  main_host().run_function(() => file_details.chmod(path, mode) catch e { panic("{e}") })
 }
 
 type Deployment = wipe_and_build | overwrite | move_site | move_folder
@@ -280,5 +278,24 @@ test "however its audit is taken from under it, the watcher stops and saves noth
     rebuild([("a.html", "{barn}<h1>a</h1><h3>b</h3>")])
     expect watcher.wait_for_exit(5s) == 1
     expect read_file("audit/audit.json") == left
+  })
+}
+
+test "a slow copy that brings its list first is audited once its last page is whole" {
+  with_machine(() => {
+    watcher = watch_first_build()
+    wipe("site")
+    write_file("site/.build-complete", list_of([
+      ("blog/b.html", "<p>Blog"),
+      ("a.html", mended_barn),
+    ]))
+    for (path, source) in [("blog/b.html", "<p>Blog"), ("a.html", ""), ("a.html", "<p>Barn")] {
+      wait(10ms)
+      write_file("site/{path}", source)
+      expect headlines(watcher) == [first_build]
+    }
+
+    write_file("site/a.html", mended_barn)
+    expect headlines(watcher) == [first_build, "Build 2, 2 pages: 0 new, 0 returned, 1 fixed"]
   })
 }
