@@ -1,4 +1,5 @@
 import system { FakeDisk }
+import ./machine { list_of }
 
 with Fs, Disk, FileInfo, FileControl = FakeDisk.new()
 
@@ -287,5 +288,86 @@ test "whatever is moved or written, the reason for waiting names a page that cha
     }
 
     expect true_reasons.has(reason)
+  }
+}
+
+table Name | path: Str {
+  home     | "index.html"
+  post     | "blog/a.html"
+}
+
+table Version | source: Str {
+  first       | "<h1>Barn</h1><img src=first>"
+  second      | "<h1>Barn</h1><img src=second>"
+  half        | "<h1>Barn</h1>"
+  empty       | ""
+}
+
+type Copying =
+  | write(Name, Version)
+  | remove(Name)
+  | list(Map<Name, Version>)
+  | chmod(Name)
+  | chmod_marker
+  | move_blog_away_and_back
+  | finish  // This makes the pages match the list.
+
+type Copyings = List<Copying> where it.size <= 12
+
+fn chmod(path: Str) {
+  Fs.time += 1_000_000
+  if io.exists(path_of(path)) { file_details.chmod(path_of(path), 0x1b4) }
+}
+
+fn Copying.perform(self, edit listed: Map<Name, Version>) {
+  match self {
+    :write(name, version) => write("site/{name.path}", version.source)
+    :remove(name) => io.remove(path_of("site/{name.path}"))
+    :list(pages) => {
+      listed = pages
+      write(
+        "site/done",
+        list_of([("feed.xml", "")] + pages.map((name, version) => (name.path, version.source))),
+      )
+    }
+    :chmod(name) => chmod("site/{name.path}")
+    :chmod_marker => chmod("site/done")
+    :move_blog_away_and_back => if io.exists("site/blog") {
+      rename("site/blog", "aside")
+      rename("aside", "site/blog")
+    }
+    :finish => for name in Name.all {
+      step: Copying = if listed.get(name) is some(version) {
+        :write(name, version)
+      } else {
+        :remove(name)
+      }
+
+      step.perform(edit listed)
+    }
+  }
+}
+
+test "in whatever order its files come, a listed build is read just when it matches its list" (
+  first_list: Map<Name, Version>,
+  steps: Copyings,
+) {
+  var listed = Map<Name, Version>()
+  for step in [Copying.list(first_list)] + steps {
+    step.perform(edit listed)
+    on_disk = pages_on_disk()
+    wrong = Name.all.filter(name => on_disk.get(name.path) != listed.get(name)?.source)
+    build = site().read() catch NotReady(reason) {
+      expect wrong.any(name => "{site().explain(reason)}".contains(name.path))
+      continue
+    }
+
+    expect wrong.is_empty()
+    expect build.pages.size + build.skipped.size == listed.size
+    for name, version in listed {
+      expected = places.inspect(outline.parse(version.source))
+      expect build.pages.get(name.path)?.elements
+        == if version is :empty { none } else { some(expected) }
+    }
   }
 }
