@@ -1,40 +1,22 @@
 # Notes
 
 ## Open questions about the spec
-- **What does "passes that check" mean when a page has several problems of one kind?** We take it
-  literally: the page has no problem of that kind left. If one of two images gets its description,
-  its finding is *unconfirmed*, and both are *fixed* once the other has one too. That is safe under
-  either reading, since an element that we failed to recognize is never called fixed. The cost is
-  that a real fix waits for its neighbors.
-- **What is the completion marker?** We take it to be a file at the top of the output folder,
-  `.build-complete` unless `--marker` names another, which the build writes last.
-- **May a build write other files, such as a feed, after its marker?** Only where that can't be
-  mistaken for a folder of pages being moved in (see Builds below). Where the disk's times can't tell
-  the two apart, we wait for a new marker, since a late audit does less harm than a false fix.
-- **May we ask more of the marker, such as a build's id and its list of pages?** Today only its
-  change time counts, which leaves three gaps that such a marker would close:
-  - A `chmod`, `chown` or hard link on an old marker looks like writing it. If a build is writing
-    over the last one just then, a half-written page can be called fixed.
-  - A finished build is never audited if its pages are touched in those ways after the marker, or
-    are copied after it.
-  - A wipe that stalls before the read, with the marker still there, looks like a smaller build.
-- **How closely should the checks follow a screen reader?** They don't look in a declarative shadow
-  root, which is a `<template>`. That can make a page pass that a fuller checker would fail.
-- **Should an old build's report read as it did then?** Its numbers and kinds do, but each row has
-  its finding's latest line, name and problem. Keeping the old words means saving every row.
-- **Should an audit remember its site?** It doesn't, so that a site can move. But checking another
-  site into the same audit fixes the findings of any page with the same path that passes.
+- **Should the checks ignore `aria-hidden` markup outside a label too?** Only a label's words are
+  left out. Hidden words in another element that `aria-labelledby` names still count, and so does
+  an `aria-hidden` heading, so either can pass for a fix.
 
 ## Rules that must always hold
 1. A finding is marked fixed only when its page is in a finished build and passes that check. A
    page that's merely absent, or is a redirect, changes none of its findings.
 2. Shifting line numbers never changes a finding's identity.
-3. A build that's unfinished, or is replaced while it's being read, changes no findings. A page
-   isn't part of a finished build unless it was at its path when the marker was written.
+3. A build that's unfinished, or is replaced while it's being read, changes no findings. Under a
+   list, findings change only when every page read has the listed bytes, and no listed page is
+   missing. Under a plain marker, a page has to have been at its path when the marker was written.
 4. A finding keeps its number and its comments for good, and no number is used twice.
 5. Every problem in a finished build has an open finding of its own.
 6. However the output folder is wiped or replaced, the build that stays there is audited, once, if
-   its marker vouches for its pages (see Builds below).
+   its marker vouches for its pages (see Builds below). One that matches its list and stays is
+   audited, whatever order its files came in.
 7. A build's new, fixed and returned rows are exactly the findings that it changed in that way. A
    comment changes no status.
 
@@ -47,7 +29,26 @@ Builds
   unreadable folder. A page that's cut short is present if its marker vouches for it.
 - A redirect's tag is read as a browser reads it, so `url=` and quotes are optional, and it doesn't
   count in a comment or a `<template>`. A delay of `0.0` is 0, but one of `0.5` isn't.
-- A build isn't finished while a page or the marker is open for writing, where Linux can tell.
+- A build isn't finished while its marker is open for writing, where Linux can tell.
+- A marker that can't be read is an error, unless it's too short to be a list.
+- Writing the marker again makes another build, and so do a `chmod` of it and moving an older
+  folder back.
+- Builds that come and go faster than they can be read aren't audited.
+- One audit has one `watch` or `check` at a time, and can't be kept inside the site.
+- The watcher retries when it can't read the site or save, and stops if its audit is damaged,
+  removed or put back to an earlier build, or the audit's folder is replaced.
+- An audit doesn't remember its site. Checking another site into it fixes the findings of any page
+  with the same path that passes.
+
+Under a list
+- A list may have `sha256sum`'s escapes and `*`, capital hex digits and CR LF, and needs no last
+  newline. A blank line is a bad one, and `--tag` doesn't make a list. A page with two digests is
+  always different.
+- A page that can be read has to be listed and match, even if it's empty or a redirect. One that
+  can't is skipped, listed or not, and so is a listed page below an unreadable or linked folder.
+
+Under a plain marker
+- A build isn't finished while a page is open for writing, where Linux can tell.
 - If a page has changed since the marker, the build waits for the marker to be written again. That
   goes by the inode's change time, so it includes a `chmod`, a new or removed hard link, and a
   `cp -r` or `rsync` that copies the marker before the pages.
@@ -55,17 +56,12 @@ Builds
   both that folder and its parent have changed. Other files may come and go in one of the two, but
   not in both. Moving the whole site changes its top folder, and so can creating the marker.
 - A change within the same tick of the disk's clock as the marker counts as before it.
-- Writing the marker again makes another build, and so does moving an older folder back.
 - Pages that were removed after the marker, but before the read began, are reported as absent,
   unless that makes a folder look moved. So a slow wipe should remove the marker first.
-- Builds that come and go faster than they can be read aren't audited.
-- One audit has one `watch` or `check` at a time, and can't be kept inside the site.
-- The watcher retries when it can't read the site or save, and stops if its audit is damaged,
-  removed or put back to an earlier build, or the audit's folder is replaced.
 
 Checks
 - They read the HTML as written, without scripts or styles. Hidden elements are checked, since a
-  script may show them, but the contents of a `<template>` aren't.
+  script may show them, but the contents of a `<template>` aren't, even if it's a shadow root.
 - An image is an `<img>`, an image button, a linked `<area>` or anything with `role="img"`. It needs
   `alt`, `aria-label`, `aria-labelledby`, `title` or an SVG's `<title>`. One that isn't a control may
   instead be marked as decoration, by `alt=""`, its role or its own `aria-hidden`.
@@ -91,4 +87,5 @@ Findings
 - A problem that comes back is compared with its element as it last failed, and as it was last
   followed. A mended element is followed until its page lacks it, or its name and the heading above
   it change in one build.
-- A finding is shown with the line, name and surroundings that it had when it last failed.
+- A finding is shown with the line, name and surroundings that it had when it last failed, even in
+  an old build's report.

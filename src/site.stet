@@ -1,7 +1,8 @@
 // Reads one whole build from a folder that may be wiped or rewritten at any moment.
 //
 // It surveys the folder, reads the pages, and then surveys whatever the path leads to by then. The
-// pages count only if the two surveys agree.
+// pages count only if the two surveys agree, and the marker vouches for them. A marker that lists
+// its pages does that by their bytes, and a plain one by being newer.
 import file_details
 import io
 import system { FileTime }
@@ -9,6 +10,7 @@ import tasks
 import unix { Metadata }
 import extra/mime
 import ./findings { Page, Pages }
+import ./listing { BadLine, Listing }
 import ./outline
 import ./places
 
@@ -37,11 +39,20 @@ pub data Build { marker: Stamp, pages: Pages, skipped: List<Skipped> }
 // Something in the folder that isn't as the marker left it.
 pub type Changed = page(path: Text) | folder(path: Text)
 
+pub table Mismatch | words: LogLine {
+  missing          | "is missing, but is listed in"
+  different        | "is different from what's listed in"
+  unlisted         | "isn't listed in"
+  changing         | "changed while it was being compared with"
+}
+
 // Why there's no finished build to audit.
 pub type NotReady =
   | no_marker
   | still_writing(path: Text)
-  | altered(marker: Stamp, what: Changed)  // This marker no longer vouches for the pages.
+  | altered(marker: Stamp, what: Changed)  // This plain marker no longer vouches for the pages.
+  | bad_line(number: Int)
+  | unlike_list(path: Text, how: Mismatch)
   | replaced
 
 pub fn Site.explain(self, reason: NotReady) -> LogLine {
@@ -52,6 +63,8 @@ pub fn Site.explain(self, reason: NotReady) -> LogLine {
       "{path} has changed since {@marker_name} was written, so write the marker again"
     :altered(_, :folder(path)) =>
       "the folder {path} may have moved since {@marker_name} was written, so write the marker again"
+    :bad_line(number) => "line {number} of {@marker_name} isn't in the form that sha256sum prints"
+    :unlike_list(path, how) => "{path} {how.words} {@marker_name}"
     :replaced => "the build was replaced while it was being read"
   }
 }
@@ -68,9 +81,28 @@ fn Site.marker_in(self, folder: io.Folder) -> Stamp? {
   if file.kind is :file { Stamp.of(file) } else { none }
 }
 
+// Returns none if the marker is a plain one.
+fn Site.read_listing(self, marker: Stamp) -> Listing? {
+  // A marker that's this short needn't be readable.
+  if marker.size < listing.shortest_line { return none }
+  {
+    file = io.Folder.open_to_read(@folder).open(@marker_name)
+    start = file.read_exact(0, listing.shortest_line) else fail NotReady.replaced
+    contents = if listing.may_start_list(start) { file.read_all() } else { start }
+    if Stamp.of(file_details.metadata_of(file)) != marker { fail NotReady.replaced }
+    listing.parse(contents)
+  } catch failure {
+    match failure {
+      BadLine(line) => fail NotReady.bad_line(line.number)
+      NotReady(reason) => fail reason
+      io.Error(error) => if is_gone(error) { fail NotReady.replaced } else { fail error }
+    }
+  }
+}
+
 // Returns the finished build that's in the folder, or fails with NotReady.
 pub fn Site.read(self) -> Build {
-  // There were two surveys, which found the same marker and the same pages, none newer than it.
+  // There were two surveys, which found the same marker and the same pages.
   claim if succeeds { Site.survey.calls.size == 2 }
   claim if succeeds {
     last Site.survey returned second
@@ -80,15 +112,18 @@ pub fn Site.read(self) -> Build {
       }
   }
 
+  // In both, a plain marker vouched for the pages and for every folder above them, and a list had
+  // no page that was missing.
+  claim if succeeds { Site.read_listing(_, result.marker) returned _ }
   claim if succeeds {
-    any Site.survey returned survey {
-      every _, page in survey.pages { page.changed <= result.marker.changed }
-    }
+    last Site.read_listing returned list
+      and every Site.survey returned survey { is_vouched_for(survey, list) }
   }
 
-  // In both, the marker vouched for every folder above those pages too.
-  claim if succeeds {
-    every Site.survey returned survey { stayed_in_place(survey) }
+  // Under a list, every page that's added to the build has the listed bytes.
+  claim before Build.add_page(_, path, contents) {
+    last Site.read_listing returned list
+      and if list is some(listed) { listed.vouches_for(path, contents) }
   }
 
   // The build has no page that they didn't find.
@@ -97,15 +132,20 @@ pub fn Site.read(self) -> Build {
   }
 
   // Every page is read between the two.
-  claim before read_pages(_, _) { Site.survey.calls.size == 1 }
+  claim before read_pages(_, _, _) { Site.survey.calls.size == 1 }
 
   // A redirect is never checked.
   claim before places.inspect(page) { not page.is_redirect }
 
   marker = @marker() else fail NotReady.no_marker
-  @read_between_surveys(marker) catch failure {
+  list = @read_listing(marker)
+  @read_between_surveys(marker, list) catch failure {
     match failure {
-      Changed(what) => if @marker() == marker { fail NotReady.altered(marker, what) }
+      Changed(what) => if @marker() == marker {
+        if list is none { fail NotReady.altered(marker, what) }
+        :page(path) | :folder(path) = what
+        fail NotReady.unlike_list(path, :changing)
+      }
       NotReady(reason) => fail reason
       io.Error(error) => if not is_gone(error) { fail error }
     }
@@ -114,17 +154,19 @@ pub fn Site.read(self) -> Build {
   }
 }
 
-fn Site.read_between_surveys(self, marker: Stamp) -> Build {
+fn Site.read_between_surveys(self, marker: Stamp, list: Listing?) -> Build {
   folder = io.Folder.open_to_read(@folder)
   first = @survey(folder)
   if first.marker != marker { fail NotReady.replaced }
-  first.expect_marker_last()
-  for path in [@marker_name] + first.pages.keys() {
+  first.expect_vouched_for(list)
+
+  // A listed page's bytes show whether it's whole.
+  for path in [@marker_name] + if list is none { first.pages.keys() } else { [] } {
     if folder.is_open_for_writing(path) == true { fail NotReady.still_writing(path) }
   }
 
   if tasks.sleep(@settle) is not :woke { fail folder.error("", :canceled) }
-  build = read_pages(folder, first)
+  build = read_pages(folder, first, list)
   second = @survey(io.Folder.open_to_read(@folder))
   if second.marker != marker { fail NotReady.replaced }
 
@@ -133,7 +175,7 @@ fn Site.read_between_surveys(self, marker: Stamp) -> Build {
     fail Changed.page(first_difference(first.pages, second.pages))
   }
 
-  second.expect_marker_last()
+  second.expect_vouched_for(list)
   build
 }
 
@@ -168,6 +210,59 @@ spec fn stayed_in_place(survey: Survey) -> Bool {
       or changed <= survey.marker.changed
       or survey.folders[parent_of(path)] <= survey.marker.changed
   }
+}
+
+spec fn is_within(path: Str, place: Str) -> Bool {
+  path == place or (path.starts_with(place) and path.get(place.size) == '/')
+}
+
+// Each listed page is there, unless it's skipped, or is below something that is.
+spec fn lacks_no_page(survey: Survey, list: Listing) -> Bool {
+  every path, _ in list.digests {
+    not is_page(path)
+      or survey.pages.has(path)
+      or any skipped in survey.skipped { is_within(path, skipped.path) }
+  }
+}
+
+spec fn is_vouched_for(survey: Survey, list: Listing?) -> Bool {
+  if list is some(listed) { return lacks_no_page(survey, listed) }
+  stayed_in_place(survey)
+    and every _, page in survey.pages { page.changed <= survey.marker.changed }
+}
+
+fn Survey.expect_vouched_for(self, list: Listing?) {
+  proved require leads_to_top(@pages.keys(), @folders)
+  claim if succeeds { is_vouched_for(self, list) }
+
+  if list is some(listed) { @expect_listed_pages(listed) } else { @expect_marker_last() }
+}
+
+fn Survey.expect_listed_pages(self, list: Listing) {
+  claim if succeeds { lacks_no_page(self, list) }
+
+  skipped = Set.of(@skipped.map(entry => copy entry.path))
+  for path, _ in list.digests {
+    if is_page(path) and not @pages.has(path) and not is_within_any(path, skipped) {
+      fail NotReady.unlike_list(path, :missing)
+    }
+  }
+}
+
+fn is_within_any(path: Str, places: Set<Text>) -> Bool {
+  claim if result {
+    any place in places { is_within(path, place) }
+  }
+
+  var above = path
+  while not above.is_empty() {
+    invariant above.is_empty() or is_within(path, above)
+
+    if places.has(above) { return true }
+    above = parent_of(above)
+  }
+
+  false
 }
 
 // A build that writes over the last one leaves the old marker in place meanwhile.
@@ -277,34 +372,40 @@ fn survey_folders(site: io.Folder, pages: [Text]) -> Map<Text, FileTime> {
   folders
 }
 
-fn read_pages(folder: io.Folder, survey: Survey) -> Build {
+fn read_pages(folder: io.Folder, survey: Survey, list: Listing?) -> Build {
   claim if succeeds {
     result.marker == survey.marker and every path, _ in result.pages { survey.pages.has(path) }
   }
 
   var build = Build { marker: survey.marker, pages: Map(), skipped: survey.skipped }
   for path, stamp in survey.pages {
-    source = read_page(folder, path, stamp) catch io.Error { reason: :denied, .. } {
+    contents = read_page(folder, path, stamp, list) catch io.Error { reason: :denied, .. } {
       build.skipped.push(Skipped { path, reason: "{system.FsError.denied}" })
       continue
     }
 
-    // A generator that fails on a page often leaves it empty, and that's no fix.
-    if source.is_blank() {
-      build.skipped.push(Skipped { path, reason: "it's empty" })
-    } else if is_binary(source) {
-      build.skipped.push(Skipped { path, reason: "it isn't text" })
-    } else {
-      page = outline.parse(source)
-      if page.is_redirect {
-        build.skipped.push(Skipped { path, reason: redirect_reason })
-      } else {
-        build.pages[path] = Page(places.inspect(page))
-      }
-    }
+    build.add_page(path, contents)
   }
 
   build
+}
+
+fn Build.add_page(edit self, path: Str, contents: [u8]) {
+  source = mime.decode_web_page_lossy(contents, "text/html")
+
+  // A generator that fails on a page often leaves it empty, and that's no fix.
+  if source.is_blank() {
+    @skipped.push(Skipped { path, reason: "it's empty" })
+  } else if is_binary(source) {
+    @skipped.push(Skipped { path, reason: "it isn't text" })
+  } else {
+    page = outline.parse(source)
+    if page.is_redirect {
+      @skipped.push(Skipped { path, reason: redirect_reason })
+    } else {
+      @pages[path] = Page(places.inspect(page))
+    }
+  }
 }
 
 const sniffed_bytes = 1445  // This is as far as a browser looks to guess a file's type.
@@ -318,7 +419,7 @@ fn is_binary(source: Str) -> Bool {
 }
 
 // The surveys alone would miss a subfolder that's swapped for another, and then swapped back.
-fn read_page(folder: io.Folder, path: Str, surveyed: Stamp) -> Text {
+fn read_page(folder: io.Folder, path: Str, surveyed: Stamp, list: Listing?) -> List<u8> {
   file = folder.open(path) catch e {
     if is_gone(e) { fail Changed.page(path) }
     fail e
@@ -326,5 +427,9 @@ fn read_page(folder: io.Folder, path: Str, surveyed: Stamp) -> Text {
 
   bytes = file.read_all()
   if Stamp.of(file_details.metadata_of(file)) != surveyed { fail Changed.page(path) }
-  mime.decode_web_page_lossy(bytes, "text/html")
+  if list is some(listed) and not listed.vouches_for(path, bytes) {
+    fail NotReady.unlike_list(path, if listed.digests.has(path) { :different } else { :unlisted })
+  }
+
+  bytes
 }

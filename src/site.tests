@@ -371,3 +371,72 @@ test "in whatever order its files come, a listed build is read just when it matc
     }
   }
 }
+
+// Lists what build_in writes, and these pages too.
+fn write_list(more: [(Str, Str)] = []) {
+  write("site/done", list_of([("index.html", "<img>"), ("blog/POST.HTM", "<input>")] + more))
+}
+
+test "under a list, what can't be read is still skipped, whether or not it's listed" {
+  build_in("site")
+  for path in ["private/deep/a.html", "secret.html"] { write("site/{path}", "<img>") }
+  write("site/empty.html", "")
+  file_details.make_symlink("index.html", "site/link.html")
+  file_details.make_symlink("blog", "site/news")
+  file_details.chmod("site/private", 0)
+  file_details.chmod("site/secret.html", 0)
+  unread = each([], ["private/deep/a.html", "secret.html", "link.html", "news/POST.HTM"])
+  write_list([("empty.html", "")] + unread.map(path => (path, "<img>")))
+  build = site().read()
+  expect build.pages.size == 2
+  expect build.skipped.map(skipped => skipped.path).sorted()
+    == ["empty.html", "link.html", "news", "private", "secret.html"]
+}
+
+test "a listed page is missing unless that very page, or a folder above it, is skipped" {
+  build_in("site")
+  file_details.make_symlink("blog", "site/news")
+  write("outside.html", "<img>")
+  write("site/folder.html/feed.xml", "")
+  name = each("news.html", "newsletter/a.html", "folder.html", "../outside.html", "/index.html")
+  write_list([(name, "<img>")])
+  expect site().read() fails NotReady.unlike_list(path, :missing) and path == name
+}
+
+test "a list has to be closed, but a page with the listed bytes needn't be" {
+  build_in("site")
+  write_list()
+  _page = io.open_to_write("site/index.html")
+  expect site().read().pages.size == 2
+  _marker = io.open_to_write("site/done")
+  expect site().read() fails NotReady.still_writing("done")
+}
+
+test "a page that's touched during the read only delays a listed build" {
+  build_in("site")
+  write_list()
+  expect read_while(() => chmod("site/index.html")) fails NotReady.unlike_list(
+    "index.html",
+    :changing,
+  )
+  expect site().read().pages.size == 2
+}
+
+test "an unreadable marker is only taken for a plain one if it's too short to be a list" {
+  build_in("site")
+  write("site/done", "build 42\n")
+  file_details.chmod("site/done", 0)
+  expect site().read().pages.size == 2
+  io.remove("site/done")
+  write_list()
+  file_details.chmod("site/done", 0)
+  expect site().read() fails io.Error { reason: :denied, .. }
+}
+
+test "a long marker that isn't a list is a plain one" {
+  build_in("site")
+  write("site/done", "build 42\n{list_of([("gone.html", "")])}")
+  expect site().read().pages.size == 2
+  write("site/index.html", "<img>")
+  expect site().read() fails NotReady.altered(_, _)
+}
