@@ -299,3 +299,47 @@ test "a slow copy that brings its list first is audited once its last page is wh
     expect headlines(watcher) == [first_build, "Build 2, 2 pages: 0 new, 0 returned, 1 fixed"]
   })
 }
+
+type Obstacle = private_page | private_folder | linked_page | linked_folder
+
+// A copy may set modes last, as `cp -a` does, or come over a build that had links.
+test "a listed page that couldn't be read at first is audited once it can, without a new marker" {
+  (obstacle, is_restarted) = (each(Obstacle.all), each(false, true))
+  path: Path = if obstacle is :private_page | :linked_page {
+    "site/blog/a.html"
+  } else {
+    "site/blog"
+  }
+
+  is_link = obstacle is :linked_page | :linked_folder
+  with_machine(() => {
+    write_file("site/blog/a.html", barn)
+    write_file("site/.build-complete", list_of([("blog/a.html", barn)]))
+    if is_link {
+      wipe(path)
+      link("elsewhere", path)
+    } else {
+      set_mode(path, 0)
+    }
+
+    var watcher = start_command("watch site")
+    var expected: List<Text> = ["Build 1, 0 pages: 0 new, 0 returned, 0 fixed"]
+    expect headlines(watcher) == expected
+    if is_restarted {
+      watcher.signal(:kill)
+      (watcher, expected) = (start_command("watch site"), [])
+      expect headlines(watcher) == expected
+    }
+
+    if is_link {
+      wipe(path)
+      write_file("site/blog/a.html", barn)
+    } else {
+      set_mode(path, 0x1ed)
+    }
+
+    expected.push("Build 2, 1 page: 1 new, 0 returned, 0 fixed")
+    expect headlines(watcher) == expected
+    expect headlines(watcher) == expected
+  })
+}
