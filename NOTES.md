@@ -46,6 +46,7 @@ Under a list
   always different.
 - A page that can be read has to be listed and match, even if it's empty or a redirect. One that
   can't is skipped, listed or not, and so is a listed page below an unreadable or linked folder.
+- If a listed page that was skipped can be read later, that makes another build, with no new marker.
 
 Under a plain marker
 - A build isn't finished while a page is open for writing, where Linux can tell.

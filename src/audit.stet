@@ -65,10 +65,12 @@ pub fn Audit.finding(self, number: Int) -> read Finding {
 
 pub fn Audit.is_present(self, page: Str) -> Bool { @present_pages.has(page) }
 
-// Returns whether this is the latest build's marker. An older one's is a rollback, which counts as
-// another build.
-fn Audit.is_current(self, marker: Stamp) -> Bool {
-  @builds.last() is some(latest) and latest.marker == marker
+// Returns whether this is the latest build. An older one's marker is a rollback, which counts as
+// another build, and so does a list that's read with a page that had to be skipped before.
+fn Audit.is_current(self, build: Build) -> Bool {
+  @builds.last() is some(latest)
+    and latest.marker == build.marker
+    and (not build.is_listed or build.pages.all((path, _) => @is_present(path)))
 }
 
 // What each kind of row in a build's list means, given the audit before that build, and the
@@ -95,7 +97,7 @@ pub fn Audit.record(edit self, build: Build, time: Moment) {
   }
 
   // Unless the build is already recorded, it fixes every such finding.
-  claim (old self).is_current(build.marker) or every index, was in old @findings {
+  claim (old self).is_current(build) or every index, was in old @findings {
     if findings.is_present_and_passes(build.pages, was.page, was.place.check) {
       @findings[index].status is :fixed
     }
@@ -104,10 +106,19 @@ pub fn Audit.record(edit self, build: Build, time: Moment) {
   // A page that's absent changes none of its findings.
   claim every index, was in old @findings { build.pages.has(was.page) or @findings[index] == was }
 
-  // The latest build isn't recorded twice, and any other is added to the history.
+  // The latest build isn't recorded twice, unless it's listed and has gained a page. Any other is
+  // added to the history.
   claim if @builds.size == (old @builds).size { identical(self, old self) }
   claim @builds.size
-    == (old @builds).size + if (old @builds).last()?.marker == build.marker { 0 } else { 1 }
+    == (old @builds).size
+      + if (old @builds).last()?.marker != build.marker
+          or (build.is_listed
+            and any path, _ in build.pages { not (old @present_pages).has(path) }) {
+              1
+            } else {
+              0
+            }
+
   claim @builds.last()?.marker == build.marker
 
   // Its list has exactly the findings that changed, each once and under the right kind.
@@ -131,7 +142,7 @@ pub fn Audit.record(edit self, build: Build, time: Moment) {
     findings.keeps_unmoved(old @findings, @findings, build.pages)
   }
 
-  if @is_current(build.marker) { return }
+  if @is_current(build) { return }
   statuses = @findings.map(finding => finding.status)
   findings.apply_build(edit @findings, edit @bystanders, build.pages)
 

@@ -56,3 +56,14 @@ test "a comment goes on the finding with that number, and on no other" {
   number = each(0, 3, Int.min_value())
   expect audit.comment(number, comment) fails NoSuchFinding { .. }
 }
+
+test "only a list that has gained a page is recorded again under the same marker" {
+  is_listed = each(false, true)
+  var audit = Audit()
+  for paths in [["a", "a"], ["a", "a"], ["a", "b"], ["b", "b"]] {
+    build = build_of(1, paths.map(path => (path, barn)))
+    audit.record(Build { ..build, is_listed }, Moment.epoch())
+  }
+
+  expect audit.builds.map(build => build.page_count) == if is_listed { [1, 2] } else { [1] }
+}

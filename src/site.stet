@@ -34,7 +34,17 @@ const redirect_reason = "it's a redirect"
 
 pub fn Skipped.is_redirect(self) -> Bool { @reason == redirect_reason }
 
-pub data Build { marker: Stamp, pages: Pages, skipped: List<Skipped> }
+pub data Build {
+  marker: Stamp,
+  pages: Pages,
+  skipped: List<Skipped>,
+  is_listed: Bool = false,
+  obstacles: Obstacles = Map(),
+}
+
+// What was skipped under a list, apart from redirects. If one of these changes, the same marker may
+// vouch for more pages, as when a copy sets its modes last.
+pub type Obstacles = Map<Text, Stamp?>
 
 // Something in the folder that isn't as the marker left it.
 pub type Changed = page(path: Text) | folder(path: Text)
@@ -79,6 +89,19 @@ pub fn Site.marker(self) -> Stamp? {
 fn Site.marker_in(self, folder: io.Folder) -> Stamp? {
   file = try file_details.metadata_in(folder, @marker_name)
   if file.kind is :file { Stamp.of(file) } else { none }
+}
+
+// If it can't tell, it returns false, and a read will say why.
+pub fn Site.still_has(self, obstacles: Obstacles) -> Bool {
+  if obstacles.is_empty() { return true }
+  (stamps_of(io.Folder.open_to_read(@folder), obstacles.keys()) == obstacles) catch _ { false }
+}
+
+fn stamps_of(folder: io.Folder, paths: [Text]) -> Map<Text, Stamp?> {
+  Map.of(
+    paths,
+    path => (copy path, file_details.metadata_in(folder, path).map(file => Stamp.of(file))),
+  )
 }
 
 // Returns none if the marker is a plain one.
@@ -385,6 +408,12 @@ fn read_pages(folder: io.Folder, survey: Survey, list: Listing?) -> Build {
     }
 
     build.add_page(path, contents)
+  }
+
+  // The second survey comes after this, and notices an obstacle that has already gone.
+  if list is not none {
+    paths = build.skipped.filter(entry => not entry.is_redirect()).map(entry => copy entry.path)
+    (build.is_listed, build.obstacles) = (true, stamps_of(folder, paths))
   }
 
   build

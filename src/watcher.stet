@@ -5,17 +5,18 @@ import tasks
 import ./attachment { Attachment }
 import ./audit { Audit }
 import ./report
-import ./site { NotReady, Site, Stamp }
+import ./site { NotReady, Obstacles, Site, Stamp }
 import ./store { Store }
 
 type Watcher {
   site: Site,
   store: Store,
   lock: io.Lock,
-  known_builds: Int,  // how many the audit had when it was last read
-  audited: Stamp?,    // the marker of the latest build in the audit
-  // A marker whose pages have changed. It stays refused, or a slow wipe that takes the marker last
-  // could pass for a smaller build.
+  known_builds: Int,             // how many the audit had when it was last read
+  audited: Stamp?,               // the marker of the latest build in the audit
+  obstacles: Obstacles = Map(),  // that build's
+  // A plain marker whose pages have changed. It stays refused, or a slow wipe that takes the marker
+  // last could pass for a smaller build.
   spoiled: Stamp? = none,
   last_notice: Text = "",
 }
@@ -23,7 +24,16 @@ type Watcher {
 fn Watcher.new(site: Site, store: Store) -> Watcher {
   lock = store.lock_for_builds(site.folder)
   builds = store.load().builds
-  Watcher { site, store, lock, known_builds: builds.size, audited: builds.last()?.marker }
+
+  // Obstacles aren't saved, so a build that may have had some is read again.
+  audited: Stamp? = if builds.last() is some(latest)
+      and latest.skipped.all(entry => entry.is_redirect()) {
+    latest.marker
+  } else {
+    none
+  }
+
+  Watcher { site, store, lock, known_builds: builds.size, audited }
 }
 
 pub fn run(site: Site, store: Store) {
@@ -43,7 +53,9 @@ pub fn run(site: Site, store: Store) {
 // Returns the audit if it now has another build.
 fn Watcher.audit_new_build(edit self) -> Audit? {
   marker = @site.marker() catch e { return @postpone("can't read the site: {e}") }
-  if marker is some(stamp) and (@audited == stamp or @spoiled == stamp) { return none }
+  if marker is some(stamp) {
+    if @spoiled == stamp or (@audited == stamp and @site.still_has(@obstacles)) { return none }
+  }
 
   build = @site.read() catch failure {
     if failure is NotReady(:altered(stamp, _)) { @spoiled = stamp }
@@ -59,8 +71,10 @@ fn Watcher.audit_new_build(edit self) -> Audit? {
     return @postpone("can't save the audit: {error}")
   }
 
-  (@known_builds, @audited, @last_notice) = (audit.builds.size, build.marker, "")
-  audit
+  is_new = audit.builds.size > @known_builds
+  (@known_builds, @last_notice) = (audit.builds.size, "")
+  (@audited, @obstacles) = (build.marker, build.obstacles)
+  if is_new { audit } else { none }
 }
 
 // Says why there's nothing to report yet, unless that has just been said.
