@@ -123,8 +123,9 @@ fn Site.read_listing(self, marker: Stamp) -> Listing? {
   }
 }
 
-// Returns the finished build that's in the folder, or fails with NotReady.
-pub fn Site.read(self) -> Build {
+// Returns the finished build that's in the folder, or fails with NotReady. `suspect` is a page to
+// compare with the list first, so that waiting for it doesn't take a read of all the others.
+pub fn Site.read(self, suspect: Str? = none) -> Build {
   // There were two surveys, which found the same marker and the same pages.
   claim if succeeds { Site.survey.calls.size == 2 }
   claim if succeeds {
@@ -162,7 +163,7 @@ pub fn Site.read(self) -> Build {
 
   marker = @marker() else fail NotReady.no_marker
   list = @read_listing(marker)
-  @read_between_surveys(marker, list) catch failure {
+  @read_between_surveys(marker, list, suspect) catch failure {
     match failure {
       Changed(what) => if @marker() == marker {
         if list is none { fail NotReady.altered(marker, what) }
@@ -177,7 +178,7 @@ pub fn Site.read(self) -> Build {
   }
 }
 
-fn Site.read_between_surveys(self, marker: Stamp, list: Listing?) -> Build {
+fn Site.read_between_surveys(self, marker: Stamp, list: Listing?, suspect: Str?) -> Build {
   folder = io.Folder.open_to_read(@folder)
   first = @survey(folder)
   if first.marker != marker { fail NotReady.replaced }
@@ -186,6 +187,10 @@ fn Site.read_between_surveys(self, marker: Stamp, list: Listing?) -> Build {
   // A listed page's bytes show whether it's whole.
   for path in [@marker_name] + if list is none { first.pages.keys() } else { [] } {
     if folder.is_open_for_writing(path) == true { fail NotReady.still_writing(path) }
+  }
+
+  if list is not none and suspect is some(path) and first.pages.get(path) is some(stamp) {
+    _ = read_page(folder, path, stamp, list) catch io.Error { reason: :denied, .. } {}
   }
 
   if tasks.sleep(@settle) is not :woke { fail folder.error("", :canceled) }

@@ -351,13 +351,14 @@ fn Copying.perform(self, edit listed: Map<Name, Version>) {
 test "in whatever order its files come, a listed build is read just when it matches its list" (
   first_list: Map<Name, Version>,
   steps: Copyings,
+  suspect: Name?,
 ) {
   var listed = Map<Name, Version>()
   for step in [Copying.list(first_list)] + steps {
     step.perform(edit listed)
     on_disk = pages_on_disk()
     wrong = Name.all.filter(name => on_disk.get(name.path) != listed.get(name)?.source)
-    build = site().read() catch NotReady(reason) {
+    build = site().read(suspect?.path) catch NotReady(reason) {
       expect wrong.any(name => "{site().explain(reason)}".contains(name.path))
       continue
     }
@@ -439,4 +440,12 @@ test "a long marker that isn't a list is a plain one" {
   expect site().read().pages.size == 2
   write("site/index.html", "<img>")
   expect site().read() fails NotReady.altered(_, _)
+}
+
+test "a suspect is compared with the list before any other page" {
+  build_in("site")
+  write_list()
+  for path in ["blog/POST.HTM", "index.html"] { write("site/{path}", "<p>Half a pa") }
+  expect site().read() fails NotReady.unlike_list("blog/POST.HTM", :different)
+  expect site().read("index.html") fails NotReady.unlike_list("index.html", :different)
 }

@@ -18,6 +18,7 @@ type Watcher {
   // A plain marker whose pages have changed. It stays refused, or a slow wipe that takes the marker
   // last could pass for a smaller build.
   spoiled: Stamp? = none,
+  suspect: Text? = none,  // the last page that didn't match a list
   last_notice: Text = "",
 }
 
@@ -57,8 +58,9 @@ fn Watcher.audit_new_build(edit self) -> Audit? {
     if @spoiled == stamp or (@audited == stamp and @site.still_has(@obstacles)) { return none }
   }
 
-  build = @site.read() catch failure {
+  build = @site.read(@suspect) catch failure {
     if failure is NotReady(:altered(stamp, _)) { @spoiled = stamp }
+    if failure is NotReady(:unlike_list(path, _)) { @suspect = path }
     return @postpone(match failure {
       NotReady(reason) => @site.explain(reason)
       io.Error(error) => "can't read the site: {error}"
