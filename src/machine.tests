@@ -26,15 +26,15 @@ pub fn list_of(pages: [(Str, Str)]) -> Text {
 }
 
 // Writes the pages and then the marker, as a site generator does.
-pub fn build_in(folder: Str, pages: [(Str, Str)]) {
+pub fn build_in(folder: Str, pages: [(Str, Str)], is_listed: Bool = false) {
   wait(10ms)
   for (path, source) in pages { write_file("{folder}/{path}", source) }
-  write_file("{folder}/.build-complete", "")
+  write_file("{folder}/.build-complete", if is_listed { list_of(pages) } else { "" })
 }
 
-pub fn rebuild(pages: [(Str, Str)]) {
+pub fn rebuild(pages: [(Str, Str)], is_listed: Bool = false) {
   wipe("site")
-  build_in("site", pages)
+  build_in("site", pages, is_listed)
 }
 
 // Leaves out the times, which all fall in the simulation's first day.

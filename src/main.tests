@@ -246,7 +246,7 @@ test "whatever fails, a build or a comment is saved whole or not at all" (writer
 type Disturbance = wiped | half_rebuilt | rebuilt | overwritten | half_overwritten
 
 // The next build mends the other page, so a mixture of the two would fix both findings.
-fn disturb(how: Disturbance) {
+fn disturb(how: Disturbance, is_listed: Bool) {
   next: [(Str, Str)] = [("b.html", mended_barn), ("a.html", barn)]
   if how is :wiped | :half_rebuilt | :rebuilt { wipe("site") }
   match how {
@@ -255,24 +255,24 @@ fn disturb(how: Disturbance) {
       wait(10ms)
       write_file("site/b.html", mended_barn)
     }
-    :rebuilt | :overwritten => build_in("site", next)
+    :rebuilt | :overwritten => build_in("site", next, is_listed)
   }
 }
 
 test "wherever a read is interrupted by another build, it records one whole build or nothing" {
-  (how, last_operation) = (each(Disturbance.all), 120)
+  (how, is_listed, last_operation) = (each(Disturbance.all), each(false, true), 120)
   with_tool(() => {
     audit_build([("a.html", barn), ("b.html", barn)])
     var outcomes = List<Text>()
     for operation in 1..=last_operation {
       audit_build([("a.html", barn), ("b.html", barn)])
       before = read_file("audit/audit.json")
-      rebuild([("a.html", mended_barn), ("b.html", barn)])
+      rebuild([("a.html", mended_barn), ("b.html", barn)], is_listed)
       (result, disturbed) = sim.pause_at_file_operation(
         operation,
         1m,
         () => run_command("check site"),
-        _ => disturb(how),
+        _ => disturb(how, is_listed),
       )
       if result.exit_code == 3 {
         expect read_file("audit/audit.json") == before

@@ -202,7 +202,7 @@ fn link(target: Path, path: Path) {
 type Distraction = link_added | link_removed | cache_removed | site_moved_and_back
 
 test "wherever a read is distracted, the build that stays is audited" {
-  (distraction, last_operation) = (each(Distraction.all), 200)
+  (distraction, is_listed, last_operation) = (each(Distraction.all), each(false, true), 200)
   with_machine(() => {
     for operation in 1..=last_operation {
       wipe("audit")
@@ -210,7 +210,7 @@ test "wherever a read is distracted, the build that stays is audited" {
       write_file("site/cache/parts/a.txt", "")
       link("../manual", "site/manual")
       link("a.html", "site/b.html")
-      build_in("site", [("a.html", barn)])
+      build_in("site", [("a.html", barn)], is_listed)
       (watcher, distracted) = sim.pause_at_file_operation(
         operation,
         1m,

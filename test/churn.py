@@ -4,6 +4,7 @@
 Every finished build has the same problems on different lines, but a half-written page has none.
 So any fix or new number means that the watcher trusted something that it shouldn't have.
 """
+import hashlib
 import os
 import random
 import shutil
@@ -16,14 +17,26 @@ PAGES = 200
 rng = random.Random(1)
 
 
-def build(folder, pages=PAGES):
+def build(folder, pages=PAGES, is_listed=False):
+    """A plain marker comes last. A list comes first, and gets a chmod during every page."""
     folder.mkdir(exist_ok=True)
-    for number in range(pages):
-        with open(folder / f"{number}.html", "w") as page:
-            page.write("\n" * rng.randrange(9) + "<p>Barn")
+    marker = folder / ".build-complete"
+    starts = {f"{number}.html": "\n" * rng.randrange(9) + "<p>Barn" for number in range(pages)}
+    rest = "<img src=barn.jpg>" + "<p>More" * 200
+    if is_listed:
+        marker.write_text("".join(
+            f"{hashlib.sha256((start + rest).encode()).hexdigest()}  {name}\n"
+            for name, start in starts.items()
+        ))
+    for name, start in starts.items():
+        with open(folder / name, "w") as page:
+            page.write(start)
             page.flush()
-            page.write("<img src=barn.jpg>" + "<p>More" * 200)
-    (folder / ".build-complete").write_text("done")
+            if is_listed:
+                marker.chmod(0o644)
+            page.write(rest)
+    if not is_listed:
+        marker.write_text("done")
 
 
 def run(*arguments):
@@ -44,28 +57,31 @@ try:
     build(site)
     wait_for(f"{PAGES} new")
     comments = []
-    for turn in range(60):
+    for turn in range(90):
         comments.append(subprocess.Popen([PROGRAM, "comment", "1", f"note {turn}", "--by", "ann"]))
         way = rng.choice(["wipe", "move", "overwrite"])
+        is_listed = turn >= 60
         if way == "move":
-            build(Path("next"))
+            build(Path("next"), is_listed=is_listed)
             site.rename("previous")
             Path("next").rename(site)
             shutil.rmtree("previous")
         else:
             if way == "wipe":
                 shutil.rmtree(site)
-            build(site)
+            build(site, is_listed=is_listed)
         time.sleep(rng.uniform(0, 0.3))
 
     assert all(comment.wait() == 0 for comment in comments)
     shutil.rmtree(site)
     build(site, PAGES + 1)
     wait_for(f"{PAGES + 1} pages: 1 new")
+    build(site, PAGES + 2, is_listed=True)
+    wait_for(f"{PAGES + 2} pages: 1 new")
 finally:
     watcher.kill()
     watcher.wait()
 
 changes = [line.split()[0] for line in Path("out").read_text().splitlines() if line[0] == " "]
-assert changes == ["new"] * (PAGES + 1), set(changes)
+assert changes == ["new"] * (PAGES + 2), set(changes)
 assert run("show", "1").count("> note") == len(comments)

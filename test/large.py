@@ -6,13 +6,16 @@ import time
 from pathlib import Path
 
 
-def check(pages, audit):
+def check(pages, audit, is_listed=False):
     """Builds a site from the pages, and returns the counts from its report."""
     for name, source in pages.items():
         path = Path(f"{audit}-site") / name
         path.parent.mkdir(parents=True, exist_ok=True)
         path.write_text(source)
     Path(f"{audit}-site/.build-complete").touch()
+    if is_listed:
+        lister = "find . -type f -iname '*.htm*' -exec sha256sum {} + > .build-complete"
+        subprocess.run(lister, shell=True, check=True, cwd=f"{audit}-site")
     start = time.monotonic()
     command = [os.environ["PROGRAM"], "check", f"{audit}-site", "--audit", audit]
     report = subprocess.run(command, check=True, capture_output=True, text=True, timeout=60).stdout
@@ -35,6 +38,7 @@ def site(wrapper):
 
 assert check(site("div"), "large") == "25000 new, 0 returned, 0 fixed"
 assert check(site("main"), "large") == "0 new, 0 returned, 0 fixed"
+assert check(site("article"), "large", is_listed=True) == "0 new, 0 returned, 0 fixed"
 
 COUNT = 20000
 shapes = {

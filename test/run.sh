@@ -51,3 +51,22 @@ grep -qF 'absent      #1 a.html:1' out
 ln -s site alias
 if "$PROGRAM" check site --audit alias/audit 2> err; then exit 1; fi
 grep -q "can't be kept inside the site" err
+
+# The list is sha256sum's own, with the names that it escapes and one that isn't UTF-8.
+mkdir -p listed/blog
+for name in 'a b' 'back\slash' "$(printf 'new\nline')" "$(printf 'caf\351')" blog/é; do
+  echo '<img src=barn.jpg>' > "listed/$name.html"
+done
+gzip -k 'listed/a b.html'
+(cd listed && find . -type f -iname '*.htm*' -exec sha256sum {} + > .build-complete)
+sleep 0.1
+chmod -R g+w listed
+"$PROGRAM" check listed --audit listed-audit > out
+grep -qF '5 pages: 5 new' out
+
+: > listed/blog/é.html
+chmod g-w listed/.build-complete
+status=0
+"$PROGRAM" check listed --audit listed-audit 2> err || status=$?
+test $status = 3
+grep -qF '"blog/é.html" is different' err
