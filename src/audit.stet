@@ -179,7 +179,13 @@ fn worth_reporting(skipped: [Skipped], findings: [Finding]) -> List<Skipped> {
   }
 
   var unfixed = Set<Text>()
-  for finding in findings {
+  for at, finding in findings {
+    invariant every path in unfixed {
+      any done in findings[..at] { done.page == path and done.status is not :fixed }
+    }
+
+    invariant every done in findings[..at] { done.status is :fixed or unfixed.has(done.page) }
+
     if finding.status is not :fixed { unfixed.add(finding.page) }
   }
 

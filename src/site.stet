@@ -150,6 +150,11 @@ pub fn Site.read(self, suspect: Str? = none) -> Build {
       and if list is some(listed) { listed.vouches_for(path, contents) }
   }
 
+  // A page is only passed over for being unreadable, and never for having the wrong bytes.
+  claim if succeeds {
+    every read_page(_, _, _, _) failed problem { problem is io.Error { reason: :denied, .. } }
+  }
+
   // The build has no page that they didn't find.
   claim if succeeds {
     last Site.survey returned survey and every path, _ in result.pages { survey.pages.has(path) }
@@ -403,6 +408,12 @@ fn survey_folders(site: io.Folder, pages: [Text]) -> Map<Text, FileTime> {
 fn read_pages(folder: io.Folder, survey: Survey, list: Listing?) -> Build {
   claim if succeeds {
     result.marker == survey.marker and every path, _ in result.pages { survey.pages.has(path) }
+  }
+
+  // Every page is read, and the build's pages all come from add_page.
+  claim if succeeds {
+    (every path, _ in survey.pages { read_page(_, path) called })
+      and every path, _ in result.pages { Build.add_page(_, path) called }
   }
 
   var build = Build { marker: survey.marker, pages: Map(), skipped: survey.skipped }
