@@ -4,6 +4,9 @@
 - **Should the checks ignore `aria-hidden` markup outside a label too?** Only a label's words are
   left out. Hidden words in another element that `aria-labelledby` names still count, and so does
   an `aria-hidden` heading, so either can pass for a fix.
+- **Should a listed page that can't be read hold up its build?** We skip it, as under a plain marker,
+  and audit the build again if it can be read later. So during a copy that sets its modes last, a
+  report may call findings absent, though never fixed.
 
 ## Rules that must always hold
 1. A finding is marked fixed only when its page is in a finished build and passes that check. A
