@@ -18,7 +18,7 @@
 4. A finding keeps its number and its comments for good, and no number is used twice.
 5. Every problem in a finished build has an open finding of its own.
 6. However the output folder is wiped or replaced, the build that stays there is audited, once, if
-   its marker vouches for its pages (see Builds below). One that matches its list and stays is
+   its marker vouches for its pages (see below). One that matches its list and stays is
    audited, whatever order its files came in.
 7. A build's new, fixed and returned rows are exactly the findings that it changed in that way. A
    comment changes no status.

@@ -109,16 +109,10 @@ pub fn Audit.record(edit self, build: Build, time: Moment) {
   // The latest build isn't recorded twice, unless it's listed and has gained a page. Any other is
   // added to the history.
   claim if @builds.size == (old @builds).size { identical(self, old self) }
-  claim @builds.size
-    == (old @builds).size
-      + if (old @builds).last()?.marker != build.marker
-          or (build.is_listed
-            and any path, _ in build.pages { not (old @present_pages).has(path) }) {
-              1
-            } else {
-              0
-            }
-
+  spec gains_a_page = any path, _ in build.pages { not (old @present_pages).has(path) }
+  spec is_another =
+    (old @builds).last()?.marker != build.marker or (build.is_listed and gains_a_page)
+  claim @builds.size == (old @builds).size + if is_another { 1 } else { 0 }
   claim @builds.last()?.marker == build.marker
 
   // Its list has exactly the findings that changed, each once and under the right kind.

@@ -384,7 +384,7 @@ test "under a list, what can't be read is still skipped, whether or not it's lis
   write("site/empty.html", "")
   file_details.make_symlink("index.html", "site/link.html")
   file_details.make_symlink("blog", "site/news")
-  file_details.chmod("site/private", 0)
+  file_details.chmod("site/private", each(0, 0x124, 0x49))  // ---, r-- and --x
   file_details.chmod("site/secret.html", 0)
   unread = each([], ["private/deep/a.html", "secret.html", "link.html", "news/POST.HTM"])
   write_list([("empty.html", "")] + unread.map(path => (path, "<img>")))
