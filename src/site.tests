@@ -268,6 +268,13 @@ fn is_newer_than_marker(path: Str) -> Bool {
   times is [some(file), some(marker)] and file.changed > marker.changed
 }
 
+fn folders_with_pages() -> List<Text> {
+  pages_on_disk().keys().flat_map(path => {
+    names = path.split('/').list()
+    List.filled_by(names.size - 1, depth => names[..depth + 1].join("/"))
+  })
+}
+
 const write_again = "since done was written, so write the marker again"
 
 test "whatever is moved or written, the reason for waiting names a page that changed, or a folder" (
@@ -280,7 +287,7 @@ test "whatever is moved or written, the reason for waiting names a page that cha
     reason = refusal_of(() => site().read()) else continue
     changed = pages_on_disk().keys().filter(path => is_newer_than_marker(path))
     true_reasons = if changed.is_empty() {
-      ["blog", "blog/2027", "news", "news/2027"]
+      folders_with_pages()
         .filter(folder => is_newer_than_marker(folder))
         .map(folder => "the folder {folder} may have moved {write_again}")
     } else {
