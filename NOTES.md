@@ -1,12 +1,9 @@
 # Notes
 
 ## Open questions about the spec
-- **Should the checks ignore `aria-hidden` markup outside a label too?** Only a label's words are
-  left out. Hidden words in another element that `aria-labelledby` names still count, and so does
-  an `aria-hidden` heading, so either can pass for a fix.
-- **Should a listed page that can't be read hold up its build?** We skip it, as under a plain marker,
-  and audit the build again if it can be read later. So during a copy that sets its modes last, a
-  report may call findings absent, though never fixed.
+- **Should hiding the very heading that skips a level count as a fix?** It does, since a heading
+  that's `aria-hidden` is treated as one whose role is `none`, and that isn't checked. A heading
+  that's only inside a hidden element is still checked, and can still be the missing level.
 
 ## Rules that must always hold
 1. A finding is marked fixed only when its page is in a finished build and passes that check. A
@@ -22,6 +19,10 @@
    audited, whatever order its files came in.
 7. A build's new, fixed and returned rows are exactly the findings that it changed in that way. A
    comment changes no status.
+8. A group is listed as fixed only when every one of its findings is fixed.
+9. A group keeps its number, its findings and its comments for good.
+10. A grouped list or report accounts for each row of the plain one exactly once, and grouping
+    changes no finding's number, status or comments.
 
 ## Other rules that a user would notice
 Builds
@@ -71,12 +72,12 @@ Checks
   instead be marked as decoration, by `alt=""`, its role or its own `aria-hidden`.
 - A field is a `<select>`, a `<textarea>` or an `<input>` that's neither hidden nor a button. It needs
   a `<label>` with words, `aria-label`, `aria-labelledby` or `title`. A placeholder isn't a label.
-- Words in an `aria-hidden="true"` element inside a `<label>` aren't that label's words, even if
-  `aria-labelledby` names it. A label that's hidden as a whole still counts.
+- Words in an `aria-hidden="true"` element don't count inside a `<label>`, or inside anything that
+  `aria-labelledby` names. A label or a named element that's hidden as a whole still counts.
 - `aria-labelledby` doesn't count if it names an `<option>`, the `<body>` or a table's row group.
 - A heading may be at most one level deeper than the one before it. A page's first may be any level.
-  An element whose role is `none` or `presentation` isn't a heading, though the findings below it
-  are still recognized by its words.
+  An element whose role is `none` or `presentation`, or that's itself `aria-hidden="true"`, isn't a
+  heading, though the findings below it are still recognized by its words.
 
 Findings
 - A finding belongs to its page's path. If a page is renamed, its old findings are absent and its
@@ -93,3 +94,15 @@ Findings
   it change in one build.
 - A finding is shown with the line, name and surroundings that it had when it last failed, even in
   an old build's report.
+
+Groups
+- Findings are compared once the build has updated them. So when a grouped finding's element is
+  renamed or moved and still fails, its group takes in what's alike to it now, and not as it was.
+- A new group takes all the open findings that are alike, even several on one page.
+- Checking the latest build again isn't another build, so it gives an older audit no groups.
+- An address that starts with `/` is resolved too, so `/a/../b.png` is `/b.png`, and `..` stops at the
+  top of the site. One that's only a `?query` or a `#fragment` is resolved from the folder.
+- A group's row in a list counts its fixed findings even without `--all`. In a report, a group has
+  its row even if only one of its findings changed, and `of 2000` is its size today.
+- `show G1` lists the findings by number, and its comments don't say `on G1`.
+- A group is named by a capital G and digits. Anything else but a number is a wrong command line.
