@@ -25,7 +25,7 @@ pub fn judge(page: Outline) -> List<Verdict> {
       problem: Text? = if names.labels_field(index) { none } else { "has no label" }
       verdicts.push(Verdict { node: index, check: :field_label, problem, heading })
     } else if heading_level(node) is some(level) {
-      if not is_presentational(node) {
+      if not is_presentational(node) and not is_aria_hidden(node) {
         problem = skip(previous_level, level)
         verdicts.push(Verdict { node: index, check: :heading_order, problem, heading })
         previous_level = level

@@ -141,13 +141,25 @@ test "a heading whose role is none doesn't bridge a skip" {
   expect problems(`<h1>a</h1><h2 role="none">b</h2><h3>c</h3>`) == ["skips from level 1 to 3"]
 }
 
-table Role      | markup: Str              | is_ignored: Bool {
-  unset         | ""                       | false
-  heading       | "role=heading"           | false
-  heading_first | "role='heading none'"    | false
-  no_role       | "role=none"              | true
-  presentation  | "role=' Presentation '"  | true
-  with_level    | "role=none aria-level=2" | true
+test "a hidden heading doesn't bridge a skip" {
+  expect problems(`<h1>a</h1><h2 aria-hidden="true">b</h2><h3>c</h3>`)
+    == ["skips from level 1 to 3"]
+}
+
+test "a heading that's only inside a hidden element is still checked" {
+  expect problems("<h1>a</h1><div aria-hidden=true><h3>b</h3></div>") == ["skips from level 1 to 3"]
+}
+
+table Role      | markup: Str                     | is_ignored: Bool {
+  unset         | ""                              | false
+  heading       | "role=heading"                  | false
+  heading_first | "role='heading none'"           | false
+  no_role       | "role=none"                     | true
+  presentation  | "role=' Presentation '"         | true
+  with_level    | "role=none aria-level=2"        | true
+  hidden        | "aria-hidden=true"              | true
+  hidden_role   | "role=heading aria-hidden=TRUE" | true
+  unhidden      | "aria-hidden=false"             | false
 }
 
 type Level = Int where 1 <= it <= 6

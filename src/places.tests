@@ -124,8 +124,8 @@ test "wherever an attribute's lines break, its element has the same place" (
   expect places_in(wrapped) == places_in(named.markup.replace("~", "").replace("^", ""))
 }
 
-test "taking a heading's role away doesn't move the elements below it" {
+test "hiding a heading or taking its role away doesn't move the elements below it" {
   source = "<h2>A</h2><p>Photo <img src=a></p><h2>B</h2><p>Photo <img src=a></p>"
-  expect places_in(source.replace("<h2>", "<h2 role=none>"))
+  expect places_in(source.replace("<h2>", each("<h2 role=none>", "<h2 aria-hidden=true>")))
     == places_in(source).filter(place => place.check is :image_description)
 }
