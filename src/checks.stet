@@ -121,27 +121,20 @@ type Names {
 }
 
 fn Names.of(page: Outline) -> Names {
-  var names = Names { page, has_words: List.filled(page.nodes.size, false) }
+  var names = Names { page, has_words: find_unhidden_words(page) }
   var first_control: List<Size?> = List.filled(page.nodes.size, none)
 
   // Going backward, each element is complete before its parent is reached.
   for index, node in reverse page.nodes {
     if node.tag.get("id") is some(id) and not id.is_empty() { names.by_id[id] = index }
-    if node.text_count() > 0 or has_text_alternative(node) { names.has_words[index] = true }
     if can_have_label(node) { first_control[index] = index }
     parent = node.parent else continue
-    if names.has_words[index] { names.has_words[parent] = true }
     if node.tag.name == "title" and node.text_count() > 0 { names.titled.add(parent) }
     if first_control[index] is some(control) { first_control[parent] = control }
   }
 
-  has_unhidden_words = find_unhidden_words(page)
   for index, node in page.nodes {
-    if node.tag.name != "label" { continue }
-
-    // This also holds where aria-labelledby names the label.
-    names.has_words[index] = has_unhidden_words[index]
-    if not names.has_words[index] { continue }
+    if node.tag.name != "label" or not names.has_words[index] { continue }
     target = if node.tag.get("for") is some(id) {
       names.by_id.get(id)
     } else {

@@ -104,8 +104,14 @@ test "an icon's hidden word doesn't label a field" {
     == ["has no label"]
 }
 
+test "a hidden word names nothing through aria-labelledby" {
+  icon = `<span id="icon"><i aria-hidden="true">search</i></span>`
+  expect problems(`<input aria-labelledby="icon"><img aria-labelledby="icon">` + icon)
+    == ["has no label", "has no description"]
+}
+
 type LabelPart = word | picture | named_icon | open(is_hidden: Bool) | close
-type Tie = by_for | by_nesting | by_labelledby
+type Tie = by_for | by_nesting | by_labelledby | span_by_labelledby
 
 test "a label names its field just when some of its words aren't hidden" (
   parts: List<LabelPart>,
@@ -132,6 +138,7 @@ test "a label names its field just when some of its words aren't hidden" (
     :by_for => "<label for=q>{markup}</label><input id=q>"
     :by_nesting => "<label>{markup}<input></label>"
     :by_labelledby => "<label id=a>{markup}</label><input aria-labelledby=a>"
+    :span_by_labelledby => "<span id=a>{markup}</span><input aria-labelledby=a>"
   }
 
   expect problems(source).is_empty() == is_heard
