@@ -1,6 +1,7 @@
 // The findings, and how a finished build changes them.
 part locating, bystanders
 
+import ./addresses
 import ./checks { Check }
 import ./matching { Earlier }
 import ./places { Element, Place }
@@ -10,7 +11,7 @@ pub type Status = open | unconfirmed | fixed
 
 pub data Comment { author: Text, time: Moment, text: Text }
 
-// `line` and `problem` are from the last build that had the problem.
+// `line`, `problem` and `relative_address` are from the last build that had the problem.
 pub data Finding {
   page: Text,
   place: Place,
@@ -18,6 +19,7 @@ pub data Finding {
   is_lost: Bool = false,  // whether it has stopped following its element, until that fails again
   line: Int,
   problem: Text,
+  relative_address: Text? = none,
   status: Status = :open,
   comments: List<Comment> = [],
 }
@@ -58,6 +60,7 @@ pub spec fn is_open_for(finding: Finding, element: Element) -> Bool {
     and finding.failed_place is none
     and finding.line == element.line
     and element.problem == finding.problem
+    and finding.relative_address == element.relative_address
 }
 
 // On the build's pages, the problems and the open findings pair off one to one. `positions` has the
@@ -192,9 +195,24 @@ spec fn follows_sighting(finding: Finding, pages: Pages, sighting: Size?) -> Boo
 
 pub fn Finding.last_failed(self) -> read Place { @failed_place else @place }
 
+// Findings are alike if they have the same signature, on whichever pages they are.
+pub data Signature { check: Check, name: Text, parents: Text }
+
+pub fn Finding.signature(self) -> Signature {
+  place = @last_failed()
+  name = @relative_address.map(address => addresses.resolve(address, @page)) else copy place.subject
+  Signature { check: place.check, name, parents: place.parents }
+}
+
 fn Finding.of(path: Str, element: Element) -> Finding {
   problem = element.problem else panic("only an element that fails gets a finding")
-  Finding { page: path, place: element.place, line: element.line, problem }
+  Finding {
+    page: path,
+    place: element.place,
+    line: element.line,
+    problem,
+    relative_address: element.relative_address,
+  }
 }
 
 // `sighting` is the index of this finding's element in its page, if it's still there.
@@ -205,7 +223,7 @@ fn Finding.update(edit self, page: Page, sighting: Size?) {
     element = page.elements[at]
     if element.problem is some(problem) {
       (@status, @place, @line, @problem) = (:open, element.place, element.line, problem)
-      (@failed_place, @is_lost) = (none, false)
+      (@relative_address, @failed_place, @is_lost) = (element.relative_address, none, false)
       return
     }
 

@@ -150,3 +150,41 @@ test "labeling the first of three identical fields leaves the others their numbe
   labeled = form.replace("FIRST", "<label>First <input name=digit></label>")
   expect build(edit findings, edit bystanders, [("a", labeled)]) == [:unconfirmed, :open, :open]
 }
+
+// Returns whether the one problem on a page at the top is alike to the one on a page in blog/.
+fn are_alike(top: Str, in_blog: Str) -> Bool {
+  var findings = List<Finding>(), bystanders = Bystanders()
+  expect build(edit findings, edit bystanders, [("a", top), ("blog/a", in_blog)]) == [:open, :open]
+  findings[0].signature() == findings[1].signature()
+}
+
+test "findings are alike by their check, their name and what they're inside" {
+  expect are_alike("<p>Find <input name=q>", "<h1>Blog</h1>\n<p><input name=q> Go")
+  expect are_alike("<h1>A</h1><h3>More</h3>", "<h2>B</h2><h5>More</h5>")
+  expect not are_alike("<input name=q>", "<input name=r>")
+  expect not are_alike("<p><input name=q>", "<p id=top><input name=q>")
+  expect not are_alike("<input name=q>", "<img id=q>")
+}
+
+test "images are alike if their addresses lead to the same picture, however long they are" {
+  name = each("logo.png", "{"long/".repeat(40)}logo.png")
+  expect are_alike("<img src={name}>", "<img src=../{name}>")
+  expect are_alike("<img src=/{name}?v=1>", "<img srcset='../{name}?v=2 2x'>")
+  expect are_alike("<img src=//a.example/{name}>", "<img src=//a.example/{name}>")
+  expect not are_alike("<img src={name}>", "<img src={name}>")
+}
+
+test "an image with no address goes by its name" {
+  image = each("<img>", "<svg role=img></svg>", "<span role=img id=logo.png></span>")
+  expect are_alike(image, image)
+}
+
+test "a finding's signature is from when it last failed" {
+  var findings = List<Finding>(), bystanders = Bystanders()
+  for source in [broken, "<p>Barn <img src=new.jpg>", "<main><p>Barn <img src=red.jpg alt=Red>"] {
+    _ = build(edit findings, edit bystanders, [("blog/a", source)])
+  }
+
+  expect findings.map(finding => finding.signature())
+    == [Signature { check: :image_description, name: "/blog/new.jpg", parents: "p" }]
+}

@@ -1,7 +1,8 @@
 // Describes each checked element by what it is and what surrounds it.
 import codec
 import sha256
-import ./checks { Check }
+import ./addresses
+import ./checks { Check, Verdict }
 import ./outline { Node, Outline }
 
 // All that an element is recognized by in a later build. A line number must never go in here.
@@ -30,7 +31,14 @@ pub spec fn is_alike(a: Place, b: Place) -> Bool {
 }
 
 // An element that was checked. `problem` is none if it passed.
-pub data Element { place: Place, line: Int, problem: Text? }
+pub data Element {
+  place: Place,
+  line: Int,
+  problem: Text?,
+  // A failing image's, if it's relative. Its subject can't be resolved, as that may be abridged or
+  // be an id.
+  relative_address: Text? = none,
+}
 
 // These keep a place small, and keep distant edits from changing it.
 const clue_bytes = 80
@@ -68,7 +76,8 @@ pub fn inspect(page: Outline) -> List<Element> {
     place.subject = subject_of(page, node, verdict.check)
     place.twin = count_in(edit twins, place)
     place.slot = slot
-    elements.push(Element { place, line: node.line, problem: verdict.problem })
+    relative_address = relative_address_of(node, verdict)
+    elements.push(Element { place, line: node.line, problem: verdict.problem, relative_address })
   }
 
   add_ranks(edit elements, twins)
@@ -187,6 +196,12 @@ fn address_of(node: Node) -> Text? {
 
   address = written.replace("\n", "").replace("\r", "")
   address.words().list().join(if address.contains(";base64,") { "" } else { " " })
+}
+
+fn relative_address_of(node: Node, verdict: Verdict) -> Text? {
+  if verdict.check is not :image_description or verdict.problem is none { return none }
+  address = try address_of(node)
+  if addresses.is_relative(address) { copy without_version(address) } else { none }
 }
 
 // A query after a picture's file name, as in logo.png?v=42, only defeats caches. After anything

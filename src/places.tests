@@ -18,7 +18,7 @@ test "an element is described by what surrounds it" {
   }
 
   expect inspect(outline.parse(source))[1]
-    == Element { place, line: 2, problem: "has no description" }
+    == Element { place, line: 2, problem: "has no description", relative_address: "ann.jpg" }
 }
 
 test "an item's place doesn't depend on the items beside it" {
