@@ -1,6 +1,7 @@
-// All that's kept about a site: its findings, and what each build did to them.
+// All that's kept about a site: its findings, their groups, and what each build did to them.
 import json { Json }
 import ./findings { Bystanders, Comment, Finding, Pages, Status }
+import ./groups { Groups }
 import ./site { Build, Skipped, Stamp }
 
 // `absent` means that the finding's page was in the build before, and isn't in this one.
@@ -20,6 +21,7 @@ pub data BuildRecord {
 pub type Audit {
   pub readonly findings: List<Finding> = [],
   pub readonly builds: List<BuildRecord> = [],
+  pub readonly groups: Groups = Groups(),
   present_pages: Set<Text> = Set(),  // those that were checked in the latest build
   bystanders: Bystanders = Map(),
 }
@@ -139,6 +141,7 @@ pub fn Audit.record(edit self, build: Build, time: Moment) {
   if @is_current(build) { return }
   statuses = @findings.map(finding => finding.status)
   findings.apply_build(edit @findings, edit @bystanders, build.pages)
+  @groups.gather(@findings, build.pages)
 
   var changes = List<Change>()
   for index, finding in @findings {
