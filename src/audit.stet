@@ -67,6 +67,26 @@ pub fn Audit.finding(self, number: Int) -> read Finding {
 
 pub fn Audit.is_present(self, page: Str) -> Bool { @present_pages.has(page) }
 
+// What a list calls a finding or a group.
+pub type State = open | unconfirmed | absent | fixed
+
+pub fn Audit.state(self, finding: Finding) -> State {
+  match finding.status {
+    :fixed => :fixed
+    _ if not @is_present(finding.page) => :absent
+    :open => :open
+    :unconfirmed => :unconfirmed
+  }
+}
+
+// `members` has the numbers of the group's findings.
+pub fn Audit.group_state(self, members: [Int]) -> State {
+  states = members.map(number => @state(@findings[number - 1]))
+  if states.has(:open) { return :open }
+  if states.has(:unconfirmed) { return :unconfirmed }
+  if states.has(:absent) { :absent } else { :fixed }
+}
+
 // Returns whether this is the latest build. An older one's marker is a rollback, which counts as
 // another build, and so does a list that's read with a page that had to be skipped before.
 fn Audit.is_current(self, build: Build) -> Bool {

@@ -14,6 +14,27 @@ pub fn Groups.new() -> Groups { Groups {} }
 // Returns the number of this finding's group.
 pub fn Groups.of(self, finding: Int) -> Int? { @membership.get(finding) }
 
+// Returns the numbers of each group's findings, in order.
+pub fn Groups.members(self) -> Map<Int, List<Int>> {
+  @membership.keys().sorted().group_by(finding => @membership[finding])
+}
+
+// The part of some findings that's in one group, by their numbers.
+pub data Share { group: Int, findings: List<Int> }
+
+// `shares` is in the order of the groups' numbers.
+pub data Split { shares: List<Share>, ungrouped: List<Int> }
+
+// Sorts the findings that a plain list or report has rows for into the rows of a grouped one.
+pub fn Groups.split(self, findings: [Int]) -> Split {
+  grouped = findings.filter(finding => @membership.has(finding))
+  by_group = grouped.group_by(finding => @membership[finding])
+  Split {
+    shares: by_group.keys().sorted().map(group => Share { group, findings: by_group[group] }),
+    ungrouped: findings.filter(finding => not @membership.has(finding)),
+  }
+}
+
 // Finds groups for the open findings on a build's pages, once the build has updated them.
 pub fn Groups.gather(edit self, findings: [Finding], pages: Pages) {
   lowest = @lowest_by_signature(findings)

@@ -37,7 +37,8 @@ data BuildOptions {
 }
 
 data ListOptions {
-  all: Bool,  // include the fixed ones
+  all: Bool,      // include the fixed ones
+  grouped: Bool,  // one row for each group of alike findings
 }
 
 data CommentOptions {
@@ -101,7 +102,7 @@ fn run(command: Command, store: Store) -> u8 {
   match command {
     :watch(folder, options) => watcher.run(site_at(folder, options), store)
     :check(folder, options) => return check(site_at(folder, options), store)
-    :list(options) => io.write_stdout(report.list(load(store), options.all))
+    :list(options) => io.write_stdout(report.list(load(store), options.all, options.grouped))
     :show(number) => io.write_stdout(report.details(load(store), number))
     :comment(number, text, options) => add_comment(store, number, text, options.by)
     :report(build) => print_report(load(store), build)

@@ -514,3 +514,23 @@ test "a plain marker may follow a list, and only an immediate redirect hides its
       """
   })
 }
+
+const logo = "<header><img src=/logo.png></header>"
+const mended_logo = "<header><img src=/logo.png alt=Farm></header>"
+
+test "a group is listed as fixed only once all of its findings are" {
+  with_tool(() => {
+    audit_build([("a.html", logo), ("b.html", logo)])
+    wording = `G1 image "/logo.png" has no description`
+    for (source, row) in [
+      (logo, "open        {wording}: 1 open, 1 fixed"),
+      (mended_logo + barn, "unconfirmed {wording}: 1 unconfirmed, 1 fixed"),
+      (redirect, "absent      {wording}: 1 absent, 1 fixed"),
+      (mended_logo, "fixed       {wording}: 2 fixed"),
+    ] {
+      audit_build([("a.html", mended_logo), ("b.html", source)])
+      expect output_of("list --grouped --all").lines()[1] == "  {row}"
+      expect output_of("list --grouped").contains("G1") == not row.starts_with("fixed")
+    }
+  })
+}

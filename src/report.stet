@@ -1,7 +1,7 @@
 // What the auditors read.
 import printf
 import time
-import ./audit { Audit, Change, ChangeKind }
+import ./audit { Audit, Change, ChangeKind, State }
 import ./findings { Finding }
 
 // Lists what a build changed. `number` counts from 1.
@@ -36,19 +36,41 @@ fn change_rows(audit: Audit, changes: [Change]) -> List<Text> {
 }
 
 // Lists the findings, without the fixed ones unless they're asked for.
-pub fn list(audit: Audit, with_fixed: Bool) -> Text {
-  var rows = List<Text>()
+pub fn list(audit: Audit, with_fixed: Bool, is_grouped: Bool = false) -> Text {
+  var numbers = List<Int>()
   for index, finding in audit.findings {
-    if with_fixed or finding.status is not :fixed {
-      rows.push(row(state(audit, finding), index + 1, finding))
-    }
+    if with_fixed or finding.status is not :fixed { numbers.push(index + 1) }
   }
 
-  counts = ["open", "unconfirmed", "absent", "fixed"].map(name => {
-    "{audit.findings.count(finding => state(audit, finding) == name)} {name}"
+  counts = State.all.map(state => {
+    "{audit.findings.count(finding => audit.state(finding) == state)} {state.name}"
   })
 
+  rows = if is_grouped { grouped_list_rows(audit, numbers) } else { list_rows(audit, numbers) }
   printable(["After build {audit.builds.size}: {counts.join(", ")}"] + rows)
+}
+
+fn list_rows(audit: Audit, numbers: [Int]) -> List<Text> {
+  numbers.map(number => {
+    finding = audit.findings[number - 1]
+    row(audit.state(finding).name, number, finding)
+  })
+}
+
+fn grouped_list_rows(audit: Audit, numbers: [Int]) -> List<Text> {
+  (split, members) = (audit.groups.split(numbers), audit.groups.members())
+  split.shares.map(share => group_list_row(audit, share.group, members[share.group]))
+    + list_rows(audit, split.ungrouped)
+}
+
+fn group_list_row(audit: Audit, group: Int, members: [Int]) -> Text {
+  var counts = List<Text>()
+  for state in State.all {
+    count = members.count(number => audit.state(audit.findings[number - 1]) == state)
+    if count > 0 { counts.push("{count} {state.name}") }
+  }
+
+  group_row(audit, audit.group_state(members).name, group, members, counts.join(", "))
 }
 
 // Shows one finding, with its surroundings, its history and its comments.
@@ -57,7 +79,7 @@ pub fn details(audit: Audit, number: Int) -> Text {
   place = finding.last_failed()
   var lines: List<Text> = ["#{number} {summary(finding)}"]
   for (label, value) in [
-    ("status", state(audit, finding)),
+    ("status", audit.state(finding).name),
     ("inside", place.parents[..]),
     ("under", place.title[..]),
     ("follows", place.before[..]),
@@ -79,11 +101,6 @@ pub fn details(audit: Audit, number: Int) -> Text {
   printable(lines)
 }
 
-fn state(audit: Audit, finding: Finding) -> Str {
-  is_absent = finding.status is not :fixed and not audit.is_present(finding.page)
-  if is_absent { "absent" } else { finding.status.name }
-}
-
 fn column(label: Str) -> Text { "  {label.pad_end(12)}" }
 
 fn row(label: Str, number: Int, finding: Finding) -> Text {
@@ -92,9 +109,16 @@ fn row(label: Str, number: Int, finding: Finding) -> Text {
   "{column(label)}#{number} {summary(finding)}{note}"
 }
 
-fn summary(finding: Finding) -> Text {
-  element = "{finding.place.check.label} \"{finding.last_failed().subject}\""
-  "{finding.page}:{finding.line} {element} {finding.problem}"
+// A group is worded as its first open finding, or else as its first.
+fn group_row(audit: Audit, label: Str, group: Int, members: [Int], counts: Str) -> Text {
+  open = members.first_where(number => audit.state(audit.findings[number - 1]) is :open)
+  "{column(label)}G{group} {wording(audit.findings[(open else members[0]) - 1])}: {counts}"
+}
+
+fn summary(finding: Finding) -> Text { "{finding.page}:{finding.line} {wording(finding)}" }
+
+fn wording(finding: Finding) -> Text {
+  "{finding.place.check.label} \"{finding.last_failed().subject}\" {finding.problem}"
 }
 
 fn time_text(moment: Moment) -> Text {

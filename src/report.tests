@@ -1,6 +1,7 @@
 import json
 import system { FileTime }
 import ./findings { Comment, Page, Pages }
+import ./history { DrawnSite, record, sources_of }
 import ./places
 import ./site { Build, Stamp }
 import ./outline
@@ -99,5 +100,55 @@ test "until its problem is seen again, a finding is described as it was when it 
       if finding.status is :open { descriptions[index] = description }
       expect descriptions[index] == description
     }
+  }
+}
+
+// Returns the groups' numbers, in order.
+fn group_numbers(audit: Audit) -> List<Int> {
+  Set.of(audit.groups.membership.values()).keys().sorted()
+}
+
+// A row of a plain list or report, taken apart. No drawn page has a space in its path.
+data PlainRow { word: Text, group: Int?, wording: Text, line: Text }
+
+fn plain_rows(audit: Audit, printed: Str) -> List<PlainRow> {
+  printed.lines()[1..].map(line => {
+    words = line.words().list()
+    number = words[1].trim_prefix("#").to_int() else panic("a row has no number: {line}")
+    PlainRow { word: words[0], group: audit.groups.of(number), wording: words[3..].join(" "), line }
+  })
+}
+
+// Returns the rows that `list --all` has for a group's findings.
+fn member_rows(audit: Audit, group: Int) -> List<PlainRow> {
+  plain_rows(audit, list(audit, true)).filter(row => row.group == group)
+}
+
+fn expected_group_row(audit: Audit, word: Str, group: Int, counts: Str) -> Text {
+  rows = member_rows(audit, group)
+  wording = (rows.filter(row => row.word == "open") + rows)[0].wording
+  "  {word.pad_end(12)}G{group} {wording}: {counts}"
+}
+
+test "after any builds, a grouped list sums up the plain one" (sites: List<DrawnSite>) {
+  var audit = Audit()
+  for site in sites { record(edit audit, sources_of(site)) }
+  for with_fixed in [false, true] {
+    plain = list(audit, with_fixed)
+    var expected: List<Text> = [plain.lines()[0]]
+    for group in group_numbers(audit) {
+      words = member_rows(audit, group).map(row => copy row.word)
+      used = ["open", "unconfirmed", "absent", "fixed"].filter(word => words.has(word))
+      counts = used.map(word => "{words.count(other => other == word)} {word}").join(", ")
+      if with_fixed or used[0] != "fixed" {
+        expected.push(expected_group_row(audit, used[0], group, counts))
+      }
+    }
+
+    for row in plain_rows(audit, plain) {
+      if row.group is none { expected.push(row.line) }
+    }
+
+    expect list(audit, with_fixed, is_grouped: true) == expected.join("\n") + "\n"
   }
 }
