@@ -29,15 +29,20 @@ type Command =
   | list(ListOptions)  // list the findings that aren't fixed
   | show(number: Int)  // show a finding's surroundings, history and comments
   | comment(number: Int, text: CommentText, CommentOptions)  // comment on a finding
-  | report(build: Int?)  // list what a build changed (default: the latest)
+  | report(build: Int?, ReportOptions)  // list what a build changed (default: the latest)
 
 data BuildOptions {
   marker: MarkerName = ".build-complete",  // the file in SITE that a build writes last
   settle: Settle = 200ms,                  // how long a build has to stay still before it's read
+  grouped: Bool,                           // one row for each group of alike findings
 }
 
 data ListOptions {
   all: Bool,      // include the fixed ones
+  grouped: Bool,  // one row for each group of alike findings
+}
+
+data ReportOptions {
   grouped: Bool,  // one row for each group of alike findings
 }
 
@@ -54,6 +59,7 @@ fn is_one_name(name: Str) -> Bool { name is not "" | "." | ".." and not name.con
 Options is cli.Cli { audit as "--audit FOLDER", command as "COMMAND" }
 BuildOptions is cli.Cli { marker as "--marker NAME", settle as "--settle DURATION" }
 ListOptions is cli.Cli
+ReportOptions is cli.Cli
 CommentOptions is cli.Cli { by as "--by NAME" }
 
 const not_ready_code: u8 = 3
@@ -62,14 +68,14 @@ fn site_at(folder: cli.File, options: BuildOptions) -> Site {
   Site { folder: folder.path(), marker_name: options.marker, settle: options.settle }
 }
 
-fn check(site: Site, store: Store) -> u8 {
+fn check(site: Site, store: Store, is_grouped: Bool) -> u8 {
   lock = store.lock_for_builds(site.folder)
   build = site.read() catch NotReady(reason) {
     return io.report(not_ready_code, "findings: no finished build: {site.explain(reason)}")
   }
 
   audit = store.record(build, Clock.now(), lock)
-  io.write_stdout(report.build(audit, audit.builds.size))
+  io.write_stdout(report.build(audit, audit.builds.size, is_grouped))
   0
 }
 
@@ -92,20 +98,20 @@ fn add_comment(store: Store, number: Int, text: Str, by: Text?) {
   store.comment(number, Comment { author, time: Clock.now(), text })
 }
 
-fn print_report(audit: Audit, build: Int?) {
+fn print_report(audit: Audit, build: Int?, is_grouped: Bool) {
   number = build else audit.builds.size
   if not (1 <= number <= audit.builds.size) { fail error.other("there's no build {number}") }
-  io.write_stdout(report.build(audit, number))
+  io.write_stdout(report.build(audit, number, is_grouped))
 }
 
 fn run(command: Command, store: Store) -> u8 {
   match command {
-    :watch(folder, options) => watcher.run(site_at(folder, options), store)
-    :check(folder, options) => return check(site_at(folder, options), store)
+    :watch(folder, options) => watcher.run(site_at(folder, options), store, options.grouped)
+    :check(folder, options) => return check(site_at(folder, options), store, options.grouped)
     :list(options) => io.write_stdout(report.list(load(store), options.all, options.grouped))
     :show(number) => io.write_stdout(report.details(load(store), number))
     :comment(number, text, options) => add_comment(store, number, text, options.by)
-    :report(build) => print_report(load(store), build)
+    :report(build, options) => print_report(load(store), build, options.grouped)
   }
 
   0

@@ -534,3 +534,28 @@ test "a group is listed as fixed only once all of its findings are" {
     }
   })
 }
+
+test "a grouped report has a row for each way in which a group's findings changed" {
+  with_tool(() => {
+    audit_build([("a.html", "<input>"), ("b.html", logo), ("c.html", logo), ("d.html", logo)])
+    rebuild([("a.html", "<p>"), ("b.html", mended_logo), ("c.html", mended_logo), ("d.html", "")])
+    second = output_of("check site --grouped")
+    expect second == """
+      Build 2, 3 pages: 0 new, 0 returned, 3 fixed, 1 absent
+        fixed       G1 image "/logo.png" has no description: 2 of 3
+        fixed       #1 a.html:1 field "input" has no label
+        absent      G1 image "/logo.png" has no description: 1 of 3
+        skipped     d.html: it's empty
+
+      """
+    expect output_of("report --grouped") == second
+
+    audit_build([("e.html", logo.replace("/logo", "logo"))])
+    expect output_of("report 1 --grouped") == """
+      Build 1, 4 pages: 4 new, 0 returned, 0 fixed
+        new         G1 image "logo.png" has no description: 3 of 4
+        new         #1 a.html:1 field "input" has no label
+
+      """
+  })
+}

@@ -5,12 +5,18 @@ import ./audit { Audit, Change, ChangeKind, State }
 import ./findings { Finding }
 
 // Lists what a build changed. `number` counts from 1.
-pub fn build(audit: Audit, number: Int) -> Text {
+pub fn build(audit: Audit, number: Int, is_grouped: Bool = false) -> Text {
   record = audit.builds[number - 1]
   pages = record.page_count.with_noun("page", "pages")
   headline = "Build {number} at {time_text(record.time)}, {pages}: {tally(record.changes)}"
   skipped = record.skipped.map(page => "{column("skipped")}{page.path}: {page.reason}")
-  printable([headline] + change_rows(audit, record.changes) + skipped)
+  rows = if is_grouped {
+    grouped_change_rows(audit, record.changes)
+  } else {
+    change_rows(audit, record.changes)
+  }
+
+  printable([headline] + rows + skipped)
 }
 
 fn tally(changes: [Change]) -> Text {
@@ -32,6 +38,20 @@ fn change_rows(audit: Audit, changes: [Change]) -> List<Text> {
 
   changes.sorted_by(change => Int(change.kind)).map(change => {
     row(change.kind.name, change.number, audit.findings[change.number - 1])
+  })
+}
+
+fn grouped_change_rows(audit: Audit, changes: [Change]) -> List<Text> {
+  members = audit.groups.members()
+  ChangeKind.all.flat_map(kind => {
+    numbers = changes.filter(change => change.kind == kind).map(change => change.number)
+    split = audit.groups.split(numbers)
+    group_rows = split.shares.map(share => {
+      whole = members[share.group]
+      group_row(audit, kind.name, share.group, whole, "{share.findings.size} of {whole.size}")
+    })
+
+    group_rows + split.ungrouped.map(number => row(kind.name, number, audit.findings[number - 1]))
   })
 }
 

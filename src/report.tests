@@ -152,3 +152,28 @@ test "after any builds, a grouped list sums up the plain one" (sites: List<Drawn
     expect list(audit, with_fixed, is_grouped: true) == expected.join("\n") + "\n"
   }
 }
+
+test "after any builds, each grouped report sums up the plain one, by today's groups" (
+  sites: List<DrawnSite>,
+) {
+  var audit = Audit()
+  for site in sites { record(edit audit, sources_of(site)) }
+  for number in 1..=audit.builds.size {
+    plain = build(audit, number)
+    var expected: List<Text> = [plain.lines()[0]]
+    for word, rows in plain_rows(audit, plain).group_by(row => copy row.word) {
+      for group in group_numbers(audit) {
+        count = rows.count(row => row.group == group)
+        if count == 0 { continue }
+        counts = "{count} of {member_rows(audit, group).size}"
+        expected.push(expected_group_row(audit, word, group, counts))
+      }
+
+      for row in rows {
+        if row.group is none { expected.push(row.line) }
+      }
+    }
+
+    expect build(audit, number, is_grouped: true) == expected.join("\n") + "\n"
+  }
+}

@@ -37,14 +37,14 @@ fn Watcher.new(site: Site, store: Store) -> Watcher {
   Watcher { site, store, lock, known_builds: builds.size, audited }
 }
 
-pub fn run(site: Site, store: Store) {
+pub fn run(site: Site, store: Store, is_grouped: Bool) {
   var watcher = Watcher(site, store)
   var attachment = Attachment(site.folder)
   Log.line("watching {site.folder.display()}")
   while not tasks.is_canceled() {
     attachment.renew()
     if watcher.audit_new_build() is some(audit) {
-      io.write_stdout(report.build(audit, audit.builds.size))
+      io.write_stdout(report.build(audit, audit.builds.size, is_grouped))
     }
 
     attachment.wait()

@@ -343,3 +343,16 @@ test "a listed page that couldn't be read at first is audited once it can, witho
     expect headlines(watcher) == expected
   })
 }
+
+test "the watcher's reports can be grouped" {
+  with_machine(() => {
+    watcher = start_command("watch site --grouped")
+    rebuild([("a.html", barn), ("b.html", barn)])
+    wait(3s)
+    expect without_times(watcher.stdout()) == """
+      Build 1, 2 pages: 2 new, 0 returned, 0 fixed
+        new         G1 image "barn.jpg" has no description: 2 of 2
+
+      """
+  })
+}
