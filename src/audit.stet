@@ -54,6 +54,27 @@ pub Audit is Json { is_saved = true }
 
 pub fn Audit.new() -> Audit { Audit {} }
 
+// What an auditor shows or comments on, which is written as 7 or G7.
+pub type Target = finding(Int) | group(Int)
+
+pub Target is Shown {
+  fn text(self) -> Text {
+    match self {
+      :finding(number) => "{number}"
+      :group(number) => "G{number}"
+    }
+  }
+}
+
+pub Target is FromText {
+  misfit = "has to be a finding's number, or a group's such as G1"
+
+  fn read(text: Str) -> Target? {
+    digits = text.strip_prefix("G") else return Target.finding(try text.to_int())
+    Target.group(try digits.parse_digits(10))
+  }
+}
+
 pub data NoSuchFinding { number: Int }
 
 NoSuchFinding is Shown {

@@ -19,6 +19,12 @@ pub fn Groups.members(self) -> Map<Int, List<Int>> {
   @membership.keys().sorted().group_by(finding => @membership[finding])
 }
 
+pub data NoSuchGroup { number: Int }
+
+NoSuchGroup is Shown {
+  fn text(self) -> LogLine { "there's no group G{@number}" }
+}
+
 // The part of some findings that's in one group, by their numbers.
 pub data Share { group: Int, findings: List<Int> }
 

@@ -2,7 +2,7 @@
 import cli
 import error
 import io
-import ./audit { Audit }
+import ./audit { Audit, Target }
 import ./findings { Comment }
 import ./report
 import ./site { NotReady, Site }
@@ -27,7 +27,7 @@ type Command =
   | watch(site: cli.File, BuildOptions)  // audit each new build, until stopped
   | check(site: cli.File, BuildOptions)  // audit the build that's there now
   | list(ListOptions)  // list the findings that aren't fixed
-  | show(number: Int)  // show a finding's surroundings, history and comments
+  | show(number: Target)  // show a finding, or a group such as G1, with its comments
   | comment(number: Int, text: CommentText, CommentOptions)  // comment on a finding
   | report(build: Int?, ReportOptions)  // list what a build changed (default: the latest)
 
@@ -109,7 +109,8 @@ fn run(command: Command, store: Store) -> u8 {
     :watch(folder, options) => watcher.run(site_at(folder, options), store, options.grouped)
     :check(folder, options) => return check(site_at(folder, options), store, options.grouped)
     :list(options) => io.write_stdout(report.list(load(store), options.all, options.grouped))
-    :show(number) => io.write_stdout(report.details(load(store), number))
+    :show(:finding(number)) => io.write_stdout(report.details(load(store), number))
+    :show(:group(number)) => io.write_stdout(report.group_details(load(store), number))
     :comment(number, text, options) => add_comment(store, number, text, options.by)
     :report(build, options) => print_report(load(store), build, options.grouped)
   }

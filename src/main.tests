@@ -559,3 +559,33 @@ test "a grouped report has a row for each way in which a group's findings change
       """
   })
 }
+
+test "a group is shown with all of its findings, and each of them names it" {
+  with_tool(() => {
+    audit_build([("a.html", logo), ("b.html", logo), ("c.html", barn)])
+    _ = output_of("comment 2 Urgent --by ann")
+    audit_build([("a.html", mended_logo), ("b.html", logo)])
+    expect output_of("show G1") == """
+        open        G1 image "/logo.png" has no description: 1 open, 1 fixed
+        fixed       #1 a.html:1 image "/logo.png" has no description
+        open        #2 b.html:1 image "/logo.png" has no description (1 comment)
+
+      """
+    expect output_of("show 1").contains("  status      fixed\n  group       G1\n  inside  ")
+    expect not output_of("show 3").contains("group")
+  })
+}
+
+test "a group that isn't there is an error, and a misspelled one is a wrong command line" {
+  with_tool(() => {
+    expect run_command("show G1") == refusal(1, "no build has been audited in audit")
+    audit_build([("a.html", logo), ("b.html", logo)])
+    for name in ["G0", "G2", "G9"] {
+      expect run_command("show {name}") == refusal(1, "there's no group {name}")
+    }
+
+    for name in ["G", "g1", "G-1", "G1x", "G99999999999999999999"] {
+      expect run_command("show {name}").exit_code == 2
+    }
+  })
+}

@@ -3,6 +3,7 @@ import printf
 import time
 import ./audit { Audit, Change, ChangeKind, State }
 import ./findings { Finding }
+import ./groups { NoSuchGroup }
 
 // Lists what a build changed. `number` counts from 1.
 pub fn build(audit: Audit, number: Int, is_grouped: Bool = false) -> Text {
@@ -97,9 +98,12 @@ fn group_list_row(audit: Audit, group: Int, members: [Int]) -> Text {
 pub fn details(audit: Audit, number: Int) -> Text {
   finding = audit.finding(number)
   place = finding.last_failed()
+  group = audit.groups.of(number)
+  group_name = if group is some(found) { "G{found}" } else { "" }
   var lines: List<Text> = ["#{number} {summary(finding)}"]
   for (label, value) in [
     ("status", audit.state(finding).name),
+    ("group", group_name[..]),
     ("inside", place.parents[..]),
     ("under", place.title[..]),
     ("follows", place.before[..]),
@@ -119,6 +123,13 @@ pub fn details(audit: Audit, number: Int) -> Text {
   }
 
   printable(lines)
+}
+
+// Shows a group's row, and those of its findings.
+pub fn group_details(audit: Audit, group: Int) -> Text {
+  all_members = audit.groups.members()
+  members = all_members.get(group) else fail NoSuchGroup { number: group }
+  printable([group_list_row(audit, group, members)] + list_rows(audit, members))
 }
 
 fn column(label: Str) -> Text { "  {label.pad_end(12)}" }
