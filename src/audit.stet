@@ -261,3 +261,7 @@ pub fn Audit.comment(edit self, number: Int, take comment: Comment) {
   if not (1 <= number <= @findings.size) { fail NoSuchFinding { number } }
   @findings[number - 1].comments.push(comment)
 }
+
+pub fn Audit.comment_on_group(edit self, group: Int, take comment: Comment) {
+  @groups.comment(group, comment)
+}

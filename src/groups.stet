@@ -1,10 +1,11 @@
 // Gathers alike findings into groups, so that a template's problem can be followed as one.
 import json { Json }
-import ./findings { Finding, Pages, Signature }
+import ./findings { Comment, Finding, Pages, Signature }
 
 // Groups are numbered from 1. A group exists as long as a finding is in it, which is for good.
 pub type Groups {
   pub readonly membership: Map<Int, Int> = Map(),  // from a finding's number to its group's
+  comments: Map<Int, List<Comment>> = Map(),       // by a group's number
 }
 
 pub Groups is Json
@@ -23,6 +24,13 @@ pub data NoSuchGroup { number: Int }
 
 NoSuchGroup is Shown {
   fn text(self) -> LogLine { "there's no group G{@number}" }
+}
+
+pub fn Groups.comments_on(self, group: Int) -> [Comment] { @comments.get(group) else [] }
+
+pub fn Groups.comment(edit self, group: Int, take comment: Comment) {
+  if not @membership.any((_, other) => other == group) { fail NoSuchGroup { number: group } }
+  @comments.get_or_insert(group, []).push(comment)
 }
 
 // The part of some findings that's in one group, by their numbers.

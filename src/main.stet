@@ -28,7 +28,7 @@ type Command =
   | check(site: cli.File, BuildOptions)  // audit the build that's there now
   | list(ListOptions)  // list the findings that aren't fixed
   | show(number: Target)  // show a finding, or a group such as G1, with its comments
-  | comment(number: Int, text: CommentText, CommentOptions)  // comment on a finding
+  | comment(number: Target, text: CommentText, CommentOptions)  // comment on a finding or a group
   | report(build: Int?, ReportOptions)  // list what a build changed (default: the latest)
 
 data BuildOptions {
@@ -91,11 +91,11 @@ fn load(store: Store) -> Audit {
   store.load()
 }
 
-fn add_comment(store: Store, number: Int, text: Str, by: Text?) {
+fn add_comment(store: Store, target: Target, text: Str, by: Text?) {
   expect_audit(store)
   author: Text =
     by else copy Str(Env.get("USER") else fail error.other("say who you are with --by"))
-  store.comment(number, Comment { author, time: Clock.now(), text })
+  store.comment(target, Comment { author, time: Clock.now(), text })
 }
 
 fn print_report(audit: Audit, build: Int?, is_grouped: Bool) {
@@ -111,7 +111,7 @@ fn run(command: Command, store: Store) -> u8 {
     :list(options) => io.write_stdout(report.list(load(store), options.all, options.grouped))
     :show(:finding(number)) => io.write_stdout(report.details(load(store), number))
     :show(:group(number)) => io.write_stdout(report.group_details(load(store), number))
-    :comment(number, text, options) => add_comment(store, number, text, options.by)
+    :comment(target, text, options) => add_comment(store, target, text, options.by)
     :report(build, options) => print_report(load(store), build, options.grouped)
   }
 

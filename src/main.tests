@@ -220,27 +220,30 @@ test "asking for what isn't there is an error" {
 // One build has been audited, and the next is waiting.
 fn with_second_build(scene: fn()) {
   with_tool(() => {
-    audit_build([("a.html", barn)])
-    rebuild([("a.html", "{mended_barn}<input>")])
+    audit_build([("a.html", barn), ("b.html", barn)])
+    rebuild([("a.html", "{mended_barn}<input>"), ("b.html", "{barn}<input>")])
     scene()
   })
 }
 
-table Writer | arguments: Str {
-  check      | "check site"
-  comment    | "comment 1 Hi --by ann"
+table Writer    | arguments: Str {
+  check         | "check site"
+  comment       | "comment 1 Hi --by ann"
+  group_comment | "comment G1 Hi --by ann"
 }
+
+const both_lists: List<Text> = ["list --all", "list --all --grouped"]
 
 test "commands that write at the same time lose nothing" (first: Writer, second: Writer) {
   with_second_build(
-    () => check_concurrent(first.arguments, second.arguments, reads: ["list --all"], busy: [
+    () => check_concurrent(first.arguments, second.arguments, reads: both_lists, busy: [
       "another watch or check",
     ])
   )
 }
 
 test "whatever fails, a build or a comment is saved whole or not at all" (writer: Writer) {
-  with_second_build(() => check_all_or_nothing(writer.arguments, reads: ["list --all"]))
+  with_second_build(() => check_all_or_nothing(writer.arguments, reads: both_lists))
 }
 
 type Disturbance = wiped | half_rebuilt | rebuilt | overwritten | half_overwritten
@@ -582,10 +585,51 @@ test "a group that isn't there is an error, and a misspelled one is a wrong comm
     audit_build([("a.html", logo), ("b.html", logo)])
     for name in ["G0", "G2", "G9"] {
       expect run_command("show {name}") == refusal(1, "there's no group {name}")
+      expect run_command("comment {name} Hi --by ann") == refusal(1, "there's no group {name}")
     }
 
     for name in ["G", "g1", "G-1", "G1x", "G99999999999999999999"] {
       expect run_command("show {name}").exit_code == 2
     }
+  })
+}
+
+test "a finding shows its own comments and then its group's, but a row counts only its own" {
+  with_tool(() => {
+    audit_build([("a.html", logo + barn), ("b.html", logo + barn)])
+    expect output_of("comment G1 'Name the farm.\nKeep it short.' --by ann") == ""
+    audit_build([("c.html", logo)])
+    _ = output_of("comment 5 'Here too' --by bo")
+    _ = output_of("comment G1 Agreed --by cy")
+    expect output_of("show 5") == """
+      #5 c.html:1 image "/logo.png" has no description
+        status      open
+        group       G1
+        inside      header
+        new         in build 2
+        comment     by bo
+                    > Here too
+        comment     by ann on G1
+                    > Name the farm.
+                    > Keep it short.
+        comment     by cy on G1
+                    > Agreed
+
+      """
+    expect run_command("show 5").stdout.contains(" UTC on G1\n")
+    expect output_of("show G1") == """
+        open        G1 image "/logo.png" has no description: 1 open, 2 absent (2 comments)
+        absent      #1 a.html:1 image "/logo.png" has no description
+        absent      #3 b.html:1 image "/logo.png" has no description
+        open        #5 c.html:1 image "/logo.png" has no description (1 comment)
+        comment     by ann
+                    > Name the farm.
+                    > Keep it short.
+        comment     by cy
+                    > Agreed
+
+      """
+    expect not output_of("show G2").contains("comment")
+    expect output_of("report 1 --grouped").lines()[1].ends_with(": 2 of 3 (2 comments)")
   })
 }

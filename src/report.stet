@@ -2,7 +2,7 @@
 import printf
 import time
 import ./audit { Audit, Change, ChangeKind, State }
-import ./findings { Finding }
+import ./findings { Comment, Finding }
 import ./groups { NoSuchGroup }
 
 // Lists what a build changed. `number` counts from 1.
@@ -117,33 +117,49 @@ pub fn details(audit: Audit, number: Int) -> Text {
     lines.push("{column(change.kind.name)}in build {index + 1} at {time_text(record.time)}")
   }
 
-  for comment in finding.comments {
-    lines.push("{column("comment")}by {comment.author} at {time_text(comment.time)}")
-    for line in comment.text.lines() { lines.push("{column("")}> {line}") }
+  lines.append(comment_lines(finding.comments))
+  if group is some(found) {
+    lines.append(comment_lines(audit.groups.comments_on(found), suffix: " on {group_name}"))
   }
 
   printable(lines)
 }
 
-// Shows a group's row, and those of its findings.
+// Shows a group's row, those of its findings, and its comments.
 pub fn group_details(audit: Audit, group: Int) -> Text {
   all_members = audit.groups.members()
   members = all_members.get(group) else fail NoSuchGroup { number: group }
-  printable([group_list_row(audit, group, members)] + list_rows(audit, members))
+  rows = [group_list_row(audit, group, members)] + list_rows(audit, members)
+  printable(rows + comment_lines(audit.groups.comments_on(group)))
+}
+
+// `suffix` follows each comment's time.
+fn comment_lines(comments: [Comment], suffix: Str = "") -> List<Text> {
+  var lines = List<Text>()
+  for comment in comments {
+    lines.push("{column("comment")}by {comment.author} at {time_text(comment.time)}{suffix}")
+    for line in comment.text.lines() { lines.push("{column("")}> {line}") }
+  }
+
+  lines
 }
 
 fn column(label: Str) -> Text { "  {label.pad_end(12)}" }
 
 fn row(label: Str, number: Int, finding: Finding) -> Text {
-  comments = finding.comments.size
-  note = if comments == 0 { "" } else { " ({comments.with_noun("comment", "comments")})" }
-  "{column(label)}#{number} {summary(finding)}{note}"
+  "{column(label)}#{number} {summary(finding)}{comment_count(finding.comments)}"
 }
 
 // A group is worded as its first open finding, or else as its first.
 fn group_row(audit: Audit, label: Str, group: Int, members: [Int], counts: Str) -> Text {
   open = members.first_where(number => audit.state(audit.findings[number - 1]) is :open)
-  "{column(label)}G{group} {wording(audit.findings[(open else members[0]) - 1])}: {counts}"
+  finding = audit.findings[(open else members[0]) - 1]
+  note = comment_count(audit.groups.comments_on(group))
+  "{column(label)}G{group} {wording(finding)}: {counts}{note}"
+}
+
+fn comment_count(comments: [Comment]) -> Text {
+  if comments.is_empty() { "" } else { " ({comments.size.with_noun("comment", "comments")})" }
 }
 
 fn summary(finding: Finding) -> Text { "{finding.page}:{finding.line} {wording(finding)}" }

@@ -3,7 +3,7 @@ import error
 import file_details
 import io
 import json
-import ./audit { Audit }
+import ./audit { Audit, Target }
 import ./findings { Comment }
 import ./site { Build }
 
@@ -67,10 +67,14 @@ pub fn Store.record(
   saved
 }
 
-pub fn Store.comment(self, number: Int, comment: Comment) {
+pub fn Store.comment(self, target: Target, comment: Comment) {
   io.update(@file(), contents => {
     var audit = @decode(contents)
-    audit.comment(number, comment)
+    match target {
+      :finding(number) => audit.comment(number, comment)
+      :group(number) => audit.comment_on_group(number, comment)
+    }
+
     json.encode(audit).into_bytes()
   })
 }

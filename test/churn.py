@@ -58,7 +58,9 @@ try:
     wait_for(f"{PAGES} new")
     comments = []
     for turn in range(90):
-        comments.append(subprocess.Popen([PROGRAM, "comment", "1", f"note {turn}", "--by", "ann"]))
+        for target in ["1", "G1"]:
+            command = [PROGRAM, "comment", target, f"note {turn}", "--by", "ann"]
+            comments.append(subprocess.Popen(command))
         way = rng.choice(["wipe", "move", "overwrite"])
         is_listed = turn >= 60
         if way == "move":
@@ -85,3 +87,4 @@ finally:
 changes = [line.split()[0] for line in Path("out").read_text().splitlines() if line[0] == " "]
 assert changes == ["new"] * (PAGES + 2), set(changes)
 assert run("show", "1").count("> note") == len(comments)
+assert run("list", "--grouped").endswith(f": {PAGES + 2} open ({len(comments) // 2} comments)\n")
