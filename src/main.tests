@@ -633,3 +633,104 @@ test "a finding shows its own comments and then its group's, but a row counts on
     expect output_of("report 1 --grouped").lines()[1].ends_with(": 2 of 3 (2 comments)")
   })
 }
+
+// Builds a site in a folder, under a list.
+fn check_listed(folder: Str, pages: [(Str, Str)], options: Str = "") {
+  build_in(folder, pages, is_listed: true)
+  _ = output_of("check {folder} --settle 20ms {options}")
+}
+
+// Returns a page of a site whose template has a picture at the top, and a search box at the bottom.
+fn templated(picture: Str, body: Str, field: Str? = none) -> Text {
+  footer = if field is some(naming) { "<footer><input name=\"q\"{naming}></footer>" } else { "" }
+  "<header><img {picture}></header><main>{body}</main>{footer}\n"
+}
+
+test "a template's problems are followed as groups through three builds" {
+  (lambs, home) = (`<h1>Lambs</h1><img src="cover.jpg">`, `<h1>Home</h1><img src="cover.jpg">`)
+  (far, near) = (`src="../logo.png"`, `src="logo.png"`)
+  (described, labeled) = (` alt="Farm"`, ` aria-label="Search"`)
+  with_tool(() => {
+    check_listed("one", [
+      ("blog/a.html", templated(far, lambs, "")),
+      ("index.html", templated(near, home, "")),
+      ("shop.html", templated(`src="/logo.png"`, `<h1>Shop</h1><input name="q">`)),
+    ])
+    expect output_of("list --grouped") == """
+      After build 1: 8 open, 0 unconfirmed, 0 absent, 0 fixed
+        open        G1 image "../logo.png" has no description: 3 open
+        open        G2 field "q" has no label: 2 open
+        open        #2 blog/a.html:1 image "cover.jpg" has no description
+        open        #5 index.html:1 image "cover.jpg" has no description
+        open        #8 shop.html:1 field "q" has no label
+
+      """
+    expect output_of("comment G1 'Use the name of the farm' --by ann") == ""
+
+    mended_home = home.replace(`.jpg"`, `.jpg" alt="A field"`)
+    check_listed(
+      "two",
+      [
+        ("blog/a.html", templated(far + described, lambs, labeled)),
+        ("index.html", templated(near + described, mended_home, labeled)),
+        ("news.html", templated(near, "<h1>News</h1>")),
+      ],
+      "--grouped",
+    )
+    counts = "1 open, 1 unconfirmed, 1 absent, 1 fixed"
+    expect output_of("list --grouped --all") == """
+      After build 2: 2 open, 1 unconfirmed, 2 absent, 4 fixed
+        open        G1 image "logo.png" has no description: {counts} (1 comment)
+        fixed       G2 field "q" has no label: 2 fixed
+        open        #2 blog/a.html:1 image "cover.jpg" has no description
+        fixed       #5 index.html:1 image "cover.jpg" has no description
+        absent      #8 shop.html:1 field "q" has no label
+
+      """
+
+    mended_lambs = lambs.replace(`.jpg"`, `.jpg" alt="Lambs"`)
+    icon = `<span id="icon"><i aria-hidden="true">search</i></span>`
+    with_icon = mended_home.replace("</h1>", "</h1>{icon}")
+    news = `<h1>News</h1><h2 aria-hidden="true">More</h2><h3>Sale</h3>`
+    check_listed("three", [
+      ("blog/a.html", templated(far + described, mended_lambs, labeled)),
+      ("index.html", templated(near + described, with_icon, ` aria-labelledby="icon"`)),
+      ("news.html", templated(near + described, news)),
+    ])
+    expect output_of("list --grouped") == """
+      After build 3: 2 open, 0 unconfirmed, 2 absent, 6 fixed
+        absent      G1 image "../logo.png" has no description: 1 absent, 3 fixed (1 comment)
+        open        G2 field "q" has no label: 1 open, 1 fixed
+        absent      #8 shop.html:1 field "q" has no label
+        open        #10 news.html:1 heading "Sale" skips from level 1 to 3
+
+      """
+    expect run_command("show G3") == refusal(1, "there's no group G3")
+  })
+}
+
+// The release before groups wrote this. It didn't keep an image's address.
+const ungrouped_layout = """
+  \{"findings":[\{"page":"a.html","place":\{"check":"image_description","subject":"logo.png",
+  "parents":"","title":"","before":"","after":"","slot":0,"twin":0},"is_lost":false,"line":1,
+  "problem":"has no description","status":"open","comments":[]},
+  \{"page":"blog/b.html","place":\{"check":"image_description","subject":"../logo.png",
+  "parents":"","title":"","before":"","after":"","slot":0,"twin":0},"is_lost":false,"line":1,
+  "problem":"has no description","status":"open","comments":[]}],
+  "builds":[\{"time":"2027-01-07T14:51:52.152507Z",
+  "marker":\{"inode":9978282,"size":0,"changed":"1799319711943181730"},"page_count":2,"skipped":[],
+  "changes":[\{"number":1,"kind":"new"},\{"number":2,"kind":"new"}]}],
+  "present_pages":["a.html","blog/b.html"],"bystanders":\{}}
+  """
+
+test "an older audit has no groups until its next build" {
+  with_tool(() => {
+    write_file("audit/audit.json", ungrouped_layout)
+    _ = output_of("comment 1 Hi --by ann")
+    expect output_of("list --grouped") == output_of("list")
+    expect run_command("show G1") == refusal(1, "there's no group G1")
+    audit_build([("a.html", "<img src=logo.png>"), ("blog/b.html", "<img src=../logo.png>")])
+    expect output_of("report 1 --grouped").lines()[1..]
+      == [`  new         G1 image "logo.png" has no description: 2 of 2`]
+  })
+}

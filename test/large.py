@@ -40,6 +40,20 @@ assert check(site("div"), "large") == "25000 new, 0 returned, 0 fixed"
 assert check(site("main"), "large") == "0 new, 0 returned, 0 fixed"
 assert check(site("article"), "large", is_listed=True) == "0 new, 0 returned, 0 fixed"
 
+
+def rows(audit, *arguments):
+    """Returns the lines that a command prints after its first."""
+    command = [os.environ["PROGRAM"], *arguments, "--audit", audit]
+    output = subprocess.run(command, check=True, capture_output=True, text=True, timeout=60).stdout
+    return output.splitlines()[1:]
+
+
+# The search box is on every page, and each picture is on only one.
+for command, counts in [(["list"], "5000 open"), (["report", "1"], "5000 of 5000")]:
+    group, *others = rows("large", *command, "--grouped")
+    assert group.endswith(f'G1 field "search" has no label: {counts}') and len(others) == 20000
+assert len(rows("large", "show", "G1")) == 5000
+
 COUNT = 20000
 shapes = {
     "deep.html": "<span><label>" * COUNT + "<img></b></p>" * COUNT,
@@ -50,3 +64,11 @@ shapes = {
 assert check(shapes, "odd") == f"{3 * COUNT + 1} new, 0 returned, 0 fixed"
 wrapped = {name: "\n<main>" + source for name, source in shapes.items()}
 assert check(wrapped, "odd") == "0 new, 0 returned, 0 fixed"
+
+# Two copies of a page make as many groups as there can be, and a third copy joins them all.
+gallery = "".join(f"<p>{number} <img src={number}.jpg>" for number in range(COUNT))
+for names, new in [("ab", 2 * COUNT), ("abc", COUNT)]:
+    copies = {f"{name}.html": gallery for name in names}
+    assert check(copies, "copies") == f"{new} new, 0 returned, 0 fixed"
+for command in ["list", "report"]:
+    assert len(rows("copies", command, "--grouped")) == COUNT
