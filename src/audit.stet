@@ -30,6 +30,9 @@ pub type Audit {
     every change in build.changes { 1 <= change.number <= @findings.size }
   }
 
+  // The same goes for a group.
+  claim every number, _ in @groups.membership { 1 <= number <= @findings.size }
+
   // Whatever is done to an audit, each number keeps its page, its check and its comments.
   claim every method {
     @findings.size >= (old @findings).size and every index, was in old @findings {
@@ -39,6 +42,9 @@ pub type Audit {
         and @findings[index].comments[..was.comments.size] == was.comments
     }
   }
+
+  // Each group keeps its number, its findings and its comments too.
+  claim every method { groups.keeps_groups(old @groups, @groups) }
 
   // Only a build changes a status or adds to the history, and nothing rewrites that.
   claim every method except [record] {
@@ -102,6 +108,8 @@ pub fn Audit.state(self, finding: Finding) -> State {
 
 // `members` has the numbers of the group's findings.
 pub fn Audit.group_state(self, members: [Int]) -> State {
+  claim (result is :fixed) == every number in members { @findings[number - 1].status is :fixed }
+
   states = members.map(number => @state(@findings[number - 1]))
   if states.has(:open) { return :open }
   if states.has(:unconfirmed) { return :unconfirmed }
@@ -257,11 +265,14 @@ pub fn Audit.comment(edit self, number: Int, take comment: Comment) {
   }
 
   claim @present_pages == old @present_pages and @bystanders == old @bystanders
+  claim identical(@groups, old @groups)
 
   if not (1 <= number <= @findings.size) { fail NoSuchFinding { number } }
   @findings[number - 1].comments.push(comment)
 }
 
 pub fn Audit.comment_on_group(edit self, group: Int, take comment: Comment) {
+  claim identical(self, Audit { ..old self, groups: @groups })
+
   @groups.comment(group, comment)
 }

@@ -7,8 +7,17 @@ pub type Groups {
   pub readonly membership: Map<Int, Int> = Map(),  // from a finding's number to its group's
   comments: Map<Int, List<Comment>> = Map(),       // by a group's number
 }
+  claim every method { keeps_groups(old self, self) }
 
 pub Groups is Json
+
+// Each group has kept its number, its findings and its comments.
+pub spec fn keeps_groups(earlier: Groups, later: Groups) -> Bool {
+  (every finding, group in earlier.membership { later.membership.get(finding) == group })
+    and every group, were in earlier.comments {
+      later.comments.get(group) is some(now) and now.size >= were.size and now[..were.size] == were
+    }
+}
 
 pub fn Groups.new() -> Groups { Groups {} }
 
@@ -17,6 +26,14 @@ pub fn Groups.of(self, finding: Int) -> Int? { @membership.get(finding) }
 
 // Returns the numbers of each group's findings, in order.
 pub fn Groups.members(self) -> Map<Int, List<Int>> {
+  claim every finding, group in @membership {
+    result.get(group) is some(members) and members.has(finding)
+  }
+
+  claim every group, members in result {
+    members.size > 0 and every finding in members { @of(finding) == group }
+  }
+
   @membership.keys().sorted().group_by(finding => @membership[finding])
 }
 
@@ -29,6 +46,18 @@ NoSuchGroup is Shown {
 pub fn Groups.comments_on(self, group: Int) -> [Comment] { @comments.get(group) else [] }
 
 pub fn Groups.comment(edit self, group: Int, take comment: Comment) {
+  // The comment goes on that group, if there is one, and nothing else changes.
+  claim succeeds == any _, other in old @membership { other == group }
+  claim if succeeds {
+    @comments_on(group) == (old self).comments_on(group) + [old comment]
+  }
+
+  claim every other: Int {
+    (succeeds and other == group) or @comments.get(other) == (old @comments).get(other)
+  }
+
+  claim identical(@membership, old @membership)
+
   if not @membership.any((_, other) => other == group) { fail NoSuchGroup { number: group } }
   @comments.get_or_insert(group, []).push(comment)
 }
@@ -41,24 +70,61 @@ pub data Split { shares: List<Share>, ungrouped: List<Int> }
 
 // Sorts the findings that a plain list or report has rows for into the rows of a grouped one.
 pub fn Groups.split(self, findings: [Int]) -> Split {
-  grouped = findings.filter(finding => @membership.has(finding))
-  by_group = grouped.group_by(finding => @membership[finding])
+  // Each finding is in its group's one share, or else is ungrouped, as often as it was given.
+  claim result.ungrouped == findings.filter(finding => @of(finding) is none)
+  claim every share in result.shares {
+    share.findings.size > 0
+      and share.findings == findings.filter(finding => @of(finding) == share.group)
+  }
+
+  claim every finding in findings {
+    @of(finding) is none or any share in result.shares { @of(finding) == share.group }
+  }
+
+  claim every at in 1..result.shares.size { result.shares[at - 1].group < result.shares[at].group }
+
+  var by_group = Map<Int, List<Int>>()
+  for at, finding in findings {
+    invariant every group, share in by_group {
+      share.size > 0 and share == findings[..at].filter(done => @of(done) == group)
+    }
+
+    invariant every done in findings[..at] {
+      if @of(done) is some(group) { by_group.has(group) }
+    }
+
+    if @of(finding) is some(group) { by_group.get_or_insert(group, []).push(finding) }
+  }
+
   Split {
     shares: by_group.keys().sorted().map(group => Share { group, findings: by_group[group] }),
-    ungrouped: findings.filter(finding => not @membership.has(finding)),
+    ungrouped: findings.filter(finding => @of(finding) is none),
   }
+}
+
+// A list calls this finding open, after the build with these pages.
+spec fn is_open_in(pages: Pages, findings: [Finding], number: Int) -> Bool {
+  findings.get(number - 1) is some(finding) and finding.status is :open and pages.has(finding.page)
 }
 
 // Finds groups for the open findings on a build's pages, once the build has updated them.
 pub fn Groups.gather(edit self, findings: [Finding], pages: Pages) {
+  claim every number, _ in @membership {
+    (old @membership).has(number) or is_open_in(pages, findings, number)
+  }
+
+  claim identical(@comments, old @comments)
+
   lowest = @lowest_by_signature(findings)
   var latest = @membership.values().max() else 0
   for signature, alike in @waiting_by_signature(findings, pages) {
+    invariant every finding, group in old @membership { @of(finding) == group }
+
     if lowest.get(signature) is some(group) {
-      @admit(alike, group)
+      admit(edit @membership, alike, group)
     } else if spans_pages(alike, findings) {
       latest += 1
-      @admit(alike, latest)
+      admit(edit @membership, alike, latest)
     }
   }
 }
@@ -81,6 +147,10 @@ fn Groups.waiting_by_signature(
   findings: [Finding],
   pages: Pages,
 ) -> Map<Signature, List<Int>> {
+  claim every _, numbers in result {
+    every number in numbers { is_open_in(pages, findings, number) and @of(number) is none }
+  }
+
   var waiting = Map<Signature, List<Int>>()
   for index, finding in findings {
     if finding.status is :open and pages.has(finding.page) and @of(index + 1) is none {
@@ -95,6 +165,11 @@ fn spans_pages(numbers: [Int], findings: [Finding]) -> Bool {
   numbers.any(number => findings[number - 1].page != findings[numbers[0] - 1].page)
 }
 
-fn Groups.admit(edit self, numbers: [Int], group: Int) {
-  for number in numbers { @membership[number] = group }
+fn admit(edit membership: Map<Int, Int>, numbers: [Int], group: Int) {
+  claim every number: Int {
+    membership.get(number)
+      == if numbers.has(number) { some(group) } else { (old membership).get(number) }
+  }
+
+  for number in numbers { membership[number] = group }
 }

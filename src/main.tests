@@ -734,3 +734,15 @@ test "an older audit has no groups until its next build" {
       == [`  new         G1 image "logo.png" has no description: 2 of 2`]
   })
 }
+
+test "an audit that groups a finding it doesn't have is damaged" {
+  with_tool(() => {
+    audit_build([("a.html", logo), ("b.html", logo)])
+    write_file(
+      "audit/audit.json",
+      (read_file("audit/audit.json") else "").replace("[2,1]", "[3,1]"),
+    )
+    result = run_command(each("list --grouped", "check site"))
+    expect result.exit_code == 1 and result.stderr.contains("can't use audit/audit.json")
+  })
+}
