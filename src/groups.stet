@@ -107,18 +107,48 @@ spec fn is_open_in(pages: Pages, findings: [Finding], number: Int) -> Bool {
   findings.get(number - 1) is some(finding) and finding.status is :open and pages.has(finding.page)
 }
 
+// `signatures` has each finding's.
+spec fn has_signature(signatures: [Signature], number: Int, signature: Signature) -> Bool {
+  signatures.get(number - 1) == signature
+}
+
+spec fn are_alike(signatures: [Signature], a: Int, b: Int) -> Bool {
+  signatures.get(a - 1) is some(signature) and has_signature(signatures, b, signature)
+}
+
 // Finds groups for the open findings on a build's pages, once the build has updated them.
 pub fn Groups.gather(edit self, findings: [Finding], pages: Pages) {
   claim every number, _ in @membership {
     (old @membership).has(number) or is_open_in(pages, findings, number)
   }
 
+  // Nothing leaves a group, so nothing unrelated may enter one. Either the group already had an
+  // alike finding, or all of its findings are alike.
+  spec all = findings.map(finding => finding.signature())
+  claim every number, group in @membership {
+    (old @membership).has(number)
+      or (any other, its in old @membership { its == group and are_alike(all, number, other) })
+      or every other, its in @membership { its != group or are_alike(all, number, other) }
+  }
+
   claim identical(@comments, old @comments)
 
-  lowest = @lowest_by_signature(findings)
+  signatures = findings.map(finding => finding.signature())
+  lowest = @lowest_by_signature(signatures)
   var latest = @membership.values().max() else 0
-  for signature, alike in @waiting_by_signature(findings, pages) {
+  spec highest = latest
+  for signature, alike in @waiting_by_signature(findings, signatures, pages) {
     invariant every finding, group in old @membership { @of(finding) == group }
+    invariant latest >= highest and every _, group in @membership { group <= latest }
+    invariant every number, group in @membership {
+      (old @membership).has(number)
+        or (any other, its in old @membership {
+          its == group and are_alike(signatures, number, other)
+        })
+        or (group > highest and every other, its in @membership {
+          its != group or are_alike(signatures, number, other)
+        })
+    }
 
     if lowest.get(signature) is some(group) {
       admit(edit @membership, alike, group)
@@ -130,11 +160,17 @@ pub fn Groups.gather(edit self, findings: [Finding], pages: Pages) {
 }
 
 // Returns the lowest group that has a finding with each signature.
-fn Groups.lowest_by_signature(self, findings: [Finding]) -> Map<Signature, Int> {
+fn Groups.lowest_by_signature(self, signatures: [Signature]) -> Map<Signature, Int> {
+  claim every signature, group in result {
+    any number, its in @membership {
+      its == group and has_signature(signatures, number, signature)
+    }
+  }
+
   var lowest = Map<Signature, Int>()
-  for index, finding in findings {
+  for index, signature in signatures {
     group = @of(index + 1) else continue
-    edit best = lowest.get_or_insert(finding.signature(), group)
+    edit best = lowest.get_or_insert(signature, group)
     best = min(best, group)
   }
 
@@ -145,16 +181,21 @@ fn Groups.lowest_by_signature(self, findings: [Finding]) -> Map<Signature, Int> 
 fn Groups.waiting_by_signature(
   self,
   findings: [Finding],
+  signatures: [Signature],
   pages: Pages,
 ) -> Map<Signature, List<Int>> {
-  claim every _, numbers in result {
-    every number in numbers { is_open_in(pages, findings, number) and @of(number) is none }
+  claim every signature, numbers in result {
+    every number in numbers {
+      is_open_in(pages, findings, number)
+        and @of(number) is none
+        and has_signature(signatures, number, signature)
+    }
   }
 
   var waiting = Map<Signature, List<Int>>()
   for index, finding in findings {
     if finding.status is :open and pages.has(finding.page) and @of(index + 1) is none {
-      waiting.get_or_insert(finding.signature(), []).push(index + 1)
+      waiting.get_or_insert(signatures[index], []).push(index + 1)
     }
   }
 
