@@ -1,19 +1,20 @@
 # Notes
 
 ## Open questions about the spec
-- **Should hiding the very heading that skips a level count as a fix?** It does, since a heading
-  that's `aria-hidden` is treated as one whose role is `none`, and that isn't checked. A heading
-  that's only inside a hidden element is still checked, and can still be the missing level.
+- **Should a list hide the earlier findings of a check that's now left out?** It doesn't. A check
+  that isn't run finds no problems, but no page has passed it, so by rule 1 its findings aren't
+  fixed. They keep their status, and are listed and counted, until a build runs it again.
 
 ## Rules that must always hold
 1. A finding is marked fixed only when its page is in a finished build and passes that check. A
-   page that's merely absent, or is a redirect, changes none of its findings.
+   page that's merely absent, or is a redirect, changes none of its findings. Nor does a check
+   that's left out.
 2. Shifting line numbers never changes a finding's identity.
 3. A build that's unfinished, or is replaced while it's being read, changes no findings. Under a
    list, findings change only when every page read has the listed bytes, and no listed page is
    missing. Under a plain marker, a page has to have been at its path when the marker was written.
 4. A finding keeps its number and its comments for good, and no number is used twice.
-5. Every problem in a finished build has an open finding of its own.
+5. Every problem that a finished build's checks find has an open finding of its own.
 6. However the output folder is wiped or replaced, the build that stays there is audited, once, if
    its marker vouches for its pages (see below). One that matches its list and stays is
    audited, whatever order its files came in.
@@ -23,6 +24,9 @@
 9. A group keeps its number, its findings and its comments for good.
 10. A grouped list or report accounts for each row of the plain one exactly once, and grouping
     changes no finding's number, status or comments.
+11. A problem gets a new finding only in a build that runs its check.
+12. Leaving one check out doesn't change what the others find, or which earlier findings they
+    recognize.
 
 ## Other rules that a user would notice
 Builds
@@ -77,7 +81,15 @@ Checks
 - `aria-labelledby` doesn't count if it names an `<option>`, the `<body>` or a table's row group.
 - A heading may be at most one level deeper than the one before it. A page's first may be any level.
   An element whose role is `none` or `presentation`, or that's itself `aria-hidden="true"`, isn't a
-  heading, though the findings below it are still recognized by its words.
+  heading, though the findings below it are still recognized by its words. So hiding the very
+  heading that skips a level is a fix. One that's only inside a hidden element is still checked.
+
+Leaving a check out
+- Its earlier findings still go by their page. They're reported as absent when it leaves, are listed
+  with their last status when it's back, give a redirect its `skipped` row, and can be grouped.
+- When the check runs again, they're matched against the page as it last saw it.
+- `check` on a build that's already recorded prints its report, with what was left out then.
+- If `--without` is given twice, the last one counts, as with any other option.
 
 Findings
 - A finding belongs to its page's path. If a page is renamed, its old findings are absent and its
