@@ -44,8 +44,9 @@ pub data Element {
 const clue_bytes = 80
 const max_parents = 6
 
-// Checks a page, and returns its images, fields and headings in order.
-pub fn inspect(page: Outline) -> List<Element> {
+// Checks a page, and returns its images, fields and headings in order, apart from those whose check
+// is left out. The rest are described just as they would be otherwise.
+pub fn inspect(page: Outline, left_out: [Check] = []) -> List<Element> {
   // Even identical elements have different places, so each can be recognized.
   claim every at, element in result {
     every other in 0..at { not is_alike(result[other].place, element.place) }
@@ -61,6 +62,7 @@ pub fn inspect(page: Outline) -> List<Element> {
         and element.place.twin < count
     }
 
+    if left_out.has(verdict.check) { continue }
     node = page.nodes[verdict.node]
     around = enclosures[verdict.node]
     var place = Place {

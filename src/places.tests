@@ -129,3 +129,14 @@ test "hiding a heading or taking its role away doesn't move the elements below i
   expect places_in(source.replace("<h2>", each("<h2 role=none>", "<h2 aria-hidden=true>")))
     == places_in(source).filter(place => place.check is :image_description)
 }
+
+test "leaving a check out changes nothing about the other checks' elements" {
+  // The second heading and the second field count as images, whether or not those are checked.
+  page = outline.parse("""
+    <h1>Farm</h1><img src=a><input name=a><h2 role=img>Map</h2><input name=a role=img>
+    <h3>a</h3><img src=a><img src=a alt=A><label><img src=b alt=Find><input name=a></label>
+    """)
+  left_out = [each(Check.all), each(Check.all)]
+  expect inspect(page, left_out)
+    == inspect(page).filter(element => not left_out.has(element.place.check))
+}
