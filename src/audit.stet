@@ -143,13 +143,13 @@ pub fn Audit.record(edit self, build: Build, time: Moment) {
   // A finding that this build fixes is on one of its pages, where nothing fails that check.
   claim every index, now in @findings {
     if now.status is :fixed and (old @findings).get(index)?.status != :fixed {
-      findings.is_present_and_passes(build.pages, now.page, now.place.check)
+      findings.is_present_and_passes(build.pages, build.left_out, now.page, now.place.check)
     }
   }
 
   // Unless the build is already recorded, it fixes every such finding.
   claim (old self).is_current(build) or every index, was in old @findings {
-    if findings.is_present_and_passes(build.pages, was.page, was.place.check) {
+    if findings.is_present_and_passes(build.pages, build.left_out, was.page, was.place.check) {
       @findings[index].status is :fixed
     }
   }
@@ -176,10 +176,13 @@ pub fn Audit.record(edit self, build: Build, time: Moment) {
       }
   }
 
-  // Its pages are then the present ones, and their problems are exactly their open findings.
+  // Its pages are then the present ones, and their problems are exactly their open findings, for
+  // each check that was run.
   claim if @builds.size > (old @builds).size {
     (every path: Text { @present_pages.has(path) == build.pages.has(path) })
-      and any positions: List<Size?> { findings.pair_off(@findings, build.pages, positions) }
+      and any positions: List<Size?> {
+        findings.pair_off(@findings, build.pages, build.left_out, positions)
+      }
   }
 
   // A problem that hasn't moved keeps its number, whatever line it's now on.
@@ -189,7 +192,7 @@ pub fn Audit.record(edit self, build: Build, time: Moment) {
 
   if @is_current(build) { return }
   statuses = @findings.map(finding => finding.status)
-  findings.apply_build(edit @findings, edit @bystanders, build.pages)
+  findings.apply_build(edit @findings, edit @bystanders, build.pages, build.left_out)
   @groups.gather(@findings, build.pages)
 
   var changes = List<Change>()

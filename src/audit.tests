@@ -1,18 +1,22 @@
 import system { FileTime }
+import ./checks { Check }
 import ./findings { Page, Pages }
 import ./places
 import ./outline
 
-fn build_of(serial: Int, sources: [(Str, Str)]) -> Build {
+fn build_of(serial: Int, sources: [(Str, Str)], left_out: [Check] = []) -> Build {
   var pages = Pages()
-  for (path, source) in sources { pages[path] = Page(places.inspect(outline.parse(source))) }
+  for (path, source) in sources {
+    pages[path] = Page(places.inspect(outline.parse(source), left_out))
+  }
+
   marker = Stamp { inode: 1, size: 0, changed: FileTime.from_seconds(serial) }
-  Build { marker, pages, skipped: [] }
+  Build { marker, pages, skipped: [], left_out: copy left_out }
 }
 
 // Records another build, and returns its changes.
-fn Audit.next(edit self, sources: [(Str, Str)]) -> Text {
-  @record(build_of(@builds.size, sources), Moment.epoch())
+fn Audit.next(edit self, sources: [(Str, Str)], left_out: [Check] = []) -> Text {
+  @record(build_of(@builds.size, sources, left_out), Moment.epoch())
   @builds[@builds.size - 1].changes.map(change => "{change.number} {change.kind.name}").join(", ")
 }
 
@@ -66,4 +70,33 @@ test "only a list that has gained a page is recorded again under the same marker
   }
 
   expect audit.builds.map(build => build.page_count) == if is_listed { [1, 2] } else { [1] }
+}
+
+const images = [Check.image_description]
+
+test "a check that's left out fixes nothing, and its problems are new once it runs" {
+  var audit = Audit()
+  expect audit.next([("a", barn)]) == "1 new"
+  before = copy audit.findings[0]
+  expect audit.next([("a", "\n{barn}{cow}<input>")], images) == "2 new"
+  expect audit.next([("a", "<p>")], images) == "2 fixed"
+  expect audit.findings[0] == before
+  expect audit.next([("a", barn + cow)]) == "3 new"
+  expect audit.next([("a", "<p>")]) == "1 fixed, 3 fixed"
+  expect audit.next([("a", barn)], images) == ""
+  expect audit.next([("a", barn)]) == "1 returned"
+}
+
+test "a page's absence is reported for the findings of a check that's left out too" {
+  var audit = Audit()
+  _ = audit.next([("a", barn)])
+  expect audit.next([], images) == "1 absent"
+  expect audit.next([("a", "<p>")], images) == "" and audit.state(audit.findings[0]) is :open
+}
+
+test "an element that passed doesn't take over a finding, though its check was left out between" {
+  var audit = Audit()
+  expect audit.next([("a", "<p>Barn <img src=barn.jpg><p>Cow <img src=barn.jpg alt=A>")]) == "1 new"
+  expect audit.next([("a", "<p>")], images) == ""
+  expect audit.next([("a", "<p>Cow <img src=barn.jpg>")]) == "1 unconfirmed, 2 new"
 }

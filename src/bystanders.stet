@@ -11,6 +11,7 @@ fn note_bystanders(
   findings: [Finding],
   sightings: [Size?],
   pages: Pages,
+  left_out: [Check],
 ) {
   for path, indexes in index_by_page(findings) {
     page = pages.get(path) else continue
@@ -23,7 +24,16 @@ fn note_bystanders(
       clues.extend(matching.clues(findings[index].last_failed()))
     }
 
-    were = bystanders.swap_remove(path) else []
+    // Those of a check that's left out will be needed when it next runs.
+    var were = List<Place>()
+    for place in take bystanders.swap_remove(path) else [] {
+      if left_out.has(place.check) {
+        bystanders.get_or_insert(path, []).push(place)
+      } else {
+        were.push(place)
+      }
+    }
+
     carried = matching.recognize(were.map(place => Earlier.of_bystander(place)), page.places())
     for at, element in page.elements {
       if element.problem is not none or owned.has(at) { continue }

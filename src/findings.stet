@@ -49,8 +49,15 @@ fn Page.places(self) -> List<Place> { @elements.map(element => copy element.plac
 // A finished build's pages, by their paths in the site.
 pub type Pages = Map<Text, Page>
 
-pub spec fn is_present_and_passes(pages: Pages, path: Text, check: Check) -> Bool {
-  pages.get(path) is some(page)
+// No page passes a check that wasn't run.
+pub spec fn is_present_and_passes(
+  pages: Pages,
+  left_out: [Check],
+  path: Text,
+  check: Check,
+) -> Bool {
+  not left_out.has(check)
+    and pages.get(path) is some(page)
     and every element in page.elements { element.place.check != check or element.problem is none }
 }
 
@@ -63,12 +70,19 @@ pub spec fn is_open_for(finding: Finding, element: Element) -> Bool {
     and finding.relative_address == element.relative_address
 }
 
-// On the build's pages, the problems and the open findings pair off one to one. `positions` has the
-// index in its page of each finding's element.
-pub spec fn pair_off(findings: [Finding], pages: Pages, positions: [Size?]) -> Bool {
+// On the build's pages, the problems and the open findings of the checks that were run pair off one
+// to one. `positions` has the index in its page of each finding's element.
+pub spec fn pair_off(
+  findings: [Finding],
+  pages: Pages,
+  left_out: [Check],
+  positions: [Size?],
+) -> Bool {
   positions.size == findings.size
     and (every index, finding in findings {
-      if finding.status is :open and pages.get(finding.page) is some(page) {
+      if finding.status is :open
+          and not left_out.has(finding.place.check)
+          and pages.get(finding.page) is some(page) {
         positions[index] is some(at)
           and at < page.elements.size
           and is_open_for(finding, page.elements[at])
@@ -125,8 +139,14 @@ pub spec fn keeps_unmoved(earlier: [Finding], later: [Finding], pages: Pages) ->
 }
 
 // Updates the findings of each page in the build, and adds one for each new problem. Findings are
-// never removed or reordered, since a finding's number is its index plus one.
-pub fn apply_build(edit findings: List<Finding>, edit bystanders: Bystanders, pages: Pages) {
+// never removed or reordered, since a finding's number is its index plus one. The pages were
+// inspected without the checks in `left_out`.
+pub fn apply_build(
+  edit findings: List<Finding>,
+  edit bystanders: Bystanders,
+  pages: Pages,
+  left_out: [Check] = [],
+) {
   // Each number stays with the same page, the same check and the same comments.
   claim findings.size >= (old findings).size
   claim every index, was in old findings {
@@ -142,7 +162,7 @@ pub fn apply_build(edit findings: List<Finding>, edit bystanders: Bystanders, pa
   // starts out fixed.
   claim every index, was in old findings {
     if findings[index].status is :fixed and was.status is not :fixed {
-      is_present_and_passes(pages, was.page, was.place.check)
+      is_present_and_passes(pages, left_out, was.page, was.place.check)
     }
   }
 
@@ -150,25 +170,30 @@ pub fn apply_build(edit findings: List<Finding>, edit bystanders: Bystanders, pa
 
   // It always does then.
   claim every index, was in old findings {
-    if is_present_and_passes(pages, was.page, was.place.check) { findings[index].status is :fixed }
+    if is_present_and_passes(pages, left_out, was.page, was.place.check) {
+      findings[index].status is :fixed
+    }
   }
 
-  // Every problem has an open finding of its own, and no other finding on these pages is open.
-  claim any positions: List<Size?> { pair_off(findings, pages, positions) }
+  // Every problem has an open finding of its own, and no other finding that was checked is open.
+  claim any positions: List<Size?> { pair_off(findings, pages, left_out, positions) }
 
   // A problem that hasn't moved keeps its finding, whatever line it's now on.
   claim keeps_unmoved(old findings, findings, pages)
 
   (sightings, unknown) = locate(findings, bystanders, pages)
   for index in 0..findings.size {
-    invariant every done in 0..index { follows_sighting(findings[done], pages, sightings[done]) }
+    invariant every done in 0..index {
+      left_out.has(findings[done].place.check)
+        or follows_sighting(findings[done], pages, sightings[done])
+    }
 
     page = pages.get(findings[index].page) else continue
-    findings[index].update(page, sightings[index])
+    findings[index].update(page, sightings[index], left_out)
   }
 
   findings.append(unknown.map(spot => Finding.of(spot.path, pages[spot.path].elements[spot.at])))
-  note_bystanders(edit bystanders, findings, sightings, pages)
+  note_bystanders(edit bystanders, findings, sightings, pages, left_out)
 
   spec positions = sightings + unknown.map(spot => some(spot.at))
   prove every index, spot in unknown {
@@ -178,7 +203,7 @@ pub fn apply_build(edit findings: List<Finding>, edit bystanders: Bystanders, pa
   }
 
   prove shares_no_element(findings, positions)
-  prove pair_off(findings, pages, positions)
+  prove pair_off(findings, pages, left_out, positions)
 }
 
 // On a page of the build, a finding is open just when its element was seen to fail.
@@ -216,8 +241,11 @@ fn Finding.of(path: Str, element: Element) -> Finding {
 }
 
 // `sighting` is the index of this finding's element in its page, if it's still there.
-fn Finding.update(edit self, page: Page, sighting: Size?) {
+fn Finding.update(edit self, page: Page, sighting: Size?, left_out: [Check]) {
   require if sighting is some(at) { page.elements[at].place.check == @place.check }
+
+  // Its element wasn't looked for, so it's neither fixed nor lost.
+  if left_out.has(@place.check) { return }
 
   if sighting is some(at) {
     element = page.elements[at]

@@ -70,15 +70,14 @@ table Piece | markup: Str {
 type Name = home | about
 
 // Each piece has its own line, so a line number stands for an element.
-fn pages_of(site: Map<Name, List<Piece>>, gap: Str) -> Pages {
-  Map.of_pairs(
-    site.map(
-      (page, pieces) => (
-        "{page.name}",
-        Page(places.inspect(outline.parse(gap + pieces.map(piece => piece.markup).join(gap)))),
-      )
-    )
-  )
+fn pages_of(site: Map<Name, List<Piece>>, gap: Str, left_out: [Check] = []) -> Pages {
+  var pages = Pages()
+  for page, pieces in site {
+    source = gap + pieces.map(piece => piece.markup).join(gap)
+    pages[page.name] = Page(places.inspect(outline.parse(source), left_out))
+  }
+
+  pages
 }
 
 test "after any builds, a page's open findings are exactly its problems" (
@@ -187,4 +186,34 @@ test "a finding's signature is from when it last failed" {
 
   expect findings.map(finding => finding.signature())
     == [Signature { check: :image_description, name: "/blog/new.jpg", parents: "p" }]
+}
+
+// Returns all that's known for one check, which is its findings and each page's bystanders.
+fn known_for(
+  check: Check,
+  findings: [Finding],
+  bystanders: Bystanders,
+) -> (List<Finding>, List<List<Place>>) {
+  (
+    findings.filter(finding => finding.place.check == check),
+    Name.all.map(name => (bystanders.get(name.name) else []).filter(place => place.check == check)),
+  )
+}
+
+test "whatever is left out, a check's findings are those of full audits of the builds that ran it" (
+  check: Check,
+  builds: List<(Map<Name, List<Piece>>, Check?, Check?)>,
+) {
+  var findings = List<Finding>(), bystanders = Bystanders()
+  var full_findings = List<Finding>(), full_bystanders = Bystanders()
+  for (site, first, second) in builds {
+    left_out = Check.all.filter(named => first == named or second == named)
+    apply_build(edit findings, edit bystanders, pages_of(site, "\n", left_out), left_out)
+    if not left_out.has(check) {
+      apply_build(edit full_findings, edit full_bystanders, pages_of(site, "\n"))
+    }
+
+    expect known_for(check, findings, bystanders)
+      == known_for(check, full_findings, full_bystanders)
+  }
 }

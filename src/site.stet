@@ -9,6 +9,7 @@ import system { FileTime }
 import tasks
 import unix { Metadata }
 import extra/mime
+import ./checks { Check }
 import ./findings { Page, Pages }
 import ./listing { BadLine, Listing }
 import ./outline
@@ -40,6 +41,7 @@ pub data Build {
   skipped: List<Skipped>,
   is_listed: Bool = false,
   obstacles: Obstacles = Map(),
+  left_out: List<Check> = [],  // the checks that weren't run on its pages
 }
 
 // What was skipped under a list, apart from redirects. If one of these changes, the same marker may
