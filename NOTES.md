@@ -86,7 +86,8 @@ Checks
 
 Leaving a check out
 - Its earlier findings still go by their page. They're reported as absent when it leaves, are listed
-  with their last status when it's back, give a redirect its `skipped` row, and can be grouped.
+  with their last status when it's back, and give a redirect its `skipped` row.
+- They stay in their groups, but one that has none joins none until the check runs again.
 - When the check runs again, they're matched against the page as it last saw it.
 - `check` on a build that's already recorded prints its report, with what was left out then.
 - If `--without` is given twice, the last one counts, as with any other option.

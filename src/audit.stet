@@ -193,7 +193,7 @@ pub fn Audit.record(edit self, build: Build, time: Moment) {
   if @is_current(build) { return }
   statuses = @findings.map(finding => finding.status)
   findings.apply_build(edit @findings, edit @bystanders, build.pages, build.left_out)
-  @groups.gather(@findings, build.pages)
+  @groups.gather(@findings, build.pages, build.left_out)
 
   var changes = List<Change>()
   for index, finding in @findings {

@@ -1,5 +1,6 @@
 // Gathers alike findings into groups, so that a template's problem can be followed as one.
 import json { Json }
+import ./checks { Check }
 import ./findings { Comment, Finding, Pages, Signature }
 
 // Groups are numbered from 1. A group exists as long as a finding is in it, which is for good.
@@ -102,9 +103,12 @@ pub fn Groups.split(self, findings: [Int]) -> Split {
   }
 }
 
-// A list calls this finding open, after the build with these pages.
-spec fn is_open_in(pages: Pages, findings: [Finding], number: Int) -> Bool {
-  findings.get(number - 1) is some(finding) and finding.status is :open and pages.has(finding.page)
+// The build with these pages checked this finding, and left it open.
+spec fn is_open_in(pages: Pages, left_out: [Check], findings: [Finding], number: Int) -> Bool {
+  findings.get(number - 1) is some(finding)
+    and finding.status is :open
+    and pages.has(finding.page)
+    and not left_out.has(finding.place.check)
 }
 
 // `signatures` has each finding's.
@@ -116,10 +120,11 @@ spec fn are_alike(signatures: [Signature], a: Int, b: Int) -> Bool {
   signatures.get(a - 1) is some(signature) and has_signature(signatures, b, signature)
 }
 
-// Finds groups for the open findings on a build's pages, once the build has updated them.
-pub fn Groups.gather(edit self, findings: [Finding], pages: Pages) {
+// Finds groups for the open findings on a build's pages, once the build has updated them. Those of
+// a check that it left out have to wait, since an older audit's lack their addresses until then.
+pub fn Groups.gather(edit self, findings: [Finding], pages: Pages, left_out: [Check]) {
   claim every number, _ in @membership {
-    (old @membership).has(number) or is_open_in(pages, findings, number)
+    (old @membership).has(number) or is_open_in(pages, left_out, findings, number)
   }
 
   // Nothing leaves a group, so nothing unrelated may enter one. Either the group already had an
@@ -137,7 +142,7 @@ pub fn Groups.gather(edit self, findings: [Finding], pages: Pages) {
   lowest = @lowest_by_signature(signatures)
   var latest = @membership.values().max() else 0
   spec highest = latest
-  for signature, alike in @waiting_by_signature(findings, signatures, pages) {
+  for signature, alike in @waiting_by_signature(findings, signatures, pages, left_out) {
     invariant every finding, group in old @membership { @of(finding) == group }
     invariant latest >= highest and every _, group in @membership { group <= latest }
     invariant every number, group in @membership {
@@ -183,10 +188,11 @@ fn Groups.waiting_by_signature(
   findings: [Finding],
   signatures: [Signature],
   pages: Pages,
+  left_out: [Check],
 ) -> Map<Signature, List<Int>> {
   claim every signature, numbers in result {
     every number in numbers {
-      is_open_in(pages, findings, number)
+      is_open_in(pages, left_out, findings, number)
         and @of(number) is none
         and has_signature(signatures, number, signature)
     }
@@ -194,7 +200,8 @@ fn Groups.waiting_by_signature(
 
   var waiting = Map<Signature, List<Int>>()
   for index, finding in findings {
-    if finding.status is :open and pages.has(finding.page) and @of(index + 1) is none {
+    is_checked = pages.has(finding.page) and not left_out.has(finding.place.check)
+    if finding.status is :open and is_checked and @of(index + 1) is none {
       waiting.get_or_insert(signatures[index], []).push(index + 1)
     }
   }

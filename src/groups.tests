@@ -4,13 +4,13 @@ import ./history { DrawnSite, record, sources_of }
 
 // Records a build of pages named a, b and so on, and returns each finding's group, or 0 for none.
 // An empty source leaves its page out.
-fn groups_after(edit audit: Audit, sources: [Str]) -> List<Int> {
+fn groups_after(edit audit: Audit, sources: [Str], left_out: [Check] = []) -> List<Int> {
   var pages = List<(Text, Text)>()
   for at, source in sources {
     if not source.is_empty() { pages.push(("{"abcdef"[at..at + 1]}", "{source}")) }
   }
 
-  record(edit audit, pages)
+  record(edit audit, pages, left_out)
   List.filled_by(audit.findings.size, index => audit.groups.of(index + 1) else 0)
 }
 
@@ -45,6 +45,15 @@ test "a finding that isn't open joins no group until it returns" {
   expect groups_after(edit audit, [logo]) == [1, 1, 1]
 }
 
+test "a finding joins no group in a build that leaves out its check" {
+  var audit = Audit()
+  _ = groups_after(edit audit, [logo + search])
+  _ = groups_after(edit audit, ["", logo + search])
+  expect groups_after(edit audit, [logo + search, logo + search], [:image_description])
+    == [0, 1, 0, 1]
+  expect groups_after(edit audit, [logo + search, logo + search]) == [2, 1, 2, 1]
+}
+
 test "a renamed finding stays in its group, and a newcomer takes the lowest that it fits" {
   var audit = Audit()
   expect groups_after(edit audit, [badge]) == [0]
@@ -71,11 +80,12 @@ fn are_alike(a: Finding, b: Finding) -> Bool {
 }
 
 // A slow version of `gather`, in which each group is a list of indexes.
-fn gather_plainly(edit groups: List<List<Int>>, audit: Audit) {
+fn gather_plainly(edit groups: List<List<Int>>, audit: Audit, left_out: [Check]) {
   all = audit.findings
   var rest = List<Int>()
   for index, finding in all {
     is_open = finding.status is :open and audit.is_present(finding.page)
+    if left_out.has(finding.place.check) { continue }
     if not is_open or groups.any(group => group.has(index)) { continue }
     match groups.find_where(group => group.any(member => are_alike(all[member], finding))) {
       some(at) => groups[at].push(index)
@@ -91,12 +101,13 @@ fn gather_plainly(edit groups: List<List<Int>>, audit: Audit) {
 }
 
 test "after any builds, the groups are those of a slow model, and are saved" (
-  sites: List<DrawnSite>,
+  builds: List<(DrawnSite, Check?)>,
 ) {
   var audit = Audit(), model = List<List<Int>>()
-  for site in sites {
-    record(edit audit, sources_of(site))
-    gather_plainly(edit model, audit)
+  for (site, without) in builds {
+    left_out = Check.all.filter(check => without == check)
+    record(edit audit, sources_of(site), left_out)
+    gather_plainly(edit model, audit, left_out)
     for index in 0..audit.findings.size {
       expect audit.groups.of(index + 1)
         == model.find_where(group => group.has(index)).map(at => at + 1)

@@ -1,16 +1,20 @@
 // Helpers for tests that follow an audit through a history of builds.
 import system { FileTime }
 import ./audit { Audit }
+import ./checks { Check }
 import ./findings { Page, Pages }
 import ./outline
 import ./places
 import ./site { Build, Stamp }
 
-pub fn record(edit audit: Audit, sources: [(Text, Text)]) {
+pub fn record(edit audit: Audit, sources: [(Text, Text)], left_out: [Check] = []) {
   var pages = Pages()
-  for (path, source) in sources { pages[path] = Page(places.inspect(outline.parse(source))) }
+  for (path, source) in sources {
+    pages[path] = Page(places.inspect(outline.parse(source), left_out))
+  }
+
   marker = Stamp { inode: 1, size: 0, changed: FileTime.from_seconds(audit.builds.size) }
-  audit.record(Build { marker, pages, skipped: [] }, Moment.epoch())
+  audit.record(Build { marker, pages, skipped: [], left_out: copy left_out }, Moment.epoch())
 }
 
 // These are few and similar, so that findings are often alike, renamed and moved.
