@@ -1,5 +1,6 @@
 // All that's kept about a site: its findings, their groups, and what each build did to them.
 import json { Json }
+import ./checks { Check }
 import ./findings { Bystanders, Comment, Finding, Pages, Status }
 import ./groups { Groups }
 import ./site { Build, Skipped, Stamp }
@@ -15,6 +16,7 @@ pub data BuildRecord {
   page_count: Int,
   skipped: List<Skipped>,
   changes: List<Change>,
+  left_out: List<Check> = [],
 }
 
 // Findings and builds are both numbered from 1, by their positions.
@@ -214,6 +216,7 @@ pub fn Audit.record(edit self, build: Build, time: Moment) {
     page_count: build.pages.size,
     skipped: worth_reporting(build.skipped, @findings),
     changes,
+    left_out: build.left_out,
   })
 }
 

@@ -1,5 +1,4 @@
 import system { FileTime }
-import ./checks { Check }
 import ./findings { Page, Pages }
 import ./places
 import ./outline

@@ -2,6 +2,7 @@
 import printf
 import time
 import ./audit { Audit, Change, ChangeKind, State }
+import ./checks { Check }
 import ./findings { Comment, Finding }
 import ./groups { NoSuchGroup }
 
@@ -9,7 +10,8 @@ import ./groups { NoSuchGroup }
 pub fn build(audit: Audit, number: Int, is_grouped: Bool = false) -> Text {
   record = audit.builds[number - 1]
   pages = record.page_count.with_noun("page", "pages")
-  headline = "Build {number} at {time_text(record.time)}, {pages}: {tally(record.changes)}"
+  scope = pages + without(record.left_out)
+  headline = "Build {number} at {time_text(record.time)}, {scope}: {tally(record.changes)}"
   skipped = record.skipped.map(page => "{column("skipped")}{page.path}: {page.reason}")
   rows = if is_grouped {
     grouped_change_rows(audit, record.changes)
@@ -18,6 +20,11 @@ pub fn build(audit: Audit, number: Int, is_grouped: Bool = false) -> Text {
   }
 
   printable([headline] + rows + skipped)
+}
+
+fn without(left_out: [Check]) -> Text {
+  labels = Check.all.filter(check => left_out.has(check)).map(check => check.label)
+  if labels.is_empty() { "" } else { ", without {labels.join(" and ")}" }
 }
 
 fn tally(changes: [Change]) -> Text {
@@ -68,7 +75,8 @@ pub fn list(audit: Audit, with_fixed: Bool, is_grouped: Bool = false) -> Text {
   })
 
   rows = if is_grouped { grouped_list_rows(audit, numbers) } else { list_rows(audit, numbers) }
-  printable(["After build {audit.builds.size}: {counts.join(", ")}"] + rows)
+  scope = if audit.builds.last() is some(latest) { without(latest.left_out) } else { "" }
+  printable(["After build {audit.builds.size}{scope}: {counts.join(", ")}"] + rows)
 }
 
 fn list_rows(audit: Audit, numbers: [Int]) -> List<Text> {

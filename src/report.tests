@@ -177,3 +177,25 @@ test "after any builds, each grouped report sums up the plain one, by today's gr
     expect build(audit, number, is_grouped: true) == expected.join("\n") + "\n"
   }
 }
+
+test "a report says what its own build left out, and a list what the latest did" {
+  is_grouped = each(false, true)
+  var audit = Audit()
+  history: List<(List<Check>, Text)> = [
+    ([:heading_order], ", without heading"),
+    ([:heading_order, :image_description], ", without image and heading"),
+    ([], ""),
+    ([:image_description, :field_label], ", without image and field"),
+  ]
+
+  for index, (left_out, words) in history {
+    record(edit audit, [("a", "<p>")], left_out)
+    expect list(audit, false, is_grouped)
+      == "After build {index + 1}{words}: 0 open, 0 unconfirmed, 0 absent, 0 fixed\n"
+  }
+
+  for index, (_, words) in history {
+    expect build(audit, index + 1, is_grouped)
+      == "Build {index + 1} at 1970-01-01 00:00 UTC, 1 page{words}: 0 new, 0 returned, 0 fixed\n"
+  }
+}
