@@ -3,6 +3,7 @@ import cli
 import error
 import io
 import ./audit { Audit, Target }
+import ./checks { Check }
 import ./findings { Comment }
 import ./report
 import ./site { NotReady, Site }
@@ -33,8 +34,9 @@ type Command =
 
 data BuildOptions {
   marker: MarkerName = ".build-complete",  // the file in SITE that a build writes last
-  settle: Settle = 200ms,                  // how long a build has to stay still before it's read
-  grouped: Bool,                           // one row for each group of alike findings
+  settle: Settle = 200ms,  // how long a build has to stay still before it's read
+  grouped: Bool,  // one row for each group of alike findings
+  without: CheckNames?,  // leave out one or two of image, field and heading, as in image,heading
 }
 
 data ListOptions {
@@ -56,8 +58,31 @@ type Settle = Duration where it >= 20ms, "has to be at least 20ms"
 
 fn is_one_name(name: Str) -> Bool { name is not "" | "." | ".." and not name.contains("/") }
 
+// One check or two, written as image,heading.
+data CheckNames { checks: List<Check> }
+
+CheckNames is Shown {
+  fn text(self) -> Text { @checks.map(check => check.label).join(",") }
+}
+
+CheckNames is FromText {
+  misfit = "has to be image, field or heading, or two of those with a comma between"
+
+  fn read(text: Str) -> CheckNames? {
+    names = text.split(',').list()
+    checks = Check.all.filter(check => names.has(check.label))
+
+    // A name that's unknown or repeated adds no check.
+    if checks.size == names.size and 1 <= checks.size <= 2 { CheckNames { checks } } else { none }
+  }
+}
+
 Options is cli.Cli { audit as "--audit FOLDER", command as "COMMAND" }
-BuildOptions is cli.Cli { marker as "--marker NAME", settle as "--settle DURATION" }
+
+BuildOptions is cli.Cli {
+  marker as "--marker NAME", settle as "--settle DURATION", without as "--without CHECKS"
+}
+
 ListOptions is cli.Cli
 ReportOptions is cli.Cli
 CommentOptions is cli.Cli { by as "--by NAME" }
@@ -65,7 +90,8 @@ CommentOptions is cli.Cli { by as "--by NAME" }
 const not_ready_code: u8 = 3
 
 fn site_at(folder: cli.File, options: BuildOptions) -> Site {
-  Site { folder: folder.path(), marker_name: options.marker, settle: options.settle }
+  left_out = options.without?.checks else []
+  Site { folder: folder.path(), marker_name: options.marker, settle: options.settle, left_out }
 }
 
 fn check(site: Site, store: Store, is_grouped: Bool) -> u8 {

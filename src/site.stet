@@ -17,7 +17,7 @@ import ./places
 
 // `settle` has to be longer than a tick of the disk's clock, or a page that's rewritten during the
 // read could keep its stamp.
-pub data Site { folder: Path, marker_name: Text, settle: Duration }
+pub data Site { folder: Path, marker_name: Text, settle: Duration, left_out: List<Check> = [] }
 
 // One version of one file. It has the time of the last change and not the modification time, which
 // `cp -p` and reproducible builds set to what they like. An inode isn't enough, since a new file
@@ -163,10 +163,10 @@ pub fn Site.read(self, suspect: Str? = none) -> Build {
   }
 
   // Every page is read between the two.
-  claim before read_pages(_, _, _) { Site.survey.calls.size == 1 }
+  claim before read_pages(_, _, _, _) { Site.survey.calls.size == 1 }
 
   // A redirect is never checked.
-  claim before places.inspect(page) { not page.is_redirect }
+  claim before places.inspect(page, _) { not page.is_redirect }
 
   marker = @marker() else fail NotReady.no_marker
   list = @read_listing(marker)
@@ -201,7 +201,7 @@ fn Site.read_between_surveys(self, marker: Stamp, list: Listing?, suspect: Str?)
   }
 
   if tasks.sleep(@settle) is not :woke { fail folder.error("", :canceled) }
-  build = read_pages(folder, first, list)
+  build = read_pages(folder, first, list, @left_out)
   second = @survey(io.Folder.open_to_read(@folder))
   if second.marker != marker { fail NotReady.replaced }
 
@@ -407,7 +407,7 @@ fn survey_folders(site: io.Folder, pages: [Text]) -> Map<Text, FileTime> {
   folders
 }
 
-fn read_pages(folder: io.Folder, survey: Survey, list: Listing?) -> Build {
+fn read_pages(folder: io.Folder, survey: Survey, list: Listing?, left_out: [Check]) -> Build {
   claim if succeeds {
     result.marker == survey.marker and every path, _ in result.pages { survey.pages.has(path) }
   }
@@ -418,7 +418,13 @@ fn read_pages(folder: io.Folder, survey: Survey, list: Listing?) -> Build {
       and every path, _ in result.pages { Build.add_page(_, path) called }
   }
 
-  var build = Build { marker: survey.marker, pages: Map(), skipped: survey.skipped }
+  var build = Build {
+    marker: survey.marker,
+    pages: Map(),
+    skipped: survey.skipped,
+    left_out: copy left_out,
+  }
+
   for path, stamp in survey.pages {
     contents = read_page(folder, path, stamp, list) catch io.Error { reason: :denied, .. } {
       build.skipped.push(Skipped { path, reason: "{system.FsError.denied}" })
@@ -450,7 +456,7 @@ fn Build.add_page(edit self, path: Str, contents: [u8]) {
     if page.is_redirect {
       @skipped.push(Skipped { path, reason: redirect_reason })
     } else {
-      @pages[path] = Page(places.inspect(page))
+      @pages[path] = Page(places.inspect(page, @left_out))
     }
   }
 }

@@ -356,3 +356,24 @@ test "the watcher's reports can be grouped" {
       """
   })
 }
+
+test "the watcher leaves a check out of each build, until it's started without the option" {
+  with_machine(() => {
+    first = start_command("watch site --without image")
+    for source in [barn, barn + "<input>"] {
+      rebuild([("a.html", source)])
+      wait(3s)
+    }
+
+    expect headlines(first) == [
+      "Build 1, 1 page, without image: 0 new, 0 returned, 0 fixed",
+      "Build 2, 1 page, without image: 1 new, 0 returned, 0 fixed",
+    ]
+
+    first.signal(:term)
+    second = start_command("watch site")
+    expect headlines(second) == []
+    rebuild([("a.html", barn + "<input>")])
+    expect headlines(second) == ["Build 3, 1 page: 1 new, 0 returned, 0 fixed"]
+  })
+}
