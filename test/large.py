@@ -6,7 +6,7 @@ import time
 from pathlib import Path
 
 
-def check(pages, audit, is_listed=False):
+def check(pages, audit, is_listed=False, without=None):
     """Builds a site from the pages, and returns the counts from its report."""
     for name, source in pages.items():
         path = Path(f"{audit}-site") / name
@@ -18,6 +18,8 @@ def check(pages, audit, is_listed=False):
         subprocess.run(lister, shell=True, check=True, cwd=f"{audit}-site")
     start = time.monotonic()
     command = [os.environ["PROGRAM"], "check", f"{audit}-site", "--audit", audit]
+    if without:
+        command += ["--without", without]
     report = subprocess.run(command, check=True, capture_output=True, text=True, timeout=60).stdout
     print(f"{audit}: {time.monotonic() - start:.1f} s")
     return report.split("\n")[0].split(": ")[1]
@@ -38,6 +40,7 @@ def site(wrapper):
 
 assert check(site("div"), "large") == "25000 new, 0 returned, 0 fixed"
 assert check(site("main"), "large") == "0 new, 0 returned, 0 fixed"
+assert check(site("main"), "large", without="image,field") == "0 new, 0 returned, 0 fixed"
 assert check(site("article"), "large", is_listed=True) == "0 new, 0 returned, 0 fixed"
 
 
@@ -63,6 +66,7 @@ shapes = {
 }
 assert check(shapes, "odd") == f"{3 * COUNT + 1} new, 0 returned, 0 fixed"
 wrapped = {name: "\n<main>" + source for name, source in shapes.items()}
+assert check(wrapped, "odd", without="field") == "0 new, 0 returned, 0 fixed"
 assert check(wrapped, "odd") == "0 new, 0 returned, 0 fixed"
 
 # Two copies of a page make as many groups as there can be, and a third copy joins them all.
