@@ -58,6 +58,9 @@ type Settle = Duration where it >= 20ms, "has to be at least 20ms"
 
 fn is_one_name(name: Str) -> Bool { name is not "" | "." | ".." and not name.contains("/") }
 
+const check_names_rule: Literal =
+  "has to be image, field or heading, or two of those with a comma between"
+
 // One check or two, written as image,heading.
 data CheckNames { checks: List<Check> }
 
@@ -66,7 +69,7 @@ CheckNames is Shown {
 }
 
 CheckNames is FromText {
-  misfit = "has to be image, field or heading, or two of those with a comma between"
+  misfit = check_names_rule
 
   fn read(text: Str) -> CheckNames? {
     names = text.split(',').list()
@@ -145,7 +148,15 @@ fn run(command: Command, store: Store) -> u8 {
 }
 
 fn main() -> u8 {
-  options = cli.read<Options>("findings") catch e { return cli.report(e) }
+  options = cli.read<Options>("findings") catch e {
+    // An empty shell variable leaves --without with no value at all.
+    lacks_checks =
+      e.reason is :missing_value | :value_starts_with_dash and "{e.name}" == "--without"
+    return cli.report(
+      if lacks_checks { cli.invalid("findings", "--without {check_names_rule}") } else { e }
+    )
+  }
+
   store = Store { folder: if options.audit is some(folder) { folder.path() } else { "audit" } }
   run(options.command, store) catch e { io.report(1, "findings: {e}") }
 }

@@ -812,6 +812,13 @@ test "any other value of --without is a wrong command line, which records nothin
   })
 }
 
+test "--without gives the three names when its value is missing too" {
+  with_tool(() => {
+    result = run_command("check site --without {each("", "--grouped", "-image")}")
+    expect result == run_command("check site --without contrast")
+  })
+}
+
 test "a recorded build isn't audited again because --without differs" {
   options = ["", "--without image", "--without field,heading"]
   with_tool(() => {
