@@ -142,6 +142,8 @@ spec fn is_true_of(change: Change, earlier: Audit, later: [Finding], pages: Page
 }
 
 pub fn Audit.record(edit self, build: Build, time: Moment) {
+  proved require findings.leaves_out(build.pages, build.left_out)
+
   // A finding that this build fixes is on one of its pages, where nothing fails that check.
   claim every index, now in @findings {
     if now.status is :fixed and (old @findings).get(index)?.status != :fixed {
@@ -158,6 +160,13 @@ pub fn Audit.record(edit self, build: Build, time: Moment) {
 
   // A page that's absent changes none of its findings.
   claim every index, was in old @findings { build.pages.has(was.page) or @findings[index] == was }
+
+  // A check that's left out changes none of its findings, and gets no new one.
+  claim every index, now in @findings {
+    not build.left_out.has(now.place.check) or (old @findings).get(index) == now
+  }
+
+  claim if @builds.get((old @builds).size) is some(added) { added.left_out == build.left_out }
 
   // The latest build isn't recorded twice, unless it's listed and has gained a page. Any other is
   // added to the history.

@@ -49,6 +49,12 @@ fn Page.places(self) -> List<Place> { @elements.map(element => copy element.plac
 // A finished build's pages, by their paths in the site.
 pub type Pages = Map<Text, Page>
 
+pub spec fn leaves_out(pages: Pages, left_out: [Check]) -> Bool {
+  every _, page in pages {
+    every element in page.elements { not left_out.has(element.place.check) }
+  }
+}
+
 // No page passes a check that wasn't run.
 pub spec fn is_present_and_passes(
   pages: Pages,
@@ -139,14 +145,15 @@ pub spec fn keeps_unmoved(earlier: [Finding], later: [Finding], pages: Pages) ->
 }
 
 // Updates the findings of each page in the build, and adds one for each new problem. Findings are
-// never removed or reordered, since a finding's number is its index plus one. The pages were
-// inspected without the checks in `left_out`.
+// never removed or reordered, since a finding's number is its index plus one.
 pub fn apply_build(
   edit findings: List<Finding>,
   edit bystanders: Bystanders,
   pages: Pages,
   left_out: [Check] = [],
 ) {
+  proved require leaves_out(pages, left_out)
+
   // Each number stays with the same page, the same check and the same comments.
   claim findings.size >= (old findings).size
   claim every index, was in old findings {
@@ -157,6 +164,11 @@ pub fn apply_build(
 
   // A page that's absent changes none of its findings.
   claim every index, was in old findings { pages.has(was.page) or findings[index] == was }
+
+  // A check that's left out changes none of its findings, and gets no new one.
+  claim every index, now in findings {
+    not left_out.has(now.place.check) or (old findings).get(index) == now
+  }
 
   // A finding becomes fixed only when its page is present and passes that check, and no finding
   // starts out fixed.
@@ -184,8 +196,11 @@ pub fn apply_build(
   (sightings, unknown) = locate(findings, bystanders, pages)
   for index in 0..findings.size {
     invariant every done in 0..index {
-      left_out.has(findings[done].place.check)
-        or follows_sighting(findings[done], pages, sightings[done])
+      if left_out.has(findings[done].place.check) {
+        sightings[done] is none
+      } else {
+        follows_sighting(findings[done], pages, sightings[done])
+      }
     }
 
     page = pages.get(findings[index].page) else continue

@@ -52,6 +52,8 @@ pub fn inspect(page: Outline, left_out: [Check] = []) -> List<Element> {
     every other in 0..at { not is_alike(result[other].place, element.place) }
   }
 
+  claim every element in result { not left_out.has(element.place.check) }
+
   enclosures = find_enclosures(page)
   var elements = List<Element>()
   var slots = Map<Place, Size>(), twins = Map<Place, Size>()

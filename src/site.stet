@@ -168,6 +168,12 @@ pub fn Site.read(self, suspect: Str? = none) -> Build {
   // A redirect is never checked.
   claim before places.inspect(page, _) { not page.is_redirect }
 
+  // The build says just which checks were left out, and has nothing from them.
+  claim before places.inspect(_, left_out) { left_out == @left_out }
+  claim if succeeds {
+    result.left_out == @left_out and findings.leaves_out(result.pages, @left_out)
+  }
+
   marker = @marker() else fail NotReady.no_marker
   list = @read_listing(marker)
   @read_between_surveys(marker, list, suspect) catch failure {
@@ -410,6 +416,10 @@ fn survey_folders(site: io.Folder, pages: [Text]) -> Map<Text, FileTime> {
 fn read_pages(folder: io.Folder, survey: Survey, list: Listing?, left_out: [Check]) -> Build {
   claim if succeeds {
     result.marker == survey.marker and every path, _ in result.pages { survey.pages.has(path) }
+  }
+
+  claim if succeeds {
+    result.left_out == left_out and findings.leaves_out(result.pages, left_out)
   }
 
   // Every page is read, and the build's pages all come from add_page.

@@ -53,6 +53,8 @@ pub fn Store.record(
   lock: io.Lock,
   known_builds: Int = 0,
 ) -> Audit {
+  proved require findings.leaves_out(build.pages, build.left_out)
+
   var saved = Audit()
   io.update(@file(), contents => {
     saved = @decode(contents)
