@@ -166,6 +166,13 @@ pub fn Audit.record(edit self, build: Build, time: Moment) {
     not build.left_out.has(now.place.check) or (old @findings).get(index) == now
   }
 
+  // Nor does one of them enter a group.
+  claim every number, _ in @groups.membership {
+    (old @groups).membership.has(number)
+      or not build.left_out.has(@findings[number - 1].place.check)
+  }
+
+  // The history says what was left out.
   claim if @builds.get((old @builds).size) is some(added) { added.left_out == build.left_out }
 
   // The latest build isn't recorded twice, unless it's listed and has gained a page. Any other is
