@@ -110,6 +110,15 @@ test "a hidden word names nothing through aria-labelledby" {
     == ["has no label", "has no description"]
 }
 
+test "an alt on an icon, a checkbox or a span doesn't label a field" {
+  source = each(
+    `<label for="q"><i class="icon-search" alt="Search"></i></label><input id="q">`,
+    `<label><input type="checkbox" name="c" alt="Dark mode"><span></span></label>`,
+    `<span id="n" alt="Town"></span><input name="town" aria-labelledby="n">`,
+  )
+  expect problems(source) == ["has no label"]
+}
+
 type LabelPart = word | picture | named_icon | open(is_hidden: Bool) | close
 type Tie = by_for | by_nesting | by_labelledby | span_by_labelledby
 
