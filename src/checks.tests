@@ -153,6 +153,52 @@ test "a label names its field just when some of its words aren't hidden" (
   expect problems(source).is_empty() == is_heard
 }
 
+// What a screen reader does with an alt that's written at ALT.
+table AltBearer   | markup: Str                                 | is_read: Bool {
+  picture         | "<img src=a ALT>"                           | true
+  image_button    | "<input type=IMAGE ALT>"                    | true
+  roleless_button | "<input type=image role=none ALT>"          | true
+  area            | "<area href=a ALT>"                         | true
+  unlinked_area   | "<area ALT>"                                | true
+  icon            | "<i ALT></i>"                               | false
+  icon_with_role  | "<span role=img ALT></span>"                | false
+  drawing         | "<svg role=img ALT><path ALT /></svg>"      | false
+  checkbox        | "<input type=checkbox ALT>"                 | false
+  submit_button   | "<input type=submit ALT>"                   | false
+  button          | "<button type=image ALT></button>"          | false
+  picture_wrapper | "<picture ALT><source ALT><img></picture>"  | false
+  hidden_picture  | "<img aria-hidden=true ALT>"                | false
+  decoration      | "<img role=presentation ALT>"               | false
+  option_picture  | "<select><option><b><img ALT></b></select>" | false
+}
+
+test "adding alts labels a field just when a screen reader reads one of them" (
+  bearers: List<AltBearer>,
+  tie: Tie,
+) {
+  markup = bearers.map(bearer => "{bearer.markup}").join("")
+  source = match tie {
+    :by_for => "<input id=q ALT><label for=q ALT>{markup}</label>"
+    :by_nesting => "<label ALT><input ALT>{markup}</label>"
+    :by_labelledby => "<input aria-labelledby=a ALT><label id=a ALT>{markup}</label>"
+    :span_by_labelledby => "<input aria-labelledby=a ALT><span id=a ALT>{markup}</span>"
+  }
+
+  // The field comes first, so that's its verdict.
+  expect judge(outline.parse(source.replace("ALT", "")))[0].problem == "has no label"
+  expect (judge(outline.parse(source.replace("ALT", "alt=Find")))[0].problem is none)
+    == bearers.any(bearer => bearer.is_read)
+}
+
+test "aria-labelledby may name a picture itself, but no other element's alt" {
+  bearer = each(AltBearer.all)
+  source = "<input aria-labelledby=a>{bearer.markup.replace("ALT", "id=a alt=Find")}"
+
+  // What's named outright is read even if it's hidden, or is in something that is.
+  expect (judge(outline.parse(source))[0].problem is none)
+    == (bearer.is_read or bearer is :hidden_picture | :option_picture)
+}
+
 test "a heading whose role is none doesn't bridge a skip" {
   expect problems(`<h1>a</h1><h2 role="none">b</h2><h3>c</h3>`) == ["skips from level 1 to 3"]
 }
