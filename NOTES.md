@@ -27,6 +27,7 @@
 11. A problem gets a new finding only in a build that runs its check.
 12. Leaving one check out doesn't change what the others find, or which earlier findings they
     recognize.
+13. A field is never called fixed because of an `alt` that a screen reader ignores.
 
 ## Other rules that a user would notice
 Builds
@@ -78,6 +79,8 @@ Checks
   a `<label>` with words, `aria-label`, `aria-labelledby` or `title`. A placeholder isn't a label.
 - Words in an `aria-hidden="true"` element don't count inside a `<label>`, or inside anything that
   `aria-labelledby` names. A label or a named element that's hidden as a whole still counts.
+- There, `alt` gives words only on an `<img>`, an image button or an `<area>`, and not on an `<img>`
+  whose role is `none` or `presentation`. Nothing among a `<select>`'s options gives any.
 - `aria-labelledby` doesn't count if it names an `<option>`, the `<body>` or a table's row group.
 - A heading may be at most one level deeper than the one before it. A page's first may be any level.
   An element whose role is `none` or `presentation`, or that's itself `aria-hidden="true"`, isn't a

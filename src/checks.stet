@@ -91,13 +91,21 @@ fn says_something(node: Node, attribute: Str) -> Bool {
   not unicode.trim(node.attribute(attribute)).is_empty()
 }
 
+// A screen reader ignores the alt of anything else, and of a picture that's marked as decoration.
+fn can_have_alt(node: Node) -> Bool {
+  node.tag.name == "area"
+    or input_type(node) == "image"
+    or (node.tag.name == "img" and not is_presentational(node))
+}
+
 fn has_text_alternative(node: Node) -> Bool {
-  says_something(node, "alt") or says_something(node, "aria-label")
+  (says_something(node, "alt") and can_have_alt(node)) or says_something(node, "aria-label")
 }
 
 fn is_aria_hidden(node: Node) -> Bool { node.attribute("aria-hidden").lower_ascii() == "true" }
 
-// Returns whether each element has words that aren't in an aria-hidden element inside it.
+// Returns whether each element has words, apart from those in an aria-hidden element inside it and
+// those of a list's options.
 fn find_unhidden_words(page: Outline) -> List<Bool> {
   var found = List.filled(page.nodes.size, false)
   var own_texts = page.nodes.map(node => node.text_count())
@@ -105,7 +113,9 @@ fn find_unhidden_words(page: Outline) -> List<Bool> {
     if own_texts[index] > 0 or has_text_alternative(node) { found[index] = true }
     parent = node.parent else continue
     own_texts[parent] -= node.text_count()
-    if found[index] and not is_aria_hidden(node) { found[parent] = true }
+    if found[index] and not is_aria_hidden(node) and not page.nodes[parent].is_textless() {
+      found[parent] = true
+    }
   }
 
   found

@@ -55,6 +55,8 @@ const headings: List<Text> = ["h1", "h2", "h3", "h4", "h5", "h6"]
 // What's written inside these isn't part of the text around them.
 const textless: List<Text> = ["script", "style", "select", "textarea", "datalist", "iframe"]
 
+pub fn Node.is_textless(self) -> Bool { textless.has(@tag.name) }
+
 // A tag inside one of these can't close an element outside it, unless it's a part of a table.
 const barriers: List<Text> = ["table", "td", "th", "caption", "object"]
 
