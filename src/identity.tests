@@ -242,3 +242,25 @@ test "however identical fields are labeled and unlabeled, each keeps its number"
     expect_own_numbers(audit, digits.map(digit => digit is :bare), edit numbers)
   }
 }
+
+const apples = "<h2>Apples</h2><p>Crisp.</p><img src=soon.png>\n"
+const pears = "<h2>Pears</h2><p>Soft.</p><img src=soon.png>\n"
+const adults = "<form>Adults <input name=qty[]><br>\n"
+const children = "Children <input name=qty[]><br>\n"
+
+// Returns the numbers that are open on each of the first two lines after these builds.
+fn numbers_after(sources: [Text]) -> List<List<Int>> {
+  var audit = Audit()
+  for source in sources { record_page(edit audit, source + "<p>Call us to order.") }
+  [numbers_on_line(audit, 1), numbers_on_line(audit, 2)]
+}
+
+test "removing or adding a section or a row leaves the one before it its number" {
+  (first, second) = each((apples, pears), (adults, children))
+  expect numbers_after([first + second, first]) == [[1], []]
+  expect numbers_after([first, first + second]) == [[1], [2]]
+}
+
+test "a picture that passes doesn't take the number of the section that was after it" {
+  expect numbers_after([apples.replace("png", "png alt=Apples") + pears, apples]) == [[2], []]
+}
