@@ -264,3 +264,53 @@ test "removing or adding a section or a row leaves the one before it its number"
 test "a picture that passes doesn't take the number of the section that was after it" {
   expect numbers_after([apples.replace("png", "png alt=Apples") + pears, apples]) == [[2], []]
 }
+
+// Nothing encloses a block, so the text on one side of its element is the next block's.
+table Block       | markup: Str {
+  picture_last    | "<h2>OWNER</h2><p>About OWNER</p><img src=soon.png FIX>"
+  picture_in_part | "<h2>OWNER</h2><p>About OWNER</p><span id=OWNER><img src=soon.png FIX></span>"
+  field_last      | "<h2>OWNER</h2><p>About OWNER</p><input name=qty FIX>"
+  field_row       | "OWNER <input name=qty FIX><br>"
+}
+
+// When a block is on the page, and from when its element fails.
+type Turn = Int where 0 <= it <= 3
+data Stay { is_early: Bool, turn: Turn, breaks: Turn }
+
+// Blocks come in the first builds and go in the later ones, since a block that's new where another
+// has gone can't be told from it.
+test "whichever blocks with namesakes are added and removed, a number stays with its element" (
+  block: Block,
+  stays: [Stay; 4],
+  has_footer: Bool,
+) {
+  var audit = Audit(), numbers = Map<Int, Int>()
+  for build in 0..8 {
+    var source = "", is_failing = List<Bool>()
+    for at, stay in stays {
+      is_there = if stay.is_early { build <= stay.turn + 3 } else { build >= stay.turn }
+      is_broken = build >= 2 * stay.breaks
+      if is_there {
+        fix = if is_broken { "" } else { "title=A" }
+        source.add(block.markup.replace("OWNER", "Owner{at}").replace("FIX", fix))
+      }
+
+      source.add("\n")
+      is_failing.push(is_there and is_broken)
+    }
+
+    record_page(edit audit, if has_footer { source + "<p>Call us." } else { source })
+    expect_own_numbers(audit, is_failing, edit numbers)
+  }
+}
+
+test "removing a row leaves the one before it its number, though another form has the same rows" {
+  (first, second) = each(("<form>", "<form>"), ("<form id=a>", "<form id=b>"))
+  rows = "Adults <input name=qty>\nChildren <input name=qty>\nBook</form>"
+  shorter = rows.replace("Children <input name=qty>", "")
+  first_rows = each(rows, shorter)
+  var audit = Audit()
+  record_page(edit audit, first + rows + second + rows)
+  record_page(edit audit, first + first_rows + second + shorter)
+  expect numbers_on_line(audit, 1) == [1] and numbers_on_line(audit, 3) == [3]
+}

@@ -1,3 +1,5 @@
+import ./checks { Check }
+import ./places { Rank }
 import ./outline
 
 fn places_in(source: Str) -> List<Place> {
@@ -125,4 +127,47 @@ test "the text on both sides counts for more than the same parents and the text 
   seen = places_in("<h1>Farm</h1><p>Our barn<a><img src=a>More</a>is red.")[1]
   now = places_in("<h1>Ranch</h1><div>Our barn<img src=b>is red.</div><p><a><img src=c>More</a>")
   expect recognize([Earlier { seen, failed, is_open: false }], now) == [none, 0, none]
+}
+
+// What a namesake shares with a place, besides the text on one side.
+data Shared { parents: Bool, heading: Bool }
+
+fn Shared.namesake_of(self, place: Place) -> Place {
+  Place {
+    ..place,
+    parents: if @parents { place.parents } else { "aside" },
+    title: if @heading { place.title } else { "Pears" },
+  }
+}
+
+test "between the text before and the text after, the heading decides, and then the kind" {
+  check = each(Check.all)
+  by_before = Shared { parents: each(false, true), heading: each(false, true) }
+  by_after = Shared { parents: each(false, true), heading: each(false, true) }
+  place = Place {
+    check,
+    subject: "a",
+    parents: "main",
+    title: "Apples",
+    before: "Crisp",
+    after: "Call",
+    rank: Rank { index: 0, count: 3, twins: 1 },
+  }
+
+  rank = Rank { index: 0, count: 2, twins: 1 }
+  rivals = [
+    Place { ..by_before.namesake_of(place), after: "Plums", rank },
+    Place { ..by_after.namesake_of(place), before: "Soft", rank },
+  ]
+
+  is_before_winner = if by_before.heading != by_after.heading {
+    by_before.heading
+  } else {
+    check is :field_label or (by_before.parents and not by_after.parents)
+  }
+
+  // The rivals may be two findings or two elements.
+  owner: Size = if is_before_winner { 0 } else { 1 }
+  expect recognize(rivals.map(rival => open_at(rival)), [place]) == [owner]
+  expect recognize([open_at(place)], rivals).find(0) == owner
 }
