@@ -103,6 +103,9 @@ Findings
   and a name counts for more than surroundings. Where it fits several elements, or there's none, the
   problem gets a new number. Identical elements go by their order. If labels come between them, that's
   their order among the page's elements of that name, as long as there are as many as before.
+- Between the text before and the text after (see README.md), the heading is `under` in `show`, so it
+  may be a row's first words. Two elements under no heading are under the same one. Having no text
+  on a side counts as sharing it, in the same parents, but a field doesn't win by that alone.
 - An element that passed beside a finding's element doesn't take over that finding. One that first
   appears as or after the other goes may, since that looks like a move or a rename.
 - A problem that comes back is compared with its element as it last failed, and as it was last

@@ -2,7 +2,7 @@
 //
 // It tries one likeness after another, from the closest to the loosest, and never guesses between
 // two candidates. A new number is a nuisance, but a comment on the wrong element misleads.
-part proofs/matching
+part sides, proofs/matching
 
 import ./places { Place, Rank, is_alike }
 
@@ -105,6 +105,9 @@ pub fn recognize(earlier: [Earlier], now: [Place]) -> List<Size?> {
     }
 
     if waiting.is_empty() or owners.all(owner => owner is not none) { break }
+
+    // This is the first likeness that has the text on just one side.
+    if likeness is :new_text_before { settle_sides(edit owners, edit waiting, earlier, now) }
 
     // Elements that are taken still count. A key that fits several says nothing about any of them,
     // as when every row of a table has the same icon.

@@ -1,0 +1,111 @@
+// Decides between two matches of namesakes, where one shares only the text before and the other
+// only the text after. A section or a row that comes or goes leaves such a pair, since the element
+// before it takes over its text after, or hands that on.
+part of matching
+
+type Side = before | after
+
+fn Side.opposite(self) -> Side {
+  if self is :before { :after } else { :before }
+}
+
+fn Side.text(self, place: Place) -> Str {
+  if self is :before { place.before } else { place.after }
+}
+
+// Namesakes share this side if they have the same key. Having no text there says little, so that
+// only counts in the same parents.
+fn Side.key(self, place: Place) -> Place {
+  Place {
+    check: place.check,
+    subject: place.subject,
+    parents: if @text(place).is_empty() { place.parents } else { "" },
+    title: "",
+    before: if self is :before { place.before } else { "" },
+    after: if self is :after { place.after } else { "" },
+  }
+}
+
+// The strongest match on the opposite side that either place of a match has.
+type Rival = nobody | other_heading | same_heading
+
+// Where neither of two matches wins, the likenesses choose.
+table beats(is_same_heading: Bool, is_field_by_text_before: Bool, rival: Rival) -> Bool {
+  true  | _    | :other_heading => true
+  true  | true | :same_heading  => true
+  false | true | :other_heading => true
+  _     | _    | _              => false
+}
+
+// The matches that can win, strongest first. Each is tried with the same parents and order before
+// it's tried without, in case its text is repeated.
+table Contender       | side: Side | title: Bool | is_close: Bool {
+  close_headed_before | :before    | true        | true
+  headed_before       | :before    | true        | false
+  close_headed_after  | :after     | true        | true
+  headed_after        | :after     | true        | false
+  close_before        | :before    | false       | true
+  any_before          | :before    | false       | false
+}
+
+fn Contender.key(self, place: Place) -> Place? {
+  key = Place { ..@side.key(place), title: if @title { place.title } else { "" } }
+  if @is_close { Place { ..key, parents: place.parents, twin: place.twin } } else { key }
+}
+
+// The headings that some places are under, by their keys on one side.
+type Headings = Map<Place, Set<Text>>
+
+fn Side.headings(self, places: [Place]) -> Headings {
+  var headings = Headings()
+  for place in places { headings.get_or_insert(@key(place), Set()).add(place.title) }
+  headings
+}
+
+// `findings` and `elements` are those that are still free, by the opposite side.
+fn Side.wins(self, was: Place, now: Place, findings: Headings, elements: Headings) -> Bool {
+  opposite = @opposite()
+  if opposite.text(was) == opposite.text(now) { return false }
+
+  var rival = Rival.nobody
+  for (place, others) in [(was, elements), (now, findings)] {
+    titles = others.get(opposite.key(place)) else continue
+    if rival is not :same_heading {
+      rival = if titles.has(place.title) { :same_heading } else { :other_heading }
+    }
+  }
+
+  is_text_before = self is :before and not now.before.is_empty()
+  beats(was.title == now.title, now.check is :field_label and is_text_before, rival)
+}
+
+// Gives out the matches that win, and leaves the rest for the likenesses.
+fn settle_sides(
+  edit owners: List<Size?>,
+  edit waiting: List<Size>,
+  earlier: [Earlier],
+  now: [Place],
+) {
+  for sighting in Sighting.all {
+    names = Set.of(waiting.map(index => earlier[index].place(sighting).name()))
+    var free = List.filled_by(now.size, at => Size(at)).filter(at => names.has(now[at].name()))
+    for contender in Contender.all {
+      free.retain(at => owners[at] is none)
+      if free.is_empty() { break }
+
+      opposite = contender.side.opposite()
+      were = opposite.headings(waiting.map(index => copy earlier[index].place(sighting)))
+      are = opposite.headings(free.map(at => copy now[at]))
+      elements = free.group_by(at => contender.key(now[at]))
+      var findings = waiting.group_by(index => contender.key(earlier[index].place(sighting)))
+      findings.retain((key, group) => {
+        elements.get(key) is some([at])
+          and sole_candidate(group, earlier) is some(index)
+          and contender.side.wins(earlier[index].place(sighting), now[at], were, are)
+      })
+
+      found = give_out(edit owners, elements, findings, earlier)
+      waiting.retain(index => not found.has(index))
+    }
+  }
+}
