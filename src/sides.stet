@@ -79,6 +79,33 @@ fn Side.wins(self, was: Place, now: Place, findings: Headings, elements: Heading
   beats(was.title == now.title, now.check is :field_label and is_text_before, rival)
 }
 
+// Returns the free elements, and the waiting findings whose match wins, by their keys.
+fn Contender.winners(
+  self,
+  earlier: [Earlier],
+  waiting: [Size],
+  sighting: Sighting,
+  now: [Place],
+  free: [Size],
+) -> (Groups, Groups) {
+  claim are_disjoint(result.0) and are_disjoint(result.1)
+  claim every _, group in result.1 {
+    every index in group { waiting.has(index) }
+  }
+
+  were = @side.opposite().headings(waiting.map(index => copy earlier[index].place(sighting)))
+  are = @side.opposite().headings(free.map(at => copy now[at]))
+  elements = free.group_by(at => @key(now[at]))
+  var findings = waiting.group_by(index => @key(earlier[index].place(sighting)))
+  findings.retain((key, group) => {
+    elements.get(key) is some([at])
+      and sole_candidate(group, earlier) is some(index)
+      and @side.wins(earlier[index].place(sighting), now[at], were, are)
+  })
+
+  (elements, findings)
+}
+
 // Gives out the matches that win, and leaves the rest for the likenesses.
 fn settle_sides(
   edit owners: List<Size?>,
@@ -86,24 +113,21 @@ fn settle_sides(
   earlier: [Earlier],
   now: [Place],
 ) {
+  proved require is_partial(owners, waiting, earlier, now)
+  claim is_partial(owners, waiting, earlier, now) and keeps_owners(old owners, owners)
+
   for sighting in Sighting.all {
+    invariant is_partial(owners, waiting, earlier, now) and keeps_owners(old owners, owners)
+
     names = Set.of(waiting.map(index => earlier[index].place(sighting).name()))
     var free = List.filled_by(now.size, at => Size(at)).filter(at => names.has(now[at].name()))
     for contender in Contender.all {
+      invariant is_partial(owners, waiting, earlier, now) and keeps_owners(old owners, owners)
+
       free.retain(at => owners[at] is none)
       if free.is_empty() { break }
 
-      opposite = contender.side.opposite()
-      were = opposite.headings(waiting.map(index => copy earlier[index].place(sighting)))
-      are = opposite.headings(free.map(at => copy now[at]))
-      elements = free.group_by(at => contender.key(now[at]))
-      var findings = waiting.group_by(index => contender.key(earlier[index].place(sighting)))
-      findings.retain((key, group) => {
-        elements.get(key) is some([at])
-          and sole_candidate(group, earlier) is some(index)
-          and contender.side.wins(earlier[index].place(sighting), now[at], were, are)
-      })
-
+      (elements, findings) = contender.winners(earlier, waiting, sighting, now, free)
       found = give_out(edit owners, elements, findings, earlier)
       waiting.retain(index => not found.has(index))
     }

@@ -5,6 +5,20 @@ spec fn is_start(owners: [Size?], waiting: [Size], earlier: [Earlier]) -> Bool {
   (every owner in owners { owner is none }) and lists_all(waiting, earlier.size)
 }
 
+// Each finding that has been given out has one element, and is no longer waiting.
+spec fn is_partial(owners: [Size?], waiting: [Size], earlier: [Earlier], now: [Place]) -> Bool {
+  owners.size == now.size
+    and gives_each_once(owners)
+    and (every owner in owners {
+      if owner is some(index) { index < earlier.size }
+    })
+    and every index in waiting { index < earlier.size and not owners.has(index) }
+}
+
+spec fn keeps_owners(were: [Size?], owners: [Size?]) -> Bool {
+  owners.size == were.size and every at, owner in were { owner is none or owners[at] == owner }
+}
+
 spec fn lists_all(indexes: [Size], count: Int) -> Bool {
   indexes.size == count and every at, index in indexes { index == at }
 }
