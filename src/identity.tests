@@ -314,3 +314,11 @@ test "removing a row leaves the one before it its number, though another form ha
   record_page(edit audit, first + first_rows + second + shorter)
   expect numbers_on_line(audit, 1) == [1] and numbers_on_line(audit, 3) == [3]
 }
+
+test "two pictures that trade sections keep their numbers" {
+  page = "<header><h1>Farm</h1><img src=A><p>Welcome</p></header>\n"
+    + "<main><h2>Visit</h2><img src=B><p>Open daily</p></main>"
+  with_pictures = [("barn.jpg", "cow.jpg"), ("cow.jpg", "barn.jpg")]
+  expect numbers_after(with_pictures.map(((a, b)) => page.replace("A", a).replace("B", b)))
+    == [[2], [1]]
+}
