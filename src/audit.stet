@@ -208,6 +208,11 @@ pub fn Audit.record(edit self, build: Build, time: Moment) {
     findings.keeps_unmoved(old @findings, @findings, build.pages)
   }
 
+  // So does the only element with its name, wherever it has moved on its page.
+  claim if @builds.size > (old @builds).size {
+    findings.keeps_only_names(old @findings, @findings, build.pages)
+  }
+
   if @is_current(build) { return }
   statuses = @findings.map(finding => finding.status)
   findings.apply_build(edit @findings, edit @bystanders, build.pages, build.left_out)

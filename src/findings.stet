@@ -144,6 +144,43 @@ pub spec fn keeps_unmoved(earlier: [Finding], later: [Finding], pages: Pages) ->
   }
 }
 
+// This finding's element was the only one with its name when the page was last checked, and this
+// element is the only one with that name now. Surroundings don't come into it.
+pub spec fn has_only_name(findings: [Finding], index: Int, page: Page, at: Int) -> Bool {
+  finding = findings.get(index) else return false
+  element = page.elements.get(at) else return false
+  was_there_as(finding, element.place)
+    and finding.last_seen().rank is none
+    and (every other, rival in page.elements {
+      other == at or not places.are_namesakes(rival.place, element.place)
+    })
+    and every other, rival in findings {
+      other == index or rival.page != finding.page or not was_there_as(rival, element.place)
+    }
+}
+
+spec fn was_there_as(finding: Finding, namesake: Place) -> Bool {
+  (finding.status is :open or not finding.is_lost)
+    and places.are_namesakes(finding.last_seen(), namesake)
+}
+
+// A finding is open for that element if it fails, and otherwise goes on following it.
+pub spec fn keeps_only_names(earlier: [Finding], later: [Finding], pages: Pages) -> Bool {
+  later.size >= earlier.size and every index, was in earlier {
+    if pages.get(was.page) is some(page) {
+      every at, element in page.elements {
+        if has_only_name(earlier, index, page, at) {
+          if element.problem is none {
+            was.is_lost or (not later[index].is_lost and later[index].place == element.place)
+          } else {
+            is_open_for(later[index], element)
+          }
+        }
+      }
+    }
+  }
+}
+
 // Updates the findings of each page in the build, and adds one for each new problem. Findings are
 // never removed or reordered, since a finding's number is its index plus one.
 pub fn apply_build(
@@ -193,6 +230,9 @@ pub fn apply_build(
   // A problem that hasn't moved keeps its finding, whatever line it's now on.
   claim keeps_unmoved(old findings, findings, pages)
 
+  // The only element with its name keeps its finding, wherever it has moved on its page.
+  claim keeps_only_names(old findings, findings, pages)
+
   (sightings, unknown) = locate(findings, bystanders, pages)
   for index in 0..findings.size {
     invariant every done in 0..index {
@@ -234,6 +274,10 @@ spec fn follows_sighting(finding: Finding, pages: Pages, sighting: Size?) -> Boo
 }
 
 pub fn Finding.last_failed(self) -> read Place { @failed_place else @place }
+
+spec fn Finding.last_seen(self) -> Place {
+  if @status is :open { @last_failed() } else { @place }
+}
 
 // Findings are alike if they have the same signature, on whichever pages they are.
 pub data Signature { check: Check, name: Text, parents: Text }

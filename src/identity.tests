@@ -322,3 +322,40 @@ test "two pictures that trade sections keep their numbers" {
   expect numbers_after(with_pictures.map(((a, b)) => page.replace("A", a).replace("B", b)))
     == [[2], [1]]
 }
+
+type Name = a | b | c | d | e
+
+// The spots share nothing, so an element that moves keeps only its name.
+test "whatever moves, the only element with its name keeps its number from one build to the next" (
+  kinds: [Kind; 5],
+  builds: List<[(Name, State); 4]>,
+) {
+  var audit = Audit(), numbers = Map<Name, Int>()
+  for spots in builds {
+    record(edit audit, List.filled_by(spots.size, at => {
+      (name, state) = spots[at]
+      edits = List.filled(at, Part.parents)
+      Section { owner: "{at}", name: name.name, kind: kinds[Int(name)], state, edits }
+    }))
+
+    names = spots.filter(spot => spot.1 is not :removed).map(spot => spot.0)
+    numbers.retain((name, _) => names.count(other => other == name) == 1)
+    for at, (name, state) in spots {
+      if state is not :failing or names.count(other => other == name) > 1 { continue }
+      [number] = numbers_on_line(audit, at + 1) else panic("a problem has one finding")
+      expect numbers.get_or_insert(name, number) == number
+    }
+  }
+}
+
+test "a picture that comes back mended is followed by its name again" {
+  mended = apples.replace("png", "png alt=Apples")
+  moved =
+    apples.replace("soon", "cow") + "<aside><h3>Visit</h3>Here <img src=soon.png> daily</aside>"
+  expect numbers_after([apples, "", mended, moved]) == [[2], [1]]
+}
+
+test "a name alone doesn't bring back a finding whose element had left the page" {
+  moved = "<aside><h3>Visit</h3>Here <img src=soon.png> daily</aside>"
+  expect numbers_after([apples, "", moved]) == [[2], []]
+}

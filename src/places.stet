@@ -30,6 +30,10 @@ pub spec fn is_alike(a: Place, b: Place) -> Bool {
   Place { ..a, slot: 0, rank: none } == Place { ..b, slot: 0, rank: none }
 }
 
+pub spec fn are_namesakes(a: Place, b: Place) -> Bool {
+  a.check == b.check and a.subject == b.subject
+}
+
 // An element that was checked. `problem` is none if it passed.
 pub data Element {
   place: Place,
