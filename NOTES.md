@@ -28,6 +28,7 @@
 12. Leaving one check out doesn't change what the others find, or which earlier findings they
     recognize.
 13. A field is never called fixed because of an `alt` that a screen reader ignores.
+14. The only element with its name on a page keeps its number and comments wherever it moves there.
 
 ## Other rules that a user would notice
 Builds
@@ -98,7 +99,9 @@ Leaving a check out
 Findings
 - A finding belongs to its page's path. If a page is renamed, its old findings are absent and its
   problems get new numbers.
-- An element keeps its finding if its file, name or heading text is the same and some of its
+- A name alone is enough only from one build that checks the page to the next, and only if no other
+  element has it in either, even one that passes. A heading's name is its first 80 bytes.
+- Otherwise an element keeps its finding if its file, name or heading text is the same and some of its
   surroundings are, or if that has changed but the text on both sides hasn't. The closest likeness wins,
   and a name counts for more than surroundings. Where it fits several elements, or there's none, the
   problem gets a new number. Identical elements go by their order. If labels come between them, that's
@@ -110,7 +113,8 @@ Findings
   appears as or after the other goes may, since that looks like a move or a rename.
 - A problem that comes back is compared with its element as it last failed, and as it was last
   followed. A mended element is followed until its page lacks it, or its name and the heading above
-  it change in one build.
+  it change in one build. It's followed again once it fails, or is back just where it was as the only
+  one with its name.
 - A finding is shown with the line, name and surroundings that it had when it last failed, even in
   an old build's report.
 

@@ -16,7 +16,7 @@ pub data Finding {
   page: Text,
   place: Place,
   failed_place: Place? = none,  // where it last failed, if a fix has since changed `place`
-  is_lost: Bool = false,  // whether it has stopped following its element, until that fails again
+  is_lost: Bool = false,  // whether it has stopped following its element
   line: Int,
   problem: Text,
   relative_address: Text? = none,
@@ -318,6 +318,9 @@ fn Finding.update(edit self, page: Page, sighting: Size?, left_out: [Check]) {
     // once the trail is doubtful, or each rebuild could attach it to something else.
     is_close = element.place.subject == @place.subject or element.place.title == @place.title
     if @status is not :open and not is_close { @is_lost = true }
+
+    // There's no doubt about the only element with its name, if it's back just where it was.
+    if element.place == @place and @place.rank is none { @is_lost = false }
     if not @is_lost and element.place != @place {
       @failed_place = copy @last_failed()
       @place = element.place

@@ -203,5 +203,10 @@ fn owners_in(
 }
 
 fn Finding.as_earlier(self) -> Earlier {
-  Earlier { seen: @place, failed: @last_failed(), is_open: @status is :open }
+  Earlier {
+    seen: @place,
+    failed: @last_failed(),
+    is_open: @status is :open,
+    is_followed: not @is_lost,
+  }
 }

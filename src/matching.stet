@@ -1,9 +1,11 @@
 // Recognizes a page's earlier findings among its elements in a new build.
 //
-// It tries one likeness after another, from the closest to the loosest, and never guesses between
-// two candidates. A new number is a nuisance, but a comment on the wrong element misleads.
-part sides, proofs/matching
+// The only element with its name goes by that. For the rest, it tries one likeness after another,
+// from the closest to the loosest, and never guesses between two candidates. A new number is a
+// nuisance, but a comment on the wrong element misleads.
+part names, sides, proofs/matching
 
+import ./checks { Check }
 import ./places { Place, Rank, is_alike }
 
 // Where a finding's element was last seen, and where it last failed. They differ after a fix that
@@ -12,6 +14,7 @@ pub data Earlier {
   seen: read Place,
   failed: read Place,
   is_open: Bool,
+  is_followed: Bool = false,   // whether `seen` is from when the page was last checked
   is_bystander: Bool = false,  // It has no finding, and is only here to keep its element from them.
 }
 
@@ -93,9 +96,12 @@ pub fn recognize(earlier: [Earlier], now: [Place]) -> List<Size?> {
 
   claim gives_each_once(result)
   claim keeps_unmoved(earlier, now, result)
+  claim keeps_only_names(earlier, now, result)
 
-  var owners: List<Size?> = List.filled(now.size, none)
+  var owners = follow_names(earlier, now)
+  named = Set.of(owners)
   var waiting = List.filled_by(earlier.size, index => Size(index))
+  waiting.retain(index => not named.has(some(index)))
   for round, likeness in Likeness.all {
     invariant every index in waiting { index < earlier.size and not owners.has(index) }
     invariant if round == 0 {
@@ -152,6 +158,15 @@ pub spec fn keeps_unmoved(earlier: [Earlier], now: [Place], owners: [Size?]) -> 
   owners.size == now.size and every index in 0..earlier.size {
     every at in 0..now.size {
       not is_unmoved(earlier, now, index, at) or owners[at] == index
+    }
+  }
+}
+
+// A finding stays with the only element that has its name.
+pub spec fn keeps_only_names(earlier: [Earlier], now: [Place], owners: [Size?]) -> Bool {
+  owners.size == now.size and every index in 0..earlier.size {
+    every at in 0..now.size {
+      not has_only_name(earlier, now, index, at) or owners[at] == index
     }
   }
 }

@@ -8,15 +8,18 @@ fn places_in(source: Str) -> List<Place> {
 
 fn open_at(place: Place) -> Earlier { Earlier { seen: place, failed: place, is_open: true } }
 
-// Takes each element of the first page as an open finding, and names them a, b, c and so on.
-// Returns the second page's elements by those names, with ? for one that's new.
-fn follow(first: Str, second: Str) -> Text {
+// Takes each element of the first page as a finding, and names them a, b, c and so on.
+// Returns the second page's elements by those names, with ? for one that's new. Findings that
+// had gone can't go by their names alone, so they try the likenesses.
+fn follow_findings(first: Str, second: Str, had_gone: Bool) -> Text {
   known = places_in(first)
-  earlier = known.map(place => open_at(place))
+  earlier = known.map(place => Earlier { ..open_at(place), is_open: not had_gone })
   recognize(earlier, places_in(second))
     .map(owner => if owner is some(index) { "{Char(u8('a' + index))}" } else { "?" })
     .join("")
 }
+
+fn follow(first: Str, second: Str) -> Text { follow_findings(first, second, each(false, true)) }
 
 const story = "<main><h1>Farm</h1><p>Our barn</p><img src=barn.jpg><p>is red.</p></main>"
 
@@ -35,9 +38,11 @@ test "an element is recognized after an edit to it or around it" {
   expect follow(story, edited) == "ab"
 }
 
-test "one thing in common is enough, but none isn't" {
+test "one thing in common is enough, but none isn't for a finding that had gone" {
   // The image keeps its title and the text after it. Nothing around the heading is the same.
-  expect follow(story, story.replace("main", "div").replace("Our", "The")) == "?b"
+  edited = story.replace("main", "div").replace("Our", "The")
+  expect follow_findings(story, edited, had_gone: true) == "?b"
+  expect follow_findings(story, edited, had_gone: false) == "ab"
 }
 
 test "the text on both sides is enough, but on one side it isn't" {
@@ -48,9 +53,21 @@ test "the text on both sides is enough, but on one side it isn't" {
 
 test "another element in other surroundings is new" {
   expect follow(story, story.replace("barn", "cow")) == "a?"
-  expect follow("<header>Hi<img src=logo></header>", "<footer>Bye<img src=logo></footer>") == "?"
   expect follow("<img src=a>", "<img src=b>") == "?"
   expect follow("Hi <img id=a>", "Hi <input id=a>") == "?"
+}
+
+test "a name alone is enough only if one element had it in the last build, and one has it now" {
+  header = "<header>Hi<img src=logo></header>"
+  footer = "<footer>Bye<img src=logo></footer>"
+  aside = "<aside>See<img src=logo></aside>"
+  expect follow_findings(header, footer, had_gone: false) == "a"
+  expect follow_findings(header, footer, had_gone: true) == "?"
+  expect follow(header, footer + aside) == "??"
+  expect follow(header + aside, footer) == "?"
+
+  // The namesake passed, so it has no finding.
+  expect recognize([open_at(places_in(header + aside)[0])], places_in(footer)) == [none]
 }
 
 test "pictures that trade places keep their findings" {
