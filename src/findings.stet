@@ -16,7 +16,7 @@ pub data Finding {
   page: Text,
   place: Place,
   failed_place: Place? = none,  // where it last failed, if a fix has since changed `place`
-  is_lost: Bool = false,  // whether it has stopped following its element
+  is_lost: Bool = false,        // whether it has stopped following its element
   line: Int,
   problem: Text,
   relative_address: Text? = none,
@@ -164,18 +164,17 @@ spec fn was_there_as(finding: Finding, namesake: Place) -> Bool {
     and places.are_namesakes(finding.last_seen(), namesake)
 }
 
-// A finding is open for that element if it fails, and otherwise goes on following it.
+// A finding is open for its element if that fails, and otherwise goes on following it.
+spec fn stays_with(was: Finding, now: Finding, element: Element) -> Bool {
+  if element.problem is not none { return is_open_for(now, element) }
+  was.is_lost or (not now.is_lost and now.place == element.place)
+}
+
 pub spec fn keeps_only_names(earlier: [Finding], later: [Finding], pages: Pages) -> Bool {
   later.size >= earlier.size and every index, was in earlier {
     if pages.get(was.page) is some(page) {
       every at, element in page.elements {
-        if has_only_name(earlier, index, page, at) {
-          if element.problem is none {
-            was.is_lost or (not later[index].is_lost and later[index].place == element.place)
-          } else {
-            is_open_for(later[index], element)
-          }
-        }
+        if has_only_name(earlier, index, page, at) { stays_with(was, later[index], element) }
       }
     }
   }
@@ -240,6 +239,14 @@ pub fn apply_build(
         sightings[done] is none
       } else {
         follows_sighting(findings[done], pages, sightings[done])
+      }
+    }
+
+    invariant every done in 0..index {
+      if pages.get((old findings)[done].page) is some(page)
+          and sightings[done] is some(at)
+          and was_there_as((old findings)[done], page.elements[at].place) {
+        stays_with((old findings)[done], findings[done], page.elements[at])
       }
     }
 

@@ -37,9 +37,13 @@ spec fn is_accounted_for(
   }
 }
 
-spec fn stays_if_unmoved(findings: [Finding], index: Int, page: Page, sighting: Size?) -> Bool {
+spec fn must_keep(findings: [Finding], index: Int, page: Page, at: Int) -> Bool {
+  is_unmoved(findings, index, page, at) or has_only_name(findings, index, page, at)
+}
+
+spec fn stays_if_it_must(findings: [Finding], index: Int, page: Page, sighting: Size?) -> Bool {
   every at in 0..page.elements.size {
-    not is_unmoved(findings, index, page, at) or (sighting is some(seen) and seen == at)
+    not must_keep(findings, index, page, at) or (sighting is some(seen) and seen == at)
   }
 }
 
@@ -55,7 +59,7 @@ fn locate(findings: [Finding], bystanders: Bystanders, pages: Pages) -> (List<Si
 
   claim every index, finding in findings {
     if pages.get(finding.page) is some(page) {
-      stays_if_unmoved(findings, index, page, result.0[index])
+      stays_if_it_must(findings, index, page, result.0[index])
     }
   }
 
@@ -76,7 +80,7 @@ fn locate(findings: [Finding], bystanders: Bystanders, pages: Pages) -> (List<Si
 
     invariant every index, finding in findings {
       if pages.get(finding.page) is some(done) and not _rest.has(finding.page) {
-        stays_if_unmoved(findings, index, done, sightings[index])
+        stays_if_it_must(findings, index, done, sightings[index])
       }
     }
 
@@ -182,7 +186,7 @@ fn owners_in(
 
   claim every index in indexes {
     every at in 0..page.elements.size {
-      not is_unmoved(findings, index, page, at) or result[at] == index
+      not must_keep(findings, index, page, at) or result[at] == index
     }
   }
 

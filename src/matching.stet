@@ -103,9 +103,9 @@ pub fn recognize(earlier: [Earlier], now: [Place]) -> List<Size?> {
   var waiting = List.filled_by(earlier.size, index => Size(index))
   waiting.retain(index => not named.has(some(index)))
   for round, likeness in Likeness.all {
-    invariant every index in waiting { index < earlier.size and not owners.has(index) }
+    invariant is_partial(owners, waiting, earlier, now) and keeps_only_names(earlier, now, owners)
     invariant if round == 0 {
-      is_start(owners, waiting, earlier)
+      is_start(owners, waiting, earlier, now)
     } else {
       keeps_unmoved(earlier, now, owners)
     }
@@ -119,8 +119,9 @@ pub fn recognize(earlier: [Earlier], now: [Place]) -> List<Size?> {
     // as when every row of a table has the same icon.
     elements = group_elements(now, likeness)
     for turn, sighting in likeness.sightings() {
+      invariant is_partial(owners, waiting, earlier, now) and keeps_only_names(earlier, now, owners)
       invariant if round == 0 and turn == 0 {
-        is_start(owners, waiting, earlier)
+        is_start(owners, waiting, earlier, now)
       } else {
         keeps_unmoved(earlier, now, owners)
       }
@@ -133,7 +134,7 @@ pub fn recognize(earlier: [Earlier], now: [Place]) -> List<Size?> {
 
       findings = group_findings(earlier, candidates, likeness, sighting)
       prove if round == 0 and turn == 0 {
-        singles_out_unmoved(earlier, now, elements, findings)
+        singles_out_unmoved(earlier, now, waiting, elements, findings)
       } by {
         exact_keys_single_out(earlier, now, candidates, elements, findings)
       }

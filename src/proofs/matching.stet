@@ -1,8 +1,15 @@
 // Why the first likeness that's tried gives every unmoved element its own finding.
 part of matching
 
-spec fn is_start(owners: [Size?], waiting: [Size], earlier: [Earlier]) -> Bool {
-  (every owner in owners { owner is none }) and lists_all(waiting, earlier.size)
+// The names have given no unmoved element to another finding, nor its finding to another element.
+spec fn is_start(owners: [Size?], waiting: [Size], earlier: [Earlier], now: [Place]) -> Bool {
+  owners.size == now.size and is_rising(waiting) and every index in 0..earlier.size {
+    every at in 0..now.size {
+      not is_unmoved(earlier, now, index, at)
+        or owners[at] == index
+        or (owners[at] is none and waiting.has(index))
+    }
+  }
 }
 
 // Each finding that has been given out has one element, and is no longer waiting.
@@ -17,10 +24,6 @@ spec fn is_partial(owners: [Size?], waiting: [Size], earlier: [Earlier], now: [P
 
 spec fn keeps_owners(were: [Size?], owners: [Size?]) -> Bool {
   owners.size == were.size and every at, owner in were { owner is none or owners[at] == owner }
-}
-
-spec fn lists_all(indexes: [Size], count: Int) -> Bool {
-  indexes.size == count and every at, index in indexes { index == at }
 }
 
 spec fn is_rising(indexes: [Size]) -> Bool {
@@ -104,12 +107,14 @@ spec fn is_settled(
 spec fn singles_out_unmoved(
   earlier: [Earlier],
   now: [Place],
+  waiting: [Size],
   elements: Groups,
   findings: Groups,
 ) -> Bool {
   every index in 0..earlier.size {
     every at in 0..now.size {
       not is_unmoved(earlier, now, index, at)
+        or not waiting.has(index)
         or singles_out(earlier, elements, findings, Likeness.exact.key(now[at]), index, at)
     }
   }
@@ -122,13 +127,13 @@ proof fn exact_keys_single_out(
   elements: Groups,
   findings: Groups,
 ) {
-  require lists_all(waiting, earlier.size)
+  require is_rising(waiting)
   require groups_elements(elements, now, :exact)
   require groups_findings(findings, earlier, waiting, :exact, :failed)
-  claim singles_out_unmoved(earlier, now, elements, findings)
+  claim singles_out_unmoved(earlier, now, waiting, elements, findings)
 
   prove every index: Int, at: Int {
-    if is_unmoved(earlier, now, index, at) {
+    if is_unmoved(earlier, now, index, at) and waiting.has(index) {
       singles_out(earlier, elements, findings, Likeness.exact.key(now[at]), index, at)
     }
   } by {
