@@ -377,3 +377,18 @@ test "the watcher leaves a check out of each build, until it's started without t
     expect headlines(second) == ["Build 3, 1 page: 1 new, 0 returned, 0 fixed"]
   })
 }
+
+test "the watcher names a page that comes after a marker that it has audited" {
+  with_machine(() => {
+    watcher = start_command("watch site")
+    write_file("site/.build-complete", "")
+    wait(1s)
+    write_file("site/i.html", barn)
+    wait(10s)
+    reason = `"i.html" has changed since .build-complete was written, so write the marker again`
+    expect watcher.stderr().ends_with("waiting: {reason}\n")
+    wait(1m)
+    expect watcher.stderr().count(reason) == 1
+    expect headlines(watcher) == ["Build 1, 0 pages: 0 new, 0 returned, 0 fixed"]
+  })
+}
