@@ -1,8 +1,8 @@
 import file_details
 import sim
 import server/scenarios {
-  HostProcess, becomes_true, main_host, read_file, run_command, set_disk_fault, start_command, wait,
-  write_file,
+  HostProcess, becomes_true, main_host, read_file, remove_file, run_command, set_disk_fault,
+  start_command, wait, write_file,
 }
 import ./machine {
   barn, build_in, list_of, mended_barn, rebuild, rename, set_mode, wipe, without_times,
@@ -391,4 +391,87 @@ test "the watcher names a page that comes after a marker that it has audited" {
     expect watcher.stderr().count(reason) == 1
     expect headlines(watcher) == ["Build 1, 0 pages: 0 new, 0 returned, 0 fixed"]
   })
+}
+
+table PageName | path: Str {
+  top          | "a.html"
+  deep         | "blog/2027/01/a.html"
+  late         | "late.html"
+  deep_late    | "x/y/z/late.html"
+}
+
+// None of these writes the marker. The two versions of a page have the same size.
+type Disturbance =
+  | written(PageName, is_as_built: Bool)
+  | removed(PageName)
+  | folder_moved_and_back
+  | site_moved_aside
+
+type Disturbances = List<Disturbance> where it.size <= 5
+
+// How the watcher came to be done with the marker.
+type Start = audited | restarted | spoiled
+
+fn Disturbance.perform(self) {
+  if read_file("aside/.build-complete") is not none { return rename("aside", "site") }
+  match self {
+    :written(name, is_as_built) =>
+      write_file("site/{name.path}", if is_as_built { barn } else { barn.upper_ascii() })
+    :removed(name) => if read_file("site/{name.path}") is not none {
+      remove_file("site/{name.path}")
+    }
+    :folder_moved_and_back => {
+      rename("site/blog", "blog")
+      rename("blog", "site/blog")
+    }
+    :site_moved_aside => rename("site", "aside")
+  }
+}
+
+test "whatever happens under a marker, the watcher soon gives the reason that check does, once" (
+  start: Start,
+  is_listed: Bool,
+  disturbances: Disturbances,
+) {
+  with_machine(() => {
+    pages = [(PageName.top.path, barn), (PageName.deep.path, barn)]
+    build_in("site", pages, is_listed and start is not :spoiled)
+    wait(10ms)
+    if start is :spoiled { Disturbance.written(:late, true).perform() }
+    if start is :restarted { expect run_command("check site").exit_code == 0 }
+    watcher = start_command("watch site")
+    reported = headlines(watcher)
+    expect reported.size == if start is :audited { 1 } else { 0 }
+
+    var is_waiting = start is :spoiled
+    for disturbance in disturbances {
+      said = watcher.stderr()
+      disturbance.perform()
+      wait(10s)
+      reason = reason_from_check()
+      if reason is some(words) {
+        notice = "waiting: {words}"
+        is_said = is_waiting and said.ends_with(notice)
+        expect watcher.stderr() == if is_said { said } else { said + notice }
+      } else if start is :spoiled {
+        // It goes on refusing this marker, though check has no way to know better.
+        expect watcher.stderr().ends_with("so write the marker again\n")
+      } else {
+        expect watcher.stderr() == said
+      }
+
+      is_waiting = reason is not none or start is :spoiled
+    }
+
+    said = watcher.stderr()
+    wait(20s)
+    expect watcher.stderr() == said and headlines(watcher) == reported
+  })
+}
+
+fn reason_from_check() -> Text? {
+  result = run_command("check site --audit other")
+  if result.exit_code == 0 { return none }
+  expect result.exit_code == 3
+  copy result.stderr.trim_prefix("findings: no finished build: ")
 }
