@@ -29,6 +29,8 @@
     recognize.
 13. A field is never called fixed because of an `alt` that a screen reader ignores.
 14. The only element with its name on a page keeps its number and comments wherever it moves there.
+15. A running watcher audits the build that stays, or says why it's waiting. While `check` would exit
+    with 3, it gives such a reason within ten seconds, and doesn't repeat it.
 
 ## Other rules that a user would notice
 Builds
@@ -44,6 +46,8 @@ Builds
 - Writing the marker again makes another build, and so do a `chmod` of it and moving an older
   folder back.
 - Builds that come and go faster than they can be read aren't audited.
+- The watcher says nothing when a reason for waiting goes away under an audited marker, and gives it
+  again if it comes back.
 - One audit has one `watch` or `check` at a time, and can't be kept inside the site.
 - The watcher retries when it can't read the site or save, and stops if its audit is damaged,
   removed or put back to an earlier build, or the audit's folder is replaced.
@@ -63,6 +67,8 @@ Under a plain marker
 - If a page has changed since the marker, the build waits for the marker to be written again. That
   goes by the inode's change time, so it includes a `chmod`, a new or removed hard link, and a
   `cp -r` or `rsync` that copies the marker before the pages.
+- A running watcher that has refused a marker for that goes on refusing it, even if the late page is
+  removed and `check` would accept it.
 - It also waits if a folder that holds pages may have been moved in since the marker, which is when
   both that folder and its parent have changed. Other files may come and go in one of the two, but
   not in both. Moving the whole site changes its top folder, and so can creating the marker.

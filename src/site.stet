@@ -41,12 +41,16 @@ pub data Build {
   skipped: List<Skipped>,
   is_listed: Bool = false,
   obstacles: Obstacles = Map(),
+  compared: Compared = Map(),
   left_out: List<Check> = [],  // the checks that weren't run on its pages
 }
 
 // What was skipped under a list, apart from redirects. If one of these changes, the same marker may
 // vouch for more pages, as when a copy sets its modes last.
 pub type Obstacles = Map<Text, Stamp?>
+
+// The versions of pages that have been compared with a list, and needn't be read for it again.
+pub type Compared = Map<Text, Stamp>
 
 // Something in the folder that isn't as the marker left it.
 pub type Changed = page(path: Text) | folder(path: Text)
@@ -178,35 +182,74 @@ pub fn Site.read(self, suspect: Str? = none) -> Build {
   list = @read_listing(marker)
   @read_between_surveys(marker, list, suspect) catch failure {
     match failure {
-      Changed(what) => if @marker() == marker {
-        if list is none { fail NotReady.altered(marker, what) }
-        :page(path) | :folder(path) = what
-        fail NotReady.unlike_list(path, :changing)
-      }
+      Changed(what) => fail @reason_for(what, marker, list)
       NotReady(reason) => fail reason
-      io.Error(error) => if not is_gone(error) { fail error }
+      io.Error(error) => if is_gone(error) { fail NotReady.replaced } else { fail error }
     }
-
-    fail NotReady.replaced
   }
+}
+
+fn Site.reason_for(self, what: Changed, marker: Stamp, list: Listing?) -> NotReady {
+  if @marker() != marker { return :replaced }
+  if list is none { return :altered(marker, what) }
+  :page(path) | :folder(path) = what
+  :unlike_list(path, :changing)
+}
+
+const longest_tick = 3s  // FAT's times are the coarsest, and are 2 seconds apart.
+
+// Fails as a read of this marker's build now would, but is cheap enough to repeat while nothing
+// happens. It reads a page only under a list, and only if `compared` lacks that version.
+pub fn Site.recheck(self, marker: Stamp, edit compared: Compared) {
+  list = @read_listing(marker)
+  {
+    folder = io.Folder.open_to_read(@folder)
+    survey = @survey(folder)
+    @expect_finished(folder, survey, marker, list)
+    if list is none { return }
+
+    changed = survey.pages.filter((path, stamp) => compared.get(path) != stamp)
+    if not changed.is_empty() { pause(folder, min(@settle, longest_tick)) }
+    for path, stamp in changed {
+      _ = read_page(folder, path, stamp, list) catch io.Error { reason: :denied, .. } {}
+      compared[path] = stamp
+    }
+  } catch failure {
+    match failure {
+      Changed(what) => fail @reason_for(what, marker, list)
+      NotReady(reason) => fail reason
+      io.Error(error) => if is_gone(error) { fail NotReady.replaced } else { fail error }
+    }
+  }
+}
+
+// This is all that can be told without reading a page.
+fn Site.expect_finished(self, folder: io.Folder, survey: Survey, marker: Stamp, list: Listing?) {
+  proved require leads_to_top(survey.pages.keys(), survey.folders)
+  claim if succeeds { survey.marker == marker and is_vouched_for(survey, list) }
+
+  if survey.marker != marker { fail NotReady.replaced }
+  survey.expect_vouched_for(list)
+
+  // A listed page's bytes show whether it's whole.
+  for path in [@marker_name] + if list is none { survey.pages.keys() } else { [] } {
+    if folder.is_open_for_writing(path) == true { fail NotReady.still_writing(path) }
+  }
+}
+
+fn pause(folder: io.Folder, length: Duration) {
+  if tasks.sleep(length) is not :woke { fail folder.error("", :canceled) }
 }
 
 fn Site.read_between_surveys(self, marker: Stamp, list: Listing?, suspect: Str?) -> Build {
   folder = io.Folder.open_to_read(@folder)
   first = @survey(folder)
-  if first.marker != marker { fail NotReady.replaced }
-  first.expect_vouched_for(list)
-
-  // A listed page's bytes show whether it's whole.
-  for path in [@marker_name] + if list is none { first.pages.keys() } else { [] } {
-    if folder.is_open_for_writing(path) == true { fail NotReady.still_writing(path) }
-  }
-
+  @expect_finished(folder, first, marker, list)
   if list is not none and suspect is some(path) and first.pages.get(path) is some(stamp) {
     _ = read_page(folder, path, stamp, list) catch io.Error { reason: :denied, .. } {}
   }
 
-  if tasks.sleep(@settle) is not :woke { fail folder.error("", :canceled) }
+  pause(folder, @settle)
   build = read_pages(folder, first, list, @left_out)
   second = @survey(io.Folder.open_to_read(@folder))
   if second.marker != marker { fail NotReady.replaced }
@@ -448,6 +491,7 @@ fn read_pages(folder: io.Folder, survey: Survey, list: Listing?, left_out: [Chec
   if list is not none {
     paths = build.skipped.filter(entry => not entry.is_redirect()).map(entry => copy entry.path)
     (build.is_listed, build.obstacles) = (true, stamps_of(folder, paths))
+    build.compared = survey.pages
   }
 
   build

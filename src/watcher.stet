@@ -5,8 +5,16 @@ import tasks
 import ./attachment { Attachment }
 import ./audit { Audit }
 import ./report
-import ./site { NotReady, Obstacles, Site, Stamp }
+import ./site { Changed, Compared, NotReady, Obstacles, Site, Stamp }
 import ./store { Store }
+
+// A deep page's change makes no event, and has to be named within ten seconds. Each look at 5,000
+// pages takes up to a tenth of one.
+const recheck_interval = 5s
+
+// A plain marker whose pages have changed. It stays refused, or a slow wipe that takes the marker
+// last could pass for a smaller build.
+data Spoiled { marker: Stamp, what: Changed }
 
 type Watcher {
   site: Site,
@@ -15,9 +23,9 @@ type Watcher {
   known_builds: Int,             // how many the audit had when it was last read
   audited: Stamp?,               // the marker of the latest build in the audit
   obstacles: Obstacles = Map(),  // that build's
-  // A plain marker whose pages have changed. It stays refused, or a slow wipe that takes the marker
-  // last could pass for a smaller build.
-  spoiled: Stamp? = none,
+  compared: Compared = Map(),    // with its list
+  spoiled: Spoiled? = none,
+  next_recheck: MonotonicTime,
   suspect: Text? = none,  // the last page that didn't match a list
   last_notice: Text = "",
 }
@@ -34,7 +42,7 @@ fn Watcher.new(site: Site, store: Store) -> Watcher {
     none
   }
 
-  Watcher { site, store, lock, known_builds: builds.size, audited }
+  Watcher { site, store, lock, known_builds: builds.size, audited, next_recheck: Clock.monotonic() }
 }
 
 pub fn run(site: Site, store: Store, is_grouped: Bool) {
@@ -55,11 +63,13 @@ pub fn run(site: Site, store: Store, is_grouped: Bool) {
 fn Watcher.audit_new_build(edit self) -> Audit? {
   marker = @site.marker() catch e { return @postpone("can't read the site: {e}") }
   if marker is some(stamp) {
-    if @spoiled == stamp or (@audited == stamp and @site.still_has(@obstacles)) { return none }
+    if @spoiled?.marker == stamp or (@audited == stamp and @site.still_has(@obstacles)) {
+      return @recheck(stamp)
+    }
   }
 
   build = @site.read(@suspect) catch failure {
-    if failure is NotReady(:altered(stamp, _)) { @spoiled = stamp }
+    if failure is NotReady(:altered(stamp, what)) { @spoiled = Spoiled { marker: stamp, what } }
     if failure is NotReady(:unlike_list(path, _)) { @suspect = path }
     return @postpone(match failure {
       NotReady(reason) => @site.explain(reason)
@@ -75,9 +85,37 @@ fn Watcher.audit_new_build(edit self) -> Audit? {
 
   is_new = audit.builds.size > @known_builds
   (@known_builds, @last_notice) = (audit.builds.size, "")
-  (@audited, @obstacles) = (build.marker, build.obstacles)
+  (@audited, @obstacles, @compared) = (build.marker, build.obstacles, build.compared)
+  @next_recheck = Clock.monotonic() + recheck_interval
   if is_new { audit } else { none }
 }
+
+// Says so if the site isn't a finished build, under a marker that won't be read again.
+fn Watcher.recheck(edit self, marker: Stamp) -> Audit? {
+  if Clock.monotonic() < @next_recheck { return none }
+  @next_recheck = Clock.monotonic() + recheck_interval
+  is_spoiled = @spoiled?.marker == marker
+  @site.recheck(marker, edit @compared) catch failure {
+    if is_spoiled and failure is NotReady(:altered(_, what)) { @spoiled = Spoiled { marker, what } }
+    return match failure {
+      NotReady(:replaced) => none  // The next look will find what's there instead.
+      // A page that's being written is sometimes different and sometimes changing.
+      NotReady(:unlike_list(path, :changing)) if @has_said(:unlike_list(path, :different)) => none
+      NotReady(reason) => @postpone(@site.explain(reason))
+      io.Error(error) => @postpone("can't read the site: {error}")
+    }
+  }
+
+  // Removing a late page satisfies `check`, but that marker is still refused.
+  if is_spoiled and @spoiled is some(spoiled) {
+    return @postpone(@site.explain(:altered(marker, spoiled.what)))
+  }
+
+  @last_notice = ""
+  none
+}
+
+fn Watcher.has_said(self, reason: NotReady) -> Bool { "{@site.explain(reason)}" == @last_notice }
 
 // Says why there's nothing to report yet, unless that has just been said.
 fn Watcher.postpone(edit self, reason: LogLine) -> Audit? {

@@ -475,3 +475,18 @@ fn reason_from_check() -> Text? {
   expect result.exit_code == 3
   copy result.stderr.trim_prefix("findings: no finished build: ")
 }
+
+test "a listed page that keeps being written isn't named over and over" {
+  with_machine(() => {
+    watcher = start_command("watch site")
+    rebuild([("blog/a.html", barn)], is_listed: true)
+    expect headlines(watcher) == [first_build]
+    for turn in 0..200 {
+      write_file("site/blog/a.html", "{barn} {turn}")
+      wait(370ms)
+    }
+
+    notices = watcher.stderr().lines().filter(line => line.contains("a.html"))
+    expect not notices.is_empty() and Set.of(notices.map(line => { "{line}" })).size == notices.size
+  })
+}
