@@ -490,3 +490,12 @@ test "a listed page that keeps being written isn't named over and over" {
     expect not notices.is_empty() and Set.of(notices.map(line => { "{line}" })).size == notices.size
   })
 }
+
+test "the watcher refuses a site that it only knows as its working folder, but check doesn't" {
+  with_machine(() => {
+    write_file(".build-complete", "")
+    watcher = start_command("watch . --audit /tmp/audit")
+    expect watcher.wait_for_exit(5s) == 1 and watcher.stderr().contains("start it outside the site")
+    expect run_command("check . --audit /tmp/audit").exit_code == 0
+  })
+}
