@@ -48,6 +48,8 @@ Builds
 - Builds that come and go faster than they can be read aren't audited.
 - The watcher says nothing when a reason for waiting goes away under an audited marker, and gives it
   again if it comes back.
+- `watch` refuses any relative SITE that comes to just `.` or `..`s, such as `blog/..`. One that names
+  the folder, such as `../site`, works from inside it too. `check` takes both.
 - One audit has one `watch` or `check` at a time, and can't be kept inside the site.
 - The watcher retries when it can't read the site or save, and stops if its audit is damaged,
   removed or put back to an earlier build, or the audit's folder is replaced.

@@ -1,5 +1,6 @@
 // Audits each build that appears in the site's folder, until the program is stopped. A stop at any
 // moment is safe, since a build is saved in one step.
+import error
 import io
 import tasks
 import ./attachment { Attachment }
@@ -45,7 +46,28 @@ fn Watcher.new(site: Site, store: Store) -> Watcher {
   Watcher { site, store, lock, known_builds: builds.size, audited, next_recheck: Clock.monotonic() }
 }
 
+// A path such as . or .. leads to the working folder or one above it, but not by its name. So it
+// can't be relied on to lead to the next folder that has that name.
+fn is_nameless(path: Str) -> Bool {
+  var names = 0
+  for part in path.split('/') {
+    match part {
+      "" | "." => {}
+      ".." => if names > 0 { names -= 1 }
+      else => names += 1
+    }
+  }
+
+  names == 0 and not path.starts_with("/")
+}
+
 pub fn run(site: Site, store: Store, is_grouped: Bool) {
+  if is_nameless(site.folder.display()) {
+    fail error.other(
+      "a watcher inside the site would miss its rebuilds, so start it outside the site"
+    )
+  }
+
   var watcher = Watcher(site, store)
   var attachment = Attachment(site.folder)
   Log.line("watching {site.folder.display()}")
