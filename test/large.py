@@ -69,6 +69,14 @@ wrapped = {name: "\n<main>" + source for name, source in shapes.items()}
 assert check(wrapped, "odd", without="field") == "0 new, 0 returned, 0 fixed"
 assert check(wrapped, "odd") == "0 new, 0 returned, 0 fixed"
 
+# Every field shares its text before with one finding and its text after with another.
+def form(order):
+    return {"form.html": "".join(f"Row {row} <input name=n>\n" for row in order)}
+
+
+assert check(form(range(COUNT)), "sides") == f"{COUNT} new, 0 returned, 0 fixed"
+assert check(form(reversed(range(COUNT))), "sides") == "0 new, 0 returned, 0 fixed"
+
 # Two copies of a page make as many groups as there can be, and a third copy joins them all.
 gallery = "".join(f"<p>{number} <img src={number}.jpg>" for number in range(COUNT))
 for names, new in [("ab", 2 * COUNT), ("abc", COUNT)]:
