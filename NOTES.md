@@ -1,9 +1,9 @@
 # Notes
 
 ## Open questions about the spec
-- **Should a list hide the earlier findings of a check that's now left out?** It doesn't. A check
-  that isn't run finds no problems, but no page has passed it, so by rule 1 its findings aren't
-  fixed. They keep their status, and are listed and counted, until a build runs it again.
+- **Should an element with no name of its own go by its name alone?** It does. A page's one `<svg>`
+  or nameless text field is shown as "svg" or "text", and keeps its number under rule 14. So if it
+  goes in the build that brings another elsewhere on the page, that one takes its number.
 
 ## Rules that must always hold
 1. A finding is marked fixed only when its page is in a finished build and passes that check. A
@@ -97,7 +97,8 @@ Checks
   heading that skips a level is a fix. One that's only inside a hidden element is still checked.
 
 Leaving a check out
-- Its earlier findings still go by their page. They're reported as absent when it leaves, are listed
+- Its earlier findings keep their status, and are listed and counted, until a build runs it again.
+- They still go by their page. They're reported as absent when it leaves, are listed
   with their last status when it's back, and give a redirect its `skipped` row.
 - They stay in their groups, but one that has none joins none until the check runs again.
 - When the check runs again, they're matched against the page as it last saw it.
