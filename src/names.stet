@@ -8,12 +8,12 @@ fn Earlier.last_seen(self) -> read Place? {
   if @is_open { @failed } else if @is_followed { @seen } else { none }
 }
 
-pub spec fn was_there_as(finding: Earlier, namesake: Place) -> Bool {
+spec fn was_there_as(finding: Earlier, namesake: Place) -> Bool {
   finding.last_seen() is some(place) and places.are_namesakes(place, namesake)
 }
 
 // The finding's rank tells of the namesakes that passed, and so had no finding.
-pub spec fn has_only_name(earlier: [Earlier], now: [Place], index: Int, at: Int) -> Bool {
+spec fn has_only_name(earlier: [Earlier], now: [Place], index: Int, at: Int) -> Bool {
   0 <= index < earlier.size
     and 0 <= at < now.size
     and was_there_as(earlier[index], now[at])

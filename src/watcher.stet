@@ -9,8 +9,8 @@ import ./report
 import ./site { Changed, Compared, NotReady, Obstacles, Site, Stamp }
 import ./store { Store }
 
-// A deep page's change makes no event, and has to be named within ten seconds. Each look at 5,000
-// pages takes up to a tenth of one.
+// A deep page's change makes no event, and has to be named within ten seconds. A look at 5,000
+// pages takes 50 to 150 ms.
 const recheck_interval = 5s
 
 // A plain marker whose pages have changed. It stays refused, or a slow wipe that takes the marker
