@@ -123,7 +123,7 @@ Findings
 - A problem that comes back is compared with its element as it last failed, and as it was last
   followed. A mended element is followed until its page lacks it, or its name and the heading above
   it change in one build. It's followed again once it fails, or is back just where it was as the only
-  one with its name.
+  one with its name. Where it fits as well as one that has gone, the one that's followed wins.
 - A finding is shown with the line, name and surroundings that it had when it last failed, even in
   an old build's report.
 

@@ -120,6 +120,26 @@ test "a finding whose element was lost doesn't take up with another in a rebuild
   expect findings == before
 }
 
+test "a finding that has moved to where another was lost is still followed after a rebuild" {
+  history: List<List<Piece>> = [
+    [:image, :image, :label],
+    [:deep, :image],
+    [],
+    [:image],
+    [:deep, :image],
+    [:deep, :described, :described],
+  ]
+
+  var findings = List<Finding>(), bystanders = Bystanders()
+  for pieces in history {
+    pages = pages_of(Map.of_pairs([(Name.home, copy pieces)]), "\n")
+    apply_build(edit findings, edit bystanders, pages)
+    before = copy findings
+    apply_build(edit findings, edit bystanders, pages)
+    expect findings == before
+  }
+}
+
 test "wrapping a line inside an attribute changes no finding" {
   source =
     each(`<img src="data:image/png;base64,iVBO~Rw0K">`, `<input type=radio value="Extra ~large">`)

@@ -22,6 +22,8 @@ pub fn Earlier.of_bystander(place: Place) -> Earlier {
   Earlier { seen: place, failed: place, is_open: false, is_bystander: true }
 }
 
+fn Earlier.had_gone(self) -> Bool { not (@is_open or @is_followed or @is_bystander) }
+
 type Sighting = seen | failed
 
 fn Earlier.place(self, sighting: Sighting) -> read Place {
@@ -280,7 +282,8 @@ fn give_out(
   found
 }
 
-// An open finding was there in the last build, so it's likelier than one that had gone.
+// An open finding was there in the last build, so it's likelier than one that had gone. So is a
+// mended one that's followed, which its name may have taken to just where another was lost.
 fn sole_candidate(findings: [Size], earlier: [Earlier]) -> Size? {
   claim if result is some(index) { findings.has(index) }
   claim every index in findings {
@@ -288,6 +291,7 @@ fn sole_candidate(findings: [Size], earlier: [Earlier]) -> Size? {
   }
 
   if findings is [only] { return only }
-  [open] = findings.filter(index => earlier[index].is_open) else return none
-  open
+  if findings.filter(index => earlier[index].is_open) is [open] { return open }
+  [there] = findings.filter(index => not earlier[index].had_gone()) else return none
+  if earlier[there].is_bystander { none } else { there }
 }
