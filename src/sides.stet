@@ -62,19 +62,18 @@ fn Side.headings(self, places: [Place]) -> Headings {
   headings
 }
 
+fn Side.rival_of(self, place: Place, others: Headings) -> Rival {
+  titles = others.get(@key(place)) else return :nobody
+  if titles.has(place.title) { :same_heading } else { :other_heading }
+}
+
 // `findings` and `elements` are those that are still free, by the opposite side.
 fn Side.wins(self, was: Place, now: Place, findings: Headings, elements: Headings) -> Bool {
   opposite = @opposite()
   if opposite.text(was) == opposite.text(now) { return false }
 
-  var rival = Rival.nobody
-  for (place, others) in [(was, elements), (now, findings)] {
-    titles = others.get(opposite.key(place)) else continue
-    if rival is not :same_heading {
-      rival = if titles.has(place.title) { :same_heading } else { :other_heading }
-    }
-  }
-
+  (one, other) = (opposite.rival_of(was, elements), opposite.rival_of(now, findings))
+  rival = if one is :same_heading or other is :nobody { one } else { other }
   is_text_before = self is :before and not now.before.is_empty()
   beats(was.title == now.title, now.check is :field_label and is_text_before, rival)
 }
