@@ -1,10 +1,5 @@
 # Notes
 
-## Open questions about the spec
-- **Should an element with no name of its own go by its name alone?** It does. A page's one `<svg>`
-  or nameless text field is shown as "svg" or "text", and keeps its number under rule 14. So if it
-  goes in the build that brings another elsewhere on the page, that one takes its number.
-
 ## Rules that must always hold
 1. A finding is marked fixed only when its page is in a finished build and passes that check. A
    page that's merely absent, or is a redirect, changes none of its findings. Nor does a check
@@ -108,6 +103,7 @@ Leaving a check out
 Findings
 - A finding belongs to its page's path. If a page is renamed, its old findings are absent and its
   problems get new numbers.
+- An element with no name of its own goes by its `id`, type or tag.
 - A name alone is enough only from one build that checks the page to the next, and only if no other
   element has it in either, even one that passes. A heading's name is its first 80 bytes.
 - Otherwise an element keeps its finding if its file, name or heading text is the same and some of its
