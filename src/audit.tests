@@ -1,25 +1,12 @@
-import system { FileTime }
-import ./findings { Page, Pages }
-import ./places
-import ./outline
-
-fn build_of(serial: Int, sources: [(Str, Str)], left_out: [Check] = []) -> Build {
-  var pages = Pages()
-  for (path, source) in sources {
-    pages[path] = Page(places.inspect(outline.parse(source), left_out))
-  }
-
-  marker = Stamp { inode: 1, size: 0, changed: FileTime.from_seconds(serial) }
-  Build { marker, pages, skipped: [], left_out: copy left_out }
-}
+import ./history { build_of, record }
+import ./samples { barn }
 
 // Records another build, and returns its changes.
-fn Audit.next(edit self, sources: [(Str, Str)], left_out: [Check] = []) -> Text {
-  @record(build_of(@builds.size, sources, left_out), Moment.epoch())
+fn Audit.next(edit self, sources: [(Text, Text)], left_out: [Check] = []) -> Text {
+  record(edit self, sources, left_out)
   @builds[@builds.size - 1].changes.map(change => "{change.number} {change.kind.name}").join(", ")
 }
 
-const barn = "<p>Barn <img src=barn.jpg>"
 const cow = "<p>Cow <img src=cow.jpg>"
 
 test "each build lists what's new, fixed and returned" {

@@ -1,56 +1,51 @@
-import ./outline
+import ./samples { barn, mended_barn, pages_of }
 
 fn build(
   edit findings: List<Finding>,
   edit bystanders: Bystanders,
-  sources: [(Str, Str)],
+  sources: [(Text, Text)],
 ) -> List<Status> {
-  var pages = Pages()
-  for (page, source) in sources { pages[page] = Page(places.inspect(outline.parse(source))) }
-  apply_build(edit findings, edit bystanders, pages)
+  apply_build(edit findings, edit bystanders, pages_of(sources))
   findings.map(finding => finding.status)
 }
 
-const broken = "<p>Barn <img src=barn.jpg>"
-const mended = "<p>Barn <img src=barn.jpg alt=Red>"
-
 test "a problem is found, is fixed and returns as one finding" {
   var findings = List<Finding>(), bystanders = Bystanders()
-  expect build(edit findings, edit bystanders, [("a", broken)]) == [:open]
-  expect build(edit findings, edit bystanders, [("a", mended)]) == [:fixed]
-  expect build(edit findings, edit bystanders, [("a", "\n\n{broken}")]) == [:open]
+  expect build(edit findings, edit bystanders, [("a", barn)]) == [:open]
+  expect build(edit findings, edit bystanders, [("a", mended_barn)]) == [:fixed]
+  expect build(edit findings, edit bystanders, [("a", "\n\n{barn}")]) == [:open]
   expect findings[0].line == 3
 }
 
 test "an absent page's findings stay as they were" {
   var findings = List<Finding>(), bystanders = Bystanders()
-  _ = build(edit findings, edit bystanders, [("a", broken), ("b", broken)])
-  expect build(edit findings, edit bystanders, [("b", mended)]) == [:open, :fixed]
+  _ = build(edit findings, edit bystanders, [("a", barn), ("b", barn)])
+  expect build(edit findings, edit bystanders, [("b", mended_barn)]) == [:open, :fixed]
   before = copy findings
-  _ = build(edit findings, edit bystanders, [("c", mended)])
+  _ = build(edit findings, edit bystanders, [("c", mended_barn)])
   expect findings == before
 }
 
 test "a finding isn't fixed while its page still fails that check" {
   var findings = List<Finding>(), bystanders = Bystanders()
-  _ = build(edit findings, edit bystanders, [("a", "{broken}<p>Cow <img src=cow.jpg><input>")])
-  expect build(edit findings, edit bystanders, [("a", "{mended}<p>Cow <img src=cow.jpg>")])
+  _ = build(edit findings, edit bystanders, [("a", "{barn}<p>Cow <img src=cow.jpg><input>")])
+  expect build(edit findings, edit bystanders, [("a", "{mended_barn}<p>Cow <img src=cow.jpg>")])
     == [:unconfirmed, :open, :fixed]
-  expect build(edit findings, edit bystanders, [("a", "{mended}<input>")])
+  expect build(edit findings, edit bystanders, [("a", "{mended_barn}<input>")])
     == [:fixed, :fixed, :open]
 }
 
 test "a fixed finding stays fixed when another element fails its check" {
   var findings = List<Finding>(), bystanders = Bystanders()
-  _ = build(edit findings, edit bystanders, [("a", broken)])
-  _ = build(edit findings, edit bystanders, [("a", mended)])
-  expect build(edit findings, edit bystanders, [("a", "{mended}<p>Cow <img src=barn.jpg>")])
+  _ = build(edit findings, edit bystanders, [("a", barn)])
+  _ = build(edit findings, edit bystanders, [("a", mended_barn)])
+  expect build(edit findings, edit bystanders, [("a", "{mended_barn}<p>Cow <img src=barn.jpg>")])
     == [:fixed, :open]
 }
 
 test "a problem is recognized on its return, though the fix changed its element too" {
   var findings = List<Finding>(), bystanders = Bystanders()
-  _ = build(edit findings, edit bystanders, [("a", broken)])
+  _ = build(edit findings, edit bystanders, [("a", barn)])
   _ = build(edit findings, edit bystanders, [("a", "<p>Barn <img src=new.jpg alt=Red>")])
   expect build(edit findings, edit bystanders, [("a", "<p>Shed <img src=new.jpg>")]) == [:open]
 }
@@ -70,14 +65,12 @@ table Piece | markup: Str {
 type Name = home | about
 
 // Each piece has its own line, so a line number stands for an element.
-fn pages_of(site: Map<Name, List<Piece>>, gap: Str, left_out: [Check] = []) -> Pages {
-  var pages = Pages()
-  for page, pieces in site {
-    source = gap + pieces.map(piece => piece.markup).join(gap)
-    pages[page.name] = Page(places.inspect(outline.parse(source), left_out))
-  }
+fn drawn_pages(site: Map<Name, List<Piece>>, gap: Str, left_out: [Check] = []) -> Pages {
+  sources = site.map((page, pieces) => {
+    ("{page.name}", gap + pieces.map(piece => piece.markup).join(gap))
+  })
 
-  pages
+  pages_of(sources, left_out)
 }
 
 test "after any builds, a page's open findings are exactly its problems" (
@@ -85,7 +78,7 @@ test "after any builds, a page's open findings are exactly its problems" (
 ) {
   var findings = List<Finding>(), bystanders = Bystanders()
   for site in builds {
-    pages = pages_of(site, "\n")
+    pages = drawn_pages(site, "\n")
     apply_build(edit findings, edit bystanders, pages)
     for path, page in pages {
       open = findings.filter(finding => finding.page == path and finding.status is :open)
@@ -100,9 +93,9 @@ test "after any builds, one that only shifts lines changes only lines" (
 ) {
   var findings = List<Finding>(), bystanders = Bystanders()
   for site in builds {
-    apply_build(edit findings, edit bystanders, pages_of(site, "\n"))
+    apply_build(edit findings, edit bystanders, drawn_pages(site, "\n"))
     before = findings.map(finding => Finding { ..finding, line: 0 })
-    apply_build(edit findings, edit bystanders, pages_of(site, "\n\n<!-- -->\n"))
+    apply_build(edit findings, edit bystanders, drawn_pages(site, "\n\n<!-- -->\n"))
     expect findings.map(finding => Finding { ..finding, line: 0 }) == before
   }
 }
@@ -112,11 +105,19 @@ test "a finding whose element was lost doesn't take up with another in a rebuild
   second: List<Piece> = [:described, :title, :image]
   var findings = List<Finding>(), bystanders = Bystanders()
   for pieces in [first, second] {
-    apply_build(edit findings, edit bystanders, pages_of(Map.of_pairs([(Name.home, pieces)]), "\n"))
+    apply_build(
+      edit findings,
+      edit bystanders,
+      drawn_pages(Map.of_pairs([(Name.home, pieces)]), "\n"),
+    )
   }
 
   before = copy findings
-  apply_build(edit findings, edit bystanders, pages_of(Map.of_pairs([(Name.home, second)]), "\n"))
+  apply_build(
+    edit findings,
+    edit bystanders,
+    drawn_pages(Map.of_pairs([(Name.home, second)]), "\n"),
+  )
   expect findings == before
 }
 
@@ -132,7 +133,7 @@ test "a finding that has moved to where another was lost is still followed after
 
   var findings = List<Finding>(), bystanders = Bystanders()
   for pieces in history {
-    pages = pages_of(Map.of_pairs([(Name.home, copy pieces)]), "\n")
+    pages = drawn_pages(Map.of_pairs([(Name.home, copy pieces)]), "\n")
     apply_build(edit findings, edit bystanders, pages)
     before = copy findings
     apply_build(edit findings, edit bystanders, pages)
@@ -151,8 +152,8 @@ test "wrapping a line inside an attribute changes no finding" {
 test "a problem is recognized on its return, after its mended element was edited bit by bit" {
   var findings = List<Finding>(), bystanders = Bystanders()
   for source in [
-    broken,
-    mended,
+    barn,
+    mended_barn,
     "<p>Barn <img src=new.jpg alt=Red>",
     "<p>Shed <img src=new.jpg alt=Red>",
   ] {
@@ -200,7 +201,7 @@ test "an image with no address goes by its name" {
 
 test "a finding's signature is from when it last failed" {
   var findings = List<Finding>(), bystanders = Bystanders()
-  for source in [broken, "<p>Barn <img src=new.jpg>", "<main><p>Barn <img src=red.jpg alt=Red>"] {
+  for source in [barn, "<p>Barn <img src=new.jpg>", "<main><p>Barn <img src=red.jpg alt=Red>"] {
     _ = build(edit findings, edit bystanders, [("blog/a", source)])
   }
 
@@ -228,9 +229,9 @@ test "whatever is left out, a check's findings are those of full audits of the b
   var full_findings = List<Finding>(), full_bystanders = Bystanders()
   for (site, first, second) in builds {
     left_out = Check.all.filter(named => first == named or second == named)
-    apply_build(edit findings, edit bystanders, pages_of(site, "\n", left_out), left_out)
+    apply_build(edit findings, edit bystanders, drawn_pages(site, "\n", left_out), left_out)
     if not left_out.has(check) {
-      apply_build(edit full_findings, edit full_bystanders, pages_of(site, "\n"))
+      apply_build(edit full_findings, edit full_bystanders, drawn_pages(site, "\n"))
     }
 
     expect known_for(check, findings, bystanders)

@@ -62,7 +62,7 @@ test "a renamed finding stays in its group, and a newcomer takes the lowest that
   expect groups_after(edit audit, ["", "", badge, "", badge]) == [2, 1, 1, 2, 1]
 }
 
-// The ticket's rule, for the drawn sites' few addresses.
+// Resolves the drawn sites' few addresses by hand.
 fn plain_name(finding: Finding) -> Text {
   name = finding.last_failed().subject
   if finding.place.check is not :image_description { return name }

@@ -2,19 +2,18 @@
 import system { FileTime }
 import ./audit { Audit }
 import ./checks { Check }
-import ./findings { Page, Pages }
-import ./outline
-import ./places
+import ./samples { pages_of }
 import ./site { Build, Stamp }
 
-pub fn record(edit audit: Audit, sources: [(Text, Text)], left_out: [Check] = []) {
-  var pages = Pages()
-  for (path, source) in sources {
-    pages[path] = Page(places.inspect(outline.parse(source), left_out))
-  }
+// Builds have the same marker if they have the same `serial`.
+pub fn build_of(serial: Int, sources: [(Text, Text)], left_out: [Check] = []) -> Build {
+  marker = Stamp { inode: 1, size: 0, changed: FileTime.from_seconds(serial) }
+  Build { marker, pages: pages_of(sources, left_out), skipped: [], left_out: copy left_out }
+}
 
-  marker = Stamp { inode: 1, size: 0, changed: FileTime.from_seconds(audit.builds.size) }
-  audit.record(Build { marker, pages, skipped: [], left_out: copy left_out }, Moment.epoch())
+// Records another build.
+pub fn record(edit audit: Audit, sources: [(Text, Text)], left_out: [Check] = []) {
+  audit.record(build_of(audit.builds.size, sources, left_out), Moment.epoch())
 }
 
 // These are few and similar, so that findings are often alike, renamed and moved.

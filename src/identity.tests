@@ -1,10 +1,6 @@
 // These tests know which element is which, and follow each through fixes, edits and returns.
-import system { FileTime }
 import ./audit { Audit }
-import ./findings { Page, Pages }
-import ./places
-import ./site { Build, Stamp }
-import ./outline
+import ./history
 
 // A wrapper brings words of its own, so that fix changes an element's parents and its texts.
 table Kind | failing: Str        | described: Str              | wrapped: Str {
@@ -53,11 +49,7 @@ fn record(edit audit: Audit, sections: [Section]) {
   record_page(edit audit, sections.map(section => section.markup()).join("\n"))
 }
 
-fn record_page(edit audit: Audit, source: Str) {
-  marker = Stamp { inode: 1, size: 0, changed: FileTime.from_seconds(audit.builds.size) }
-  pages: Pages = Map.of_pairs([("a", Page(places.inspect(outline.parse(source))))])
-  audit.record(Build { marker, pages, skipped: [] }, Moment.epoch())
-}
+fn record_page(edit audit: Audit, source: Str) { history.record(edit audit, [("a", source)]) }
 
 fn numbers_on_line(audit: Audit, line: Int) -> List<Int> {
   List.filled_by(audit.findings.size, index => index + 1).filter(number => {

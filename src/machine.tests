@@ -4,9 +4,9 @@ import file_details
 import io
 import sha256
 import server/scenarios { main_host, wait, write_file }
+import ./main
 
-pub const barn = "<p>Barn <img src=barn.jpg>"
-pub const mended_barn = "<p>Barn <img src=barn.jpg alt=Red>"
+pub fn with_machine(scene: fn()) { scenarios.run(main.main, autostart: false, scene) }
 
 pub fn wipe(folder: Path) {
   main_host().run_function(() => io.remove_tree(folder) catch e { panic("{e}") })

@@ -3,13 +3,10 @@ import sim
 import server/scenarios {
   CommandResult, check_all_or_nothing, check_concurrent, read_file, run_command, wait, write_file,
 }
-import ./machine {
-  barn, build_in, list_of, mended_barn, rebuild, rename, set_mode, wipe, without_times,
-}
+import ./machine { build_in, list_of, rebuild, rename, set_mode, wipe, with_machine, without_times }
+import ./samples { barn, mended_barn }
 
 with scenarios
-
-fn with_tool(scene: fn()) { scenarios.run(main, autostart: false, scene) }
 
 // Runs a command that has to succeed.
 fn output_of(arguments: Str) -> Text {
@@ -23,7 +20,7 @@ fn refusal(exit_code: Int, message: Str) -> CommandResult {
 }
 
 test "each build yields its new, fixed and returned problems" {
-  with_tool(() => {
+  with_machine(() => {
     rebuild([("a.html", barn), ("b.html", "<h1>Shop</h1>\n<h3>Buy</h3>\n<input name=size>")])
     expect output_of("check site") == """
       Build 1, 2 pages: 3 new, 0 returned, 0 fixed
@@ -56,7 +53,7 @@ test "each build yields its new, fixed and returned problems" {
 }
 
 test "an unfinished build isn't audited" {
-  with_tool(() => {
+  with_machine(() => {
     write_file("site/a.html", barn)
     expect run_command("check site")
       == refusal(3, `no finished build: "site" has no .build-complete`)
@@ -65,7 +62,7 @@ test "an unfinished build isn't audited" {
 }
 
 test "the marker and the audit's folder can be chosen" {
-  with_tool(() => {
+  with_machine(() => {
     write_file("site/a.html", barn)
     write_file("site/DONE", "")
     expect output_of("check site --marker DONE --audit clients/farm").contains("1 new")
@@ -77,7 +74,7 @@ test "the marker and the audit's folder can be chosen" {
 }
 
 test "a damaged audit is left alone" {
-  with_tool(() => {
+  with_machine(() => {
     rebuild([("a.html", barn)])
     write_file("audit/audit.json", `{"findings":[`)
     result = run_command("check site")
@@ -87,7 +84,7 @@ test "a damaged audit is left alone" {
 }
 
 test "an audit that lists a finding it doesn't have is damaged" {
-  with_tool(() => {
+  with_machine(() => {
     audit_build([("a.html", barn)])
     damaged = (read_file("audit/audit.json") else "").replace(`"number":1`, `"number":2`)
     write_file("audit/audit.json", damaged)
@@ -97,7 +94,7 @@ test "an audit that lists a finding it doesn't have is damaged" {
 }
 
 test "a page can't forge a line or drive the terminal" {
-  with_tool(() => {
+  with_machine(() => {
     rebuild([("a\n.html", "<img src='&#27;[2J'>")])
     expect output_of("check site").lines()[1]
       == "  new         #1 a\u{fffd}.html:1 image \"\u{fffd}[2J\" has no description"
@@ -110,7 +107,7 @@ fn audit_build(pages: [(Str, Str)]) {
 }
 
 test "a number and its comments carry over a move, an absence, a fix and a return" {
-  with_tool(() => {
+  with_machine(() => {
     audit_build([("a.html", barn)])
     expect output_of("USER=ann comment 1 'Say that it is red.\nKeep it short.'") == ""
     audit_build([("a.html", "<h1>Farm</h1>\n<img src=cow.jpg>\n<main>\n{barn} is old")])
@@ -140,7 +137,7 @@ test "a number and its comments carry over a move, an absence, a fix and a retur
 }
 
 test "where a problem last failed is remembered from one run to the next" {
-  with_tool(() => {
+  with_machine(() => {
     failing = "<h1>News</h1><form><p>Join us</p><input name=email><p>No spam</p></form>"
     mended = failing.replace("<input name=email>", "<label>Email <input name=email></label>")
     for source in [failing, mended, failing.replace("News", "Updates")] {
@@ -170,7 +167,7 @@ const first_layout = """
   """
 
 test "an audit that the first release saved carries on" {
-  with_tool(() => {
+  with_machine(() => {
     write_file("audit/audit.json", first_layout)
     rebuild([("a.html", barn)])
     expect output_of("check site") == """
@@ -182,7 +179,7 @@ test "an audit that the first release saved carries on" {
 }
 
 test "the list tells fixed findings from absent ones" {
-  with_tool(() => {
+  with_machine(() => {
     audit_build([("a.html", "{barn}<input name=a><input name=b>"), ("b.html", barn)])
     _ = output_of("comment 2 Urgent --by ann")
     audit_build([("a.html", "{mended_barn}<input name=a>")])
@@ -203,7 +200,7 @@ test "the list tells fixed findings from absent ones" {
 }
 
 test "asking for what isn't there is an error" {
-  with_tool(() => {
+  with_machine(() => {
     for command in ["list", "show 1", "report", "comment 1 Hi --by ann"] {
       expect run_command(command) == refusal(1, "no build has been audited in audit")
     }
@@ -219,7 +216,7 @@ test "asking for what isn't there is an error" {
 
 // One build has been audited, and the next is waiting.
 fn with_second_build(scene: fn()) {
-  with_tool(() => {
+  with_machine(() => {
     audit_build([("a.html", barn), ("b.html", barn)])
     rebuild([("a.html", "{mended_barn}<input>"), ("b.html", "{barn}<input>")])
     scene()
@@ -264,7 +261,7 @@ fn disturb(how: Disturbance, is_listed: Bool) {
 
 test "wherever a read is interrupted by another build, it records one whole build or nothing" {
   (how, is_listed, last_operation) = (each(Disturbance.all), each(false, true), 120)
-  with_tool(() => {
+  with_machine(() => {
     audit_build([("a.html", barn), ("b.html", barn)])
     var outcomes = List<Text>()
     for operation in 1..=last_operation {
@@ -299,7 +296,7 @@ test "wherever a read is interrupted by another build, it records one whole buil
 
 test "wherever a folder is swapped in during a read, its page fixes nothing" {
   last_operation = 120
-  with_tool(() => {
+  with_machine(() => {
     audit_build([("blog/a.html", barn)])
     var exit_codes = List<Int>()
     for operation in 1..=last_operation {
@@ -331,7 +328,7 @@ test "a removed element's number doesn't pass to one that was beside it all alon
     ("<img src=a.jpg>", "<img src=b.jpg title=B>"),
     ("<form>News <input name=email> No spam</form>", "<form>Hi <input name=email title=B></form>"),
   )
-  with_tool(() => {
+  with_machine(() => {
     audit_build([("a.html", "<h1>Farm</h1>{removed}{other}")])
     audit_build([("a.html", "<h1>Farm</h1>{other}")])
     audit_build([("a.html", "<h1>Farm</h1>{other.replace(" title=B", "")}")])
@@ -340,7 +337,7 @@ test "a removed element's number doesn't pass to one that was beside it all alon
 }
 
 test "a fixed row names the element that had the problem" {
-  with_tool(() => {
+  with_machine(() => {
     audit_build([("a.html", barn)])
     audit_build([("a.html", mended_barn.replace("barn.jpg", "shed.jpg"))])
     expect output_of("report").lines()[1]
@@ -351,7 +348,7 @@ test "a fixed row names the element that had the problem" {
 const redirect = `<meta http-equiv="refresh" content="0; url=/new/">`
 
 test "a page that has moved is absent, and isn't fixed" {
-  with_tool(() => {
+  with_machine(() => {
     audit_build([("a.html", barn)])
     rebuild([("a.html", redirect), ("b.html", "{redirect}<img src=logo.png>")])
     expect output_of("check site") == """
@@ -379,7 +376,7 @@ fn Version.pages(self) -> List<(Str, Str)> {
 test "in any history, a redirect is as good as no page, but for a row while a finding is unfixed" (
   versions: Versions,
 ) {
-  with_tool(() => {
+  with_machine(() => {
     var reports = List<Text>(), is_unfixed = false
     for version in versions {
       rebuild(if version is :moved(_) { [] } else { version.pages() })
@@ -397,7 +394,7 @@ test "in any history, a redirect is as good as no page, but for a row while a fi
 }
 
 test "feeds that are written after the marker aren't blamed on the pages" {
-  with_tool(() => {
+  with_machine(() => {
     rebuild([("blog/a.html", barn)])
     wait(10ms)
     for path in ["site/blog/feed.xml", "site/sitemap.xml"] { write_file(path, "") }
@@ -408,7 +405,7 @@ test "feeds that are written after the marker aren't blamed on the pages" {
 }
 
 test "a chmod of the last build's list doesn't vouch for a half-written page" {
-  with_tool(() => {
+  with_machine(() => {
     whole = `<h1>Barn</h1><img src="barn.jpg">`
     write_file("site/a.html", whole)
     write_file("site/.build-complete", list_of([("a.html", whole)]))
@@ -459,7 +456,7 @@ fn audit_farm() {
 test "a build that isn't what its marker lists changes nothing, and the message says why" {
   (half, extra): ((Text, Text), (Text, Text)) =
     (("barn.html", "<h1>Barn</h1>\n"), ("extra.HTM", "<p>Extra <img src=\"extra.jpg\">\n"))
-  with_tool(() => {
+  with_machine(() => {
     audit_farm()
     write_in("half", [half, farm[1], farm[2]])
     write_in("wiped", [farm[0], farm[2]])
@@ -485,7 +482,7 @@ test "a build that isn't what its marker lists changes nothing, and the message 
 }
 
 test "a list that's cut short is refused by its line's number" {
-  with_tool(() => {
+  with_machine(() => {
     cut = "{farm_list[..64]}  barn.html\nab0d1319ff29d23f9d13"
     write_in("site", [farm[0], (".build-complete", cut)])
     reason = "line 2 of .build-complete isn't in the form that sha256sum prints"
@@ -497,7 +494,7 @@ test "a plain marker may follow a list, and only an immediate redirect hides its
   moved = `<!DOCTYPE html><title>Moved</title><META HTTP-EQUIV="Refresh" CONTENT="0;URL='/new/'">`
   fallback = `<noscript><meta http-equiv="refresh" content="0; url=/plain/"></noscript>`
   delayed = `<meta http-equiv="refresh" content="5; url=/">`
-  with_tool(() => {
+  with_machine(() => {
     audit_farm()
     write_in("second", [
       ("barn.html", "{moved}\n<h1>Redirecting</h1><img src=\"logo.png\">\n"),
@@ -522,7 +519,7 @@ const logo = "<header><img src=/logo.png></header>"
 const mended_logo = "<header><img src=/logo.png alt=Farm></header>"
 
 test "a group is listed as fixed only once all of its findings are" {
-  with_tool(() => {
+  with_machine(() => {
     audit_build([("a.html", logo), ("b.html", logo)])
     wording = `G1 image "/logo.png" has no description`
     for (source, row) in [
@@ -539,7 +536,7 @@ test "a group is listed as fixed only once all of its findings are" {
 }
 
 test "a grouped report has a row for each way in which a group's findings changed" {
-  with_tool(() => {
+  with_machine(() => {
     audit_build([("a.html", "<input>"), ("b.html", logo), ("c.html", logo), ("d.html", logo)])
     rebuild([("a.html", "<p>"), ("b.html", mended_logo), ("c.html", mended_logo), ("d.html", "")])
     second = output_of("check site --grouped")
@@ -564,7 +561,7 @@ test "a grouped report has a row for each way in which a group's findings change
 }
 
 test "a group is shown with all of its findings, and each of them names it" {
-  with_tool(() => {
+  with_machine(() => {
     audit_build([("a.html", logo), ("b.html", logo), ("c.html", barn)])
     _ = output_of("comment 2 Urgent --by ann")
     audit_build([("a.html", mended_logo), ("b.html", logo)])
@@ -580,7 +577,7 @@ test "a group is shown with all of its findings, and each of them names it" {
 }
 
 test "a group that isn't there is an error, and a misspelled one is a wrong command line" {
-  with_tool(() => {
+  with_machine(() => {
     expect run_command("show G1") == refusal(1, "no build has been audited in audit")
     audit_build([("a.html", logo), ("b.html", logo)])
     for name in ["G0", "G2", "G9"] {
@@ -595,7 +592,7 @@ test "a group that isn't there is an error, and a misspelled one is a wrong comm
 }
 
 test "a finding shows its own comments and then its group's, but a row counts only its own" {
-  with_tool(() => {
+  with_machine(() => {
     audit_build([("a.html", logo + barn), ("b.html", logo + barn)])
     expect output_of("comment G1 'Name the farm.\nKeep it short.' --by ann") == ""
     audit_build([("c.html", logo)])
@@ -650,7 +647,7 @@ test "a template's problems are followed as groups through three builds" {
   (lambs, home) = (`<h1>Lambs</h1><img src="cover.jpg">`, `<h1>Home</h1><img src="cover.jpg">`)
   (far, near) = (`src="../logo.png"`, `src="logo.png"`)
   (described, labeled) = (` alt="Farm"`, ` aria-label="Search"`)
-  with_tool(() => {
+  with_machine(() => {
     check_listed("one", [
       ("blog/a.html", templated(far, lambs, "")),
       ("index.html", templated(near, home, "")),
@@ -724,7 +721,7 @@ const ungrouped_layout = """
   """
 
 test "an older audit has no groups until its next build" {
-  with_tool(() => {
+  with_machine(() => {
     write_file("audit/audit.json", ungrouped_layout)
     _ = output_of("comment 1 Hi --by ann")
     expect output_of("list --grouped") == output_of("list")
@@ -736,7 +733,7 @@ test "an older audit has no groups until its next build" {
 }
 
 test "an audit that groups a finding it doesn't have is damaged" {
-  with_tool(() => {
+  with_machine(() => {
     audit_build([("a.html", logo), ("b.html", logo)])
     write_file(
       "audit/audit.json",
@@ -752,7 +749,7 @@ const front = "<h1>Farm</h1>\n<img src=\"logo.png\">\n<h3>Sale</h3>\n<input name
 const small_site: List<(Str, Str)> = [("about.html", about), ("index.html", front)]
 
 test "a check is left out for one run, and its problems are new in the next" {
-  with_tool(() => {
+  with_machine(() => {
     check_listed("one", small_site, "--without heading")
     expect output_of("list") == """
       After build 1, without heading: 3 open, 0 unconfirmed, 0 absent, 0 fixed
@@ -779,7 +776,7 @@ test "a check is left out for one run, and its problems are new in the next" {
 }
 
 test "two checks can be left out, in either order" {
-  with_tool(() => {
+  with_machine(() => {
     check_listed("one", small_site, "--without {each("heading,image", "image,heading")}")
     expect output_of("list --grouped") == """
       After build 1, without image and heading: 1 open, 0 unconfirmed, 0 absent, 0 fixed
@@ -803,7 +800,7 @@ test "any other value of --without is a wrong command line, which records nothin
     "image, field",
     "image_description",
   )
-  with_tool(() => {
+  with_machine(() => {
     rebuild(small_site)
     result = run_command("{each("check", "watch")} site --without '{value}'")
     expect result.exit_code == 2 and result.stdout == ""
@@ -813,7 +810,7 @@ test "any other value of --without is a wrong command line, which records nothin
 }
 
 test "--without gives the three names when its value is missing too" {
-  with_tool(() => {
+  with_machine(() => {
     result = run_command("check site --without {each("", "--grouped", "-image")}")
     expect result == run_command("check site --without contrast")
   })
@@ -821,7 +818,7 @@ test "--without gives the three names when its value is missing too" {
 
 test "a recorded build isn't audited again because --without differs" {
   options = ["", "--without image", "--without field,heading"]
-  with_tool(() => {
+  with_machine(() => {
     rebuild(small_site, is_listed: each(false, true))
     first = output_of("check site {each(options)}")
     saved = read_file("audit/audit.json")
@@ -831,7 +828,7 @@ test "a recorded build isn't audited again because --without differs" {
 }
 
 test "leaving out a check doesn't fix its earlier findings, but hiding the heading that skips does" {
-  with_tool(() => {
+  with_machine(() => {
     audit_build([("about.html", about)])
     listed = output_of("list")
     hidden = about.replace("<h4>", "<h4 aria-hidden=true>")
@@ -850,7 +847,7 @@ test "leaving out a check doesn't fix its earlier findings, but hiding the headi
 }
 
 test "an older audit's pictures aren't grouped by their names while images are left out" {
-  with_tool(() => {
+  with_machine(() => {
     write_file("audit/audit.json", ungrouped_layout.replace("../logo.png", "logo.png"))
     pages = [("a.html", "<img src=logo.png>"), ("blog/b.html", "<img src=logo.png>")]
     check_listed("one", pages, "--without image")
@@ -874,7 +871,7 @@ const both_fruits =
 
 test "numbers and comments stay put through a swap and removals, and an icon's alt fixes nothing" {
   search = "<label for=q><i class=icon-search></i></label><input id=q>"
-  with_tool(() => {
+  with_machine(() => {
     audit_build([
       ("farm.html", with_barn + visit.replace("PICTURE", "<img src=cow.jpg>")),
       ("form.html", long_form),
@@ -906,7 +903,7 @@ test "what's added or takes an old place is new, and only a picture's alt fixes 
   search = "<label for=q><img src=s.png alt=''></label><input id=q>"
   toggle = "<label><input type=checkbox name=c ALT><span></span></label>\n"
     + "<span id=n ALT></span><input name=town aria-labelledby=n>"
-  with_tool(() => {
+  with_machine(() => {
     audit_build([
       ("farm.html", with_barn + visit.replace("PICTURE", "")),
       ("form.html", short_form),

@@ -1,10 +1,6 @@
 import ./checks { Check }
 import ./places { Rank }
-import ./outline
-
-fn places_in(source: Str) -> List<Place> {
-  places.inspect(outline.parse(source)).map(element => copy element.place)
-}
+import ./samples { places_in }
 
 fn open_at(place: Place) -> Earlier { Earlier { seen: place, failed: place, is_open: true } }
 

@@ -1,6 +1,4 @@
-fn places_in(source: Str) -> List<Place> {
-  inspect(outline.parse(source)).map(element => copy element.place)
-}
+import ./samples { places_in }
 
 fn subjects(source: Str) -> List<Text> {
   inspect(outline.parse(source)).map(element => element.place.subject)

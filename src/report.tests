@@ -1,10 +1,6 @@
 import json
-import system { FileTime }
-import ./findings { Comment, Page, Pages }
+import ./findings { Comment }
 import ./history { DrawnSite, record, sources_of }
-import ./places
-import ./site { Build, Stamp }
-import ./outline
 
 table Piece | markup: Str {
   barn      | "<p>Barn <img src=barn>"
@@ -14,6 +10,8 @@ table Piece | markup: Str {
   field     | "<p>Join <input name=a>"
   labeled   | "<p>Join <label>Name <input name=a></label>"
 }
+
+fn source_of(pieces: [Piece]) -> Text { pieces.map(piece => piece.markup).join("\n") }
 
 type Name = home | about
 type Event = built(Map<Name, List<Piece>>) | commented(Int)
@@ -41,7 +39,7 @@ test "a build's report has a row and a count for just what changed, and keeps th
   events: List<Event>,
 ) {
   var audit = Audit(), printed = List<List<(Text, Text)>>()
-  for serial, event in events {
+  for event in events {
     earlier = copy audit
     match event {
       :commented(number) => {
@@ -54,14 +52,7 @@ test "a build's report has a row and a count for just what changed, and keeps th
         expect rows_in(list(audit, true)) == rows_in(list(earlier, true))
       }
       :built(site) => {
-        var pages = Pages()
-        for name, pieces in site {
-          pages[name.name] =
-            Page(places.inspect(outline.parse(pieces.map(piece => piece.markup).join("\n"))))
-        }
-
-        marker = Stamp { inode: 1, size: 0, changed: FileTime.from_seconds(serial) }
-        audit.record(Build { marker, pages, skipped: [] }, Moment.epoch())
+        record(edit audit, site.map((name, pieces) => ("{name.name}", source_of(pieces))))
         report = build(audit, audit.builds.size)
         var expected = List<(Text, Text)>()
         for label in ["new", "returned", "fixed", "unconfirmed", "absent"] {
@@ -88,10 +79,8 @@ test "until its problem is seen again, a finding is described as it was when it 
   builds: List<List<Piece>>,
 ) {
   var audit = Audit(), descriptions = Map<Int, List<Text>>()
-  for serial, pieces in builds {
-    page = Page(places.inspect(outline.parse(pieces.map(piece => piece.markup).join("\n"))))
-    marker = Stamp { inode: 1, size: 0, changed: FileTime.from_seconds(serial) }
-    audit.record(Build { marker, pages: Map.of_pairs([("a", page)]), skipped: [] }, Moment.epoch())
+  for pieces in builds {
+    record(edit audit, [("a", source_of(pieces))])
     for index, finding in audit.findings {
       description = details(audit, index + 1)
         .lines()

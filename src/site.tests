@@ -1,5 +1,6 @@
 import system { FakeDisk }
 import ./machine { list_of }
+import ./samples { barn }
 
 with Fs, Disk, FileInfo, FileControl = FakeDisk.new()
 
@@ -189,7 +190,7 @@ test "a page that can't be read as HTML is skipped, and one with a stray byte is
   garbling: Garbling,
   stray: u8,
 ) {
-  write("site/garbled.html", garbling.apply("<p>Barn <img src=barn.jpg>"))
+  write("site/garbled.html", garbling.apply(barn))
   write("site/stray.html", concat(["\n<!doctype html><p>Barn ", [stray], " <img src=barn.jpg>"]))
   write("site/done", "")
   build = site().read()

@@ -4,14 +4,10 @@ import server/scenarios {
   HostProcess, becomes_true, main_host, read_file, remove_file, run_command, set_disk_fault,
   start_command, wait, write_file,
 }
-import ./machine {
-  barn, build_in, list_of, mended_barn, rebuild, rename, set_mode, wipe, without_times,
-}
-import ./main
+import ./machine { build_in, list_of, rebuild, rename, set_mode, wipe, with_machine, without_times }
+import ./samples { barn, mended_barn }
 
 with scenarios
-
-fn with_machine(scene: fn()) { scenarios.run(main.main, autostart: false, scene) }
 
 // Lets the watcher catch up, and returns the first line of each report that it has printed.
 fn headlines(watcher: HostProcess) -> List<Text> {
