@@ -1,9 +1,9 @@
-// Helpers for tests that run the real program on a simulated machine.
+// Runs the real program on a simulated machine, for watcher.tests and the tests in end_to_end/.
 import codec
 import file_details
 import io
 import sha256
-import server/scenarios { main_host, wait, write_file }
+import server/scenarios { CommandResult, main_host, run_command, wait, write_file }
 import ./main
 
 pub fn with_machine(scene: fn()) { scenarios.run(main.main, autostart: false, scene) }
@@ -46,4 +46,26 @@ pub fn without_times(output: Str) -> Text {
   }
 
   text + rest
+}
+
+// Runs a command that has to succeed.
+pub fn output_of(arguments: Str) -> Text {
+  result = run_command(arguments)
+  expect result.stderr == "" and result.exit_code == 0
+  without_times(result.stdout)
+}
+
+pub fn refusal(exit_code: Int, message: Str) -> CommandResult {
+  CommandResult { exit_code, stderr: "findings: {message}\n" }
+}
+
+pub fn audit_build(pages: [(Str, Str)]) {
+  rebuild(pages)
+  _ = output_of("check site")
+}
+
+// Builds a site in a folder, under a list.
+pub fn check_listed(folder: Str, pages: [(Str, Str)], options: Str = "") {
+  build_in(folder, pages, is_listed: true)
+  _ = output_of("check {folder} --settle 20ms {options}")
 }
