@@ -12,6 +12,8 @@ import subprocess
 import time
 from pathlib import Path
 
+from waiting import wait_for
+
 PROGRAM = os.environ["PROGRAM"]
 PAGES = 200
 rng = random.Random(1)
@@ -43,19 +45,12 @@ def run(*arguments):
     return subprocess.run([PROGRAM, *arguments], check=True, capture_output=True, text=True).stdout
 
 
-def wait_for(text):
-    deadline = time.monotonic() + 30
-    while text not in Path("out").read_text():
-        assert time.monotonic() < deadline, f"no {text!r}: {Path('log').read_text()}"
-        time.sleep(0.05)
-
-
 site = Path("site")
 with open("out", "w") as out, open("log", "w") as log:
     watcher = subprocess.Popen([PROGRAM, "watch", "site", "--settle", "20ms"], stdout=out, stderr=log)
 try:
     build(site)
-    wait_for(f"{PAGES} new")
+    wait_for(f"{PAGES} new", "out", 30, log="log")
     comments = []
     for turn in range(90):
         for target in ["1", "G1"]:
@@ -77,9 +72,9 @@ try:
     assert all(comment.wait() == 0 for comment in comments)
     shutil.rmtree(site)
     build(site, PAGES + 1)
-    wait_for(f"{PAGES + 1} pages: 1 new")
+    wait_for(f"{PAGES + 1} pages: 1 new", "out", 30, log="log")
     build(site, PAGES + 2, is_listed=True)
-    wait_for(f"{PAGES + 2} pages: 1 new")
+    wait_for(f"{PAGES + 2} pages: 1 new", "out", 30, log="log")
 finally:
     watcher.kill()
     watcher.wait()

@@ -5,6 +5,8 @@ import subprocess
 import time
 from pathlib import Path
 
+from waiting import wait_for
+
 PAGES = [f"blog/{number % 5}/{number % 50}/{number}.html" for number in range(5000)]
 SOURCE = "<p>Barn <img src=barn.jpg alt=Red>" + "<p>Some words to read." * 500
 SITES = ["plain", "listed"]
@@ -15,13 +17,6 @@ def write_pages(site):
         path = Path(site) / name
         path.parent.mkdir(parents=True, exist_ok=True)
         path.write_text(SOURCE)
-
-
-def wait_for(text, log, seconds):
-    deadline = time.monotonic() + seconds
-    while text not in Path(log).read_text():
-        assert time.monotonic() < deadline, f"no {text!r}: {Path(log).read_text()}"
-        time.sleep(0.05)
 
 
 def cpu_seconds(process):

@@ -7,9 +7,10 @@ import itertools
 import os
 import subprocess
 import tempfile
-import time
 from concurrent.futures import ThreadPoolExecutor
 from pathlib import Path
+
+from waiting import becomes_true
 
 # Where it starts, and what it calls the site.
 STARTS = [
@@ -26,15 +27,6 @@ def build(folder, source):
     (folder / ".build-complete").touch()
 
 
-def becomes_true(condition):
-    deadline = time.monotonic() + 15
-    while not condition():
-        if time.monotonic() > deadline:
-            return False
-        time.sleep(0.05)
-    return True
-
-
 def fault(start, replacement):
     """Returns what went wrong, if anything."""
     folder, name = start
@@ -49,13 +41,13 @@ def fault(start, replacement):
     with open(log, "w") as output:
         watcher = subprocess.Popen(command, cwd=top / folder, stdout=output, stderr=output)
     try:
-        becomes_true(lambda: "Build 1" in log.read_text() or watcher.poll() is not None)
+        becomes_true(lambda: "Build 1" in log.read_text() or watcher.poll() is not None, 15)
         if watcher.poll() == 1 and folder.startswith("site"):
             is_right = "outside the site" in log.read_text() and not (top / "audit").exists()
         else:
             subprocess.run(replacement, shell=True, check=True, cwd=top)
             build(top / "next" if is_link else site, "<img src=a alt=A>")
-            is_right = becomes_true(lambda: "fixed       #1" in log.read_text())
+            is_right = becomes_true(lambda: "fixed       #1" in log.read_text(), 15)
     finally:
         watcher.kill()
         watcher.wait()
