@@ -12,8 +12,8 @@ SOURCE = "<p>Barn <img src=barn.jpg alt=Red>" + "<p>Some words to read." * 500
 SITES = ["plain", "listed"]
 
 
-def write_pages(site):
-    for name in PAGES:
+def write_pages(site, names=PAGES):
+    for name in names:
         path = Path(site) / name
         path.parent.mkdir(parents=True, exist_ok=True)
         path.write_text(SOURCE)
@@ -50,9 +50,10 @@ try:
         wait_for("5,000 pages", f"{site}.log", 60)
     expect_idle(watchers)
 
-    # The pages that are written again as they were mustn't be read on every look.
-    write_pages("listed")
+    # The pages that are written again as they were mustn't be read on every look. The last
+    # is written only once, since a look between two writes would have another reason to name it.
     last = max(PAGES)
+    write_pages("listed", [name for name in PAGES if name != last])
     with open(f"listed/{last}", "a") as page:
         page.write("<img>")
     with open(f"plain/{last}", "a"):
