@@ -487,6 +487,58 @@ test "a listed page that keeps being written isn't named over and over" {
   })
 }
 
+test "the watcher remembers the marker that it audited and the one that it refused, side by side" {
+  with_machine(() => {
+    build_in("refused", [("a.html", mended_barn)])
+    wait(10ms)
+    write_file("refused/late.html", barn)
+    watcher = watch_first_build()
+    rename("site", "audited")
+    rename("refused", "site")
+    expect headlines(watcher) == [first_build]
+    remove_file("site/late.html")
+
+    rename("site", "refused")
+    rename("audited", "site")
+    wait(10s)
+    said = watcher.stderr()
+    rename("site", "audited")
+    rename("refused", "site")
+    wait(10s)
+    reason = `"late.html" has changed since .build-complete was written, so write the marker again`
+    expect watcher.stderr() == "{said}waiting: {reason}\n" and headlines(watcher) == [first_build]
+  })
+}
+
+test "a page that comes after one marker and then after the next is named once" {
+  with_machine(() => {
+    watcher = watch_first_build()
+    for _ in 0..3 {
+      build_in("site", [])
+      wait(10ms)
+      write_file("site/late.html", barn)
+      wait(10s)
+    }
+
+    expect watcher.stderr().count("late.html") == 1 and headlines(watcher) == [first_build]
+  })
+}
+
+test "a listed page that became readable while the disk was full is audited once there's room" {
+  with_machine(() => {
+    build_in("site", [("a.html", barn)], is_listed: true)
+    set_mode("site/a.html", 0)
+    watcher = start_command("watch site")
+    expect headlines(watcher).size == 1
+    set_mode("site/a.html", 0x1a4)
+    set_disk_fault(:full)
+    wait(1m)
+    expect headlines(watcher).size == 1 and watcher.stderr().count("can't save") == 1
+    set_disk_fault(:ok)
+    expect headlines(watcher)[1] == "Build 2, 1 page: 1 new, 0 returned, 0 fixed"
+  })
+}
+
 test "the watcher refuses a site that it only knows as its working folder, but check doesn't" {
   with_machine(() => {
     write_file(".build-complete", "")

@@ -1,7 +1,7 @@
 // What the commands print, and what they refuse.
 import server/scenarios { read_file, run_command, write_file }
-import ../machine { audit_build, output_of, rebuild, refusal, with_machine }
-import ../samples { barn, mended_barn }
+import ../machine { audit_build, list_of, output_of, rebuild, refusal, with_machine }
+import ../samples { barn, logo, mended_barn, mended_logo }
 
 with scenarios
 
@@ -56,6 +56,59 @@ test "the list tells fixed findings from absent ones" {
     expect output_of("report")
       .starts_with("Build 2, 1 page: 0 new, 0 returned, 1 fixed, 1 unconfirmed, 1 absent\n")
     expect output_of("report 1").starts_with("Build 1, 2 pages: 4 new, 0 returned, 0 fixed\n")
+  })
+}
+
+test "a site is followed through fixes, an emptied page, a renamed page and a renamed picture" {
+  picture = `<p>Our barn <img src="barn.jpg"> is red.</p>`
+  (sale, digit) = ("<h1>Farm</h1>\n<h3>Sale</h3>\n", `<input name="digit">`)
+  form = "<form>Code\nFIRST\n{digit}\n{digit}\n</form>\n"
+  first: List<(Text, Text)> = [
+    ("a.html", "{logo}\n{picture}"),
+    ("b.html", logo),
+    ("c.html", sale),
+    ("form.html", form.replace("FIRST", digit)),
+  ]
+
+  others: List<(Text, Text)> = [
+    ("b.html", ""),
+    ("d.html", sale),
+    ("form.html", form.replace("FIRST", "<label>First {digit}</label>")),
+  ]
+
+  described = "{mended_logo}\n{picture.replace("<img", "<img alt=Barn")}"
+  renamed = "\n\n{mended_logo}\n{picture.replace(".jpg", ".3fa9c1.jpg")}"
+  with_machine(() => {
+    for (folder, pages) in [
+      ("one", first),
+      ("two", others + [("a.html", described)]),
+      ("three", others + [("a.html", renamed)]),
+    ] {
+      for (path, source) in pages { write_file("{folder}/{path}", source) }
+      write_file("{folder}/DONE", list_of(pages.map(page => (page.0[..], page.1[..]))))
+      _ = output_of("check {folder} --marker DONE --audit farm")
+    }
+
+    expect run_command("check one --audit farm")
+      == refusal(3, `no finished build: "one" has no .build-complete`)
+    expect output_of("list --all --audit farm") == """
+      After build 3: 4 open, 1 unconfirmed, 2 absent, 1 fixed
+        fixed       #1 a.html:1 image "/logo.png" has no description
+        open        #2 a.html:4 image "barn.3fa9c1.jpg" has no description
+        absent      #3 b.html:1 image "/logo.png" has no description
+        absent      #4 c.html:2 heading "Sale" skips from level 1 to 3
+        unconfirmed #5 form.html:2 field "digit" has no label
+        open        #6 form.html:3 field "digit" has no label
+        open        #7 form.html:4 field "digit" has no label
+        open        #8 d.html:2 heading "Sale" skips from level 1 to 3
+
+      """
+    expect output_of("show G1 --audit farm") == """
+        absent      G1 image "/logo.png" has no description: 1 absent, 1 fixed
+        fixed       #1 a.html:1 image "/logo.png" has no description
+        absent      #3 b.html:1 image "/logo.png" has no description
+
+      """
   })
 }
 

@@ -1,7 +1,9 @@
 // The saved audit: older layouts, damage, and commands that fail or write together.
+import json
 import server/scenarios {
   check_all_or_nothing, check_concurrent, read_file, run_command, write_file,
 }
+import ../audit { Audit }
 import ../machine { audit_build, check_listed, output_of, rebuild, refusal, with_machine }
 import ../samples { barn, logo, mended_barn }
 
@@ -35,6 +37,32 @@ const ungrouped_layout = """
   "present_pages":["a.html","blog/b.html"],"bystanders":\{}}
   """
 
+// This has every field that an audit can have today.
+const full_layout = """
+  \{"findings":[\{"page":"a.html","place":\{"check":"image_description","subject":"a",
+  "parents":"p","title":"","before":"Barn","after":"Red","slot":0,"twin":0,"rank":\{"index":0,
+  "count":2,"twins":1}},"failed_place":\{"check":"image_description","subject":"a","parents":"p",
+  "title":"","before":"Barn","after":"","slot":0,"twin":0,"rank":\{"index":0,"count":2,
+  "twins":1}},"is_lost":false,"line":1,"problem":"has no description","relative_address":"a",
+  "status":"fixed","comments":[]},\{"page":"a.html","place":\{"check":"field_label",
+  "subject":"input","parents":"p","title":"","before":"Cow","after":"","slot":0,"twin":0},
+  "is_lost":true,"line":1,"problem":"has no label","status":"fixed","comments":[]},
+  \{"page":"b.html","place":\{"check":"image_description","subject":"a","parents":"p","title":"",
+  "before":"Barn","after":"","slot":0,"twin":0},"is_lost":false,"line":1,
+  "problem":"has no description","relative_address":"a","status":"open","comments":[]}],
+  "builds":[\{"time":"2027-01-07T19:50:27.703802Z","marker":\{"inode":9978034,"size":0,
+  "changed":"1799351427498052731"},"page_count":2,"skipped":[],"changes":[\{"number":1,
+  "kind":"new"},\{"number":2,"kind":"new"},\{"number":3,"kind":"new"}],"left_out":[]},
+  \{"time":"2027-01-07T19:50:27.914127Z","marker":\{"inode":9978034,"size":0,
+  "changed":"1799351427710052722"},"page_count":1,"skipped":[\{"path":"b.html",
+  "reason":"it's empty"}],"changes":[\{"number":1,"kind":"fixed"},\{"number":2,"kind":"fixed"},
+  \{"number":3,"kind":"absent"}],"left_out":["heading_order"]}],"groups":\{"membership":[[1,1],[3,
+  1]],"comments":[[1,[\{"author":"ann","time":"2027-01-07T19:50:27.707745Z","text":"Hi"}]]]},
+  "present_pages":["a.html"],"bystanders":\{"a.html":[\{"check":"image_description","subject":"a",
+  "parents":"p","title":"","before":"Cow","after":"","slot":0,"twin":0,"rank":\{"index":1,
+  "count":2,"twins":1}}]}}
+  """
+
 // One build has been audited, and the next is waiting.
 fn with_second_build(scene: fn()) {
   with_machine(() => {
@@ -51,6 +79,10 @@ table Writer    | arguments: Str {
 }
 
 const both_lists: List<Text> = ["list --all", "list --all --grouped"]
+
+test "an audit is saved in the form that it was read in" {
+  expect json.encode(json.decode_saved<Audit>(full_layout)) == full_layout.replace("\n", "")
+}
 
 test "an audit that the first release saved carries on" {
   with_machine(() => {
