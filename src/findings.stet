@@ -291,7 +291,7 @@ pub data Signature { check: Check, name: Text, parents: Text }
 
 pub fn Finding.signature(self) -> Signature {
   place = @last_failed()
-  name = @relative_address.map(address => addresses.resolve(address, @page)) else copy place.subject
+  name = @relative_address.map(address => addresses.resolve(address, @page)) else copy place.name
   Signature { check: place.check, name, parents: place.parents }
 }
 
@@ -323,7 +323,7 @@ fn Finding.update(edit self, page: Page, sighting: Size?, left_out: [Check]) {
 
     // A finding follows its mended element, so that it's known if the problem returns. It stops
     // once the trail is doubtful, or each rebuild could attach it to something else.
-    is_close = element.place.subject == @place.subject or element.place.title == @place.title
+    is_close = element.place.name == @place.name or element.place.heading == @place.heading
     if @status is not :open and not is_close { @is_lost = true }
 
     // There's no doubt about the only element with its name, if it's back just where it was.

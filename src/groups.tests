@@ -64,7 +64,7 @@ test "a renamed finding stays in its group, and a newcomer takes the lowest that
 
 // Resolves the drawn sites' few addresses by hand.
 fn plain_name(finding: Finding) -> Text {
-  name = finding.last_failed().subject
+  name = finding.last_failed().name
   if finding.place.check is not :image_description { return name }
   if name == "logo.png" and finding.page.starts_with("blog/") {
     "/blog/logo.png"

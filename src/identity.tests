@@ -10,7 +10,7 @@ table Kind | failing: Str        | described: Str              | wrapped: Str {
 }
 
 type State = failing | described | wrapped | removed
-type Part = name | parents | title | before | after
+type Part = name | parents | heading | before | after
 
 // One element and its section. Each part is known by how often it has been edited.
 data Section {
@@ -31,7 +31,7 @@ fn Section.markup(self) -> Text {
     :removed => ""
   }
 
-  "<h2>Title {@owner} {@version(:title)}</h2><div id=box{@version(:parents)}>"
+  "<h2>Title {@owner} {@version(:heading)}</h2><div id=box{@version(:parents)}>"
     + "<p>Before {@owner} {@version(:before)}</p>"
     + element.replace("NAME", "{@name}{@version(:name)}")
     + "<p>After {@owner} {@version(:after)}</p></div>"
@@ -199,7 +199,7 @@ test "a mended element that's removed doesn't leave its finding on one with just
     record(edit audit, sections)
   }
 
-  (sections[1].state, sections[1].edits) = (:failing, [:title])
+  (sections[1].state, sections[1].edits) = (:failing, [:heading])
   record(edit audit, sections)
   expect numbers_on_line(audit, 2) == [1]
 }

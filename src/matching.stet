@@ -5,8 +5,7 @@
 // nuisance, but a comment on the wrong element misleads.
 part names, sides, proofs/matching
 
-import ./checks { Check }
-import ./places { Place, Rank, is_alike }
+import ./places { NamesakeKey, Place, Rank, is_alike }
 
 // Where a finding's element was last seen, and where it last failed. They differ after a fix that
 // changed its surroundings, and the problem may come back in either place.
@@ -32,38 +31,38 @@ fn Earlier.place(self, sighting: Sighting) -> read Place {
 
 // The parts of two places that have to be equal. Parents alone say less than any text does, since
 // every form or list on a page may have the same ones.
-table Likeness      | subject: Bool | parents: Bool | title: Bool | before: Bool | after: Bool {
-  exact             | true          | true          | true        | true         | true
-  regrouped         | true          | false         | true        | false        | false
-  rewrapped         | true          | false         | true        | true         | true
-  retitled          | true          | true          | false       | true         | true
-  moved_with_text   | true          | false         | false       | true         | true
-  new_text_before   | true          | true          | false       | false        | true
-  new_text_after    | true          | true          | false       | true         | false
-  moved_in_section  | true          | true          | true        | false        | false
-  same_text_after   | true          | false         | false       | false        | true
-  same_text_before  | true          | false         | false       | true         | false
-  same_section      | true          | false         | true        | false        | false
-  same_parents      | true          | true          | false       | false        | false
-  renamed           | false         | true          | true        | true         | true
-  renamed_rewrapped | false         | false         | true        | true         | true
-  renamed_moved     | false         | false         | false       | true         | true
-  renamed_retitled  | false         | true          | false       | true         | true
+table Likeness      | name: Bool | parents: Bool | heading: Bool | before: Bool | after: Bool {
+  exact             | true       | true          | true          | true         | true
+  regrouped         | true       | false         | true          | false        | false
+  rewrapped         | true       | false         | true          | true         | true
+  retitled          | true       | true          | false         | true         | true
+  moved_with_text   | true       | false         | false         | true         | true
+  new_text_before   | true       | true          | false         | false        | true
+  new_text_after    | true       | true          | false         | true         | false
+  moved_in_section  | true       | true          | true          | false        | false
+  same_text_after   | true       | false         | false         | false        | true
+  same_text_before  | true       | false         | false         | true         | false
+  same_section      | true       | false         | true          | false        | false
+  same_parents      | true       | true          | false         | false        | false
+  renamed           | false      | true          | true          | true         | true
+  renamed_rewrapped | false      | false         | true          | true         | true
+  renamed_moved     | false      | false         | false         | true         | true
+  renamed_retitled  | false      | true          | false         | true         | true
 }
 
-claim every likeness: Likeness { likeness.subject or (likeness.before and likeness.after) }
+claim every likeness: Likeness { likeness.name or (likeness.before and likeness.after) }
 
 // Returns a place with only the parts that count, or none if those say too little.
 fn Likeness.key(self, place: Place) -> Place? {
   key = Place {
     check: place.check,
-    subject: if @subject { place.subject } else { "" },
+    name: if @name { place.name } else { "" },
     parents: if @parents { place.parents } else { "" },
-    title: if @title { place.title } else { "" },
+    heading: if @heading { place.heading } else { "" },
     before: if @before { place.before } else { "" },
     after: if @after { place.after } else { "" },
-    slot: if @subject { 0 } else { place.slot },
-    twin: if @subject { place.twin } else { 0 },
+    slot: if @name { 0 } else { place.slot },
+    twin: if @name { place.twin } else { 0 },
     rank: none,
   }
 
@@ -73,14 +72,14 @@ fn Likeness.key(self, place: Place) -> Place? {
 
   // With nothing else to go by, a text on just one side, such as "Edit", is too little.
   if self is :renamed_moved and (key.before.is_empty() or key.after.is_empty()) { return none }
-  has_text = not (key.title.is_empty() and key.before.is_empty() and key.after.is_empty())
-  if has_text or (@subject and @parents) { key } else { none }
+  has_text = not (key.heading.is_empty() and key.before.is_empty() and key.after.is_empty())
+  if has_text or (@name and @parents) { key } else { none }
 }
 
-// Every likeness needs the subject or both texts, so places that share neither clue can't match.
+// Every likeness needs the name or both texts, so places that share neither clue can't match.
 pub fn clues(place: Place) -> [Place; 2] {
-  bare = Place { ..place, parents: "", title: "", slot: 0, twin: 0, rank: none }
-  [Place { ..bare, before: "", after: "" }, Place { ..bare, subject: "" }]
+  bare = Place { ..place, parents: "", heading: "", slot: 0, twin: 0, rank: none }
+  [Place { ..bare, before: "", after: "" }, Place { ..bare, name: "" }]
 }
 
 // A finding's two places may each fit an element. One that's between the texts where it failed is
@@ -195,8 +194,8 @@ fn Likeness.candidates(self, earlier: [Earlier], waiting: [Size]) -> List<Size> 
   // With no text to go by, an element that has a missing bystander's name may be that bystander, so
   // the name decides nothing.
   bystanders = waiting.filter(index => earlier[index].is_bystander)
-  names = Set.of(bystanders.map(index => earlier[index].seen.name()))
-  waiting.filter(index => not names.has(earlier[index].seen.name()))
+  names = Set.of(bystanders.map(index => earlier[index].seen.namesake_key()))
+  waiting.filter(index => not names.has(earlier[index].seen.namesake_key()))
 }
 
 // Identical elements are counted within their surroundings, so a label that comes between them, or

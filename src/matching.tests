@@ -35,7 +35,7 @@ test "an element is recognized after an edit to it or around it" {
 }
 
 test "one thing in common is enough, but none isn't for a finding that had gone" {
-  // The image keeps its title and the text after it. Nothing around the heading is the same.
+  // The image keeps its heading and the text after it. Nothing around the h1 is the same.
   edited = story.replace("main", "div").replace("Our", "The")
   expect follow_findings(story, edited, had_gone: true) == "?b"
   expect follow_findings(story, edited, had_gone: false) == "ab"
@@ -149,7 +149,7 @@ fn Shared.namesake_of(self, place: Place) -> Place {
   Place {
     ..place,
     parents: if @parents { place.parents } else { "aside" },
-    title: if @heading { place.title } else { "Pears" },
+    heading: if @heading { place.heading } else { "Pears" },
   }
 }
 
@@ -159,9 +159,9 @@ test "between the text before and the text after, the heading decides, and then 
   by_after = Shared { parents: each(false, true), heading: each(false, true) }
   place = Place {
     check,
-    subject: "a",
+    name: "a",
     parents: "main",
-    title: "Apples",
+    heading: "Apples",
     before: "Crisp",
     after: "Call",
     rank: Rank { index: 0, count: 3, twins: 1 },

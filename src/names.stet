@@ -1,8 +1,6 @@
 // Follows an element by its name alone, if no other had that name in the last build or has it now.
 part of matching
 
-type Name = (Check, Text)
-
 // Returns its element's place when the page was last checked, or none if that isn't known.
 fn Earlier.last_seen(self) -> read Place? {
   if @is_open { @failed } else if @is_followed { @seen } else { none }
@@ -31,20 +29,22 @@ fn follow_names(earlier: [Earlier], now: [Place]) -> List<Size?> {
 
   claim keeps_only_names(earlier, now, result)
 
-  findings = find_sole(earlier.map(finding => finding.last_seen().map(place => place.name())))
-  elements = find_sole(now.map(place => some(place.name())))
+  findings =
+    find_sole(earlier.map(finding => finding.last_seen().map(place => place.namesake_key())))
+  elements = find_sole(now.map(place => some(place.namesake_key())))
   now.map(place => {
-    index = try (try findings.get(place.name()))
-    is_only_one = elements[place.name()] is not none and earlier[index].last_seen()?.rank is none
+    index = try (try findings.get(place.namesake_key()))
+    is_only_one =
+      elements[place.namesake_key()] is not none and earlier[index].last_seen()?.rank is none
     if is_only_one { some(index) } else { none }
   })
 }
 
 // Returns each name's index, or none for one that's there several times.
-fn find_sole(names: [Name?]) -> Map<Name, Size?> {
+fn find_sole(names: [NamesakeKey?]) -> Map<NamesakeKey, Size?> {
   claim tells_sole(result, names, names.size)
 
-  var sole = Map<Name, Size?>()
+  var sole = Map<NamesakeKey, Size?>()
   for index, entry in names {
     invariant tells_sole(sole, names, index)
 
@@ -55,7 +55,7 @@ fn find_sole(names: [Name?]) -> Map<Name, Size?> {
   sole
 }
 
-spec fn tells_sole(sole: Map<Name, Size?>, names: [Name?], count: Int) -> Bool {
+spec fn tells_sole(sole: Map<NamesakeKey, Size?>, names: [NamesakeKey?], count: Int) -> Bool {
   0 <= count <= names.size
     and (every index in 0..count {
       if names[index] is some(name) {

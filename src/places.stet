@@ -1,5 +1,6 @@
 // Describes each checked element by what it is and what surrounds it.
 import codec
+import json { Json }
 import sha256
 import ./addresses
 import ./checks { Check, Verdict }
@@ -8,38 +9,42 @@ import ./outline { Node, Outline }
 // All that an element is recognized by in a later build. A line number must never go in here.
 pub data Place {
   check: Check,
-  subject: Text,  // an image's file, a field's name or a heading's text
+  name: Text,     // an image's file, a field's name or a heading's text
   parents: Text,  // the elements that it's in, such as "main > form#signup > p"
-  title: Text,    // what heads its section, list item or row
+  heading: Text,  // what heads its section, list item or row
   // The nearest text on each side, within the smallest element around it that has other text. So
   // a card's picture is known by that card's words, and not by those of the card beside it.
   before: Text,
   after: Text,
   slot: Size = 0,      // how many earlier elements have these surroundings
-  twin: Size = 0,      // how many of those have this subject too
-  rank: Rank? = none,  // none if no other element on the page has this subject
+  twin: Size = 0,      // how many of those have this name too
+  rank: Rank? = none,  // none if no other element on the page has this name
 }
 
-// An element's position among the page's `count` elements with its subject, of which `twins` have
+// Saved audits have older names for two of the fields.
+pub Place is Json {
+  name as "subject"
+  heading as "title"
+}
+
+// An element's position among the page's `count` elements with its name, of which `twins` have
 // its surroundings.
 pub data Rank { index: Size, count: Size, twins: Size }
 
 // Two places that differ at most in their slots and ranks, which change whenever another element
-// is put beside them or given their subject.
+// is put beside them or given their name.
 pub spec fn is_alike(a: Place, b: Place) -> Bool {
   Place { ..a, slot: 0, rank: none } == Place { ..b, slot: 0, rank: none }
 }
 
-pub spec fn are_namesakes(a: Place, b: Place) -> Bool {
-  a.check == b.check and a.subject == b.subject
-}
+pub spec fn are_namesakes(a: Place, b: Place) -> Bool { a.check == b.check and a.name == b.name }
 
 // An element that was checked. `problem` is none if it passed.
 pub data Element {
   place: Place,
   line: Int,
   problem: Text?,
-  // A failing image's, if it's relative. Its subject can't be resolved, as that may be abridged or
+  // A failing image's, if it's relative. Its name can't be resolved, as that may be abridged or
   // be an id.
   relative_address: Text? = none,
 }
@@ -73,15 +78,15 @@ pub fn inspect(page: Outline, left_out: [Check] = []) -> List<Element> {
     around = enclosures[verdict.node]
     var place = Place {
       check: verdict.check,
-      subject: "",
+      name: "",
       parents: parents_of(page, node),
-      title: title_of(page, around.item, verdict.heading),
+      heading: heading_of(page, around.item, verdict.heading),
       before: text_before(page, node, around.wider),
       after: text_after(page, node, around.wider),
     }
 
     slot = count_in(edit slots, place)
-    place.subject = subject_of(page, node, verdict.check)
+    place.name = name_of(page, node, verdict.check)
     place.twin = count_in(edit twins, place)
     place.slot = slot
     relative_address = relative_address_of(node, verdict)
@@ -92,18 +97,20 @@ pub fn inspect(page: Outline, left_out: [Check] = []) -> List<Element> {
   elements
 }
 
-// Elements are namesakes if this is the same.
-pub fn Place.name(self) -> (Check, Text) { (@check, @subject) }
+// Elements are namesakes if they have the same check and the same name.
+pub type NamesakeKey = (Check, Text)
+
+pub fn Place.namesake_key(self) -> NamesakeKey { (@check, @name) }
 
 fn add_ranks(edit elements: List<Element>, twins: Map<Place, Size>) {
   claim elements.size == (old elements).size
     and every at, element in elements { is_alike(element.place, (old elements)[at].place) }
 
-  var counts = Map<(Check, Text), Size>()
-  indexes = elements.map(element => count_in(edit counts, element.place.name()))
+  var counts = Map<NamesakeKey, Size>()
+  indexes = elements.map(element => count_in(edit counts, element.place.namesake_key()))
   for at, index in indexes {
     edit place = elements[at].place
-    count = counts[place.name()]
+    count = counts[place.namesake_key()]
     if count == 1 { continue }
     place.rank = Rank { index, count, twins: twins[Place { ..place, slot: 0, twin: 0 }] }
   }
@@ -146,7 +153,7 @@ fn text_after(page: Outline, node: Node, wider: Size?) -> Text {
 }
 
 // An item's first words head it, until it has a heading of its own.
-fn title_of(page: Outline, item: Size?, heading: Size?) -> Text {
+fn heading_of(page: Outline, item: Size?, heading: Size?) -> Text {
   if item is some(at) and not (heading is some(latest) and latest > at) {
     return copy page.texts[page.nodes[at].text_start].first_bytes(clue_bytes)
   }
@@ -168,9 +175,9 @@ fn parents_of(page: Outline, node: Node) -> Text {
   names.reversed().join(" > ")
 }
 
-// A fix shouldn't change the subject, so it leaves out an image's description and a heading's
+// A fix shouldn't change the name, so it leaves out an image's description and a heading's
 // level, and has a field's id only as a last resort.
-fn subject_of(page: Outline, node: Node, check: Check) -> Text {
+fn name_of(page: Outline, node: Node, check: Check) -> Text {
   match check {
     :image_description => abridge(without_version(address_of(node) else first_of(node, ["id"])))
     :field_label => {

@@ -1,16 +1,16 @@
 import ./samples { places_in }
 
-fn subjects(source: Str) -> List<Text> {
-  inspect(outline.parse(source)).map(element => element.place.subject)
+fn names(source: Str) -> List<Text> {
+  inspect(outline.parse(source)).map(element => element.place.name)
 }
 
 test "an element is described by what surrounds it" {
   source = "<h1>Team</h1>\n<main id=top class=x1><p>Meet <a><img src=ann.jpg></a> Ann</p></main>"
   place = Place {
     check: :image_description,
-    subject: "ann.jpg",
+    name: "ann.jpg",
     parents: "main#top > p > a",
-    title: "Team",
+    heading: "Team",
     before: "Meet",
     after: "Ann",
   }
@@ -24,11 +24,11 @@ test "an item's place doesn't depend on the items beside it" {
   alone = places_in("<table>{row}</table>")[0]
   expect places_in("<table>{row.replace("Bo", "Ann")}{row}<tr><td>Cy</table>")[1]
     == Place { ..alone, rank: Rank { index: 1, count: 2, twins: 1 } }
-  expect alone.title == "Bo" and alone.before == "" and alone.after == "Edit"
+  expect alone.heading == "Bo" and alone.before == "" and alone.after == "Edit"
 }
 
 test "a heading inside an item heads what follows it" {
-  expect places_in("<article>Today<img><h2>News</h2><img></article>").map(place => place.title)
+  expect places_in("<article>Today<img><h2>News</h2><img></article>").map(place => place.heading)
     == ["Today", "Today", "News"]
 }
 
@@ -38,17 +38,17 @@ test "elements with the same surroundings are counted, whether or not they pass"
     == [(0, 0), (1, 0), (0, 0), (2, 1)]
 }
 
-test "a subject is a file, a name or a heading's text" {
-  expect subjects(`<img src=a.PNG?v=7><img src=thumb?id=7><img src=blank.gif data-src=b.jpg><img>`)
+test "a name is a file, a field's name or a heading's text" {
+  expect names(`<img src=a.PNG?v=7><img src=thumb?id=7><img src=blank.gif data-src=b.jpg><img>`)
     == ["a.PNG", "thumb?id=7", "b.jpg", "img"]
-  expect subjects(`<input id=x name=q value=1><input type=radio name=size value=s><select>`)
+  expect names(`<input id=x name=q value=1><input type=radio name=size value=s><select>`)
     == ["q", "size=s", "select"]
-  expect subjects("<h2>Our <em>prices</em></h2>") == ["Our prices"]
+  expect names("<h2>Our <em>prices</em></h2>") == ["Our prices"]
 }
 
 test "long addresses are shortened, and stay different" {
   long = "data:".repeat(100)
-  found = subjects("<img src={long}a><img src={long}b>")
+  found = names("<img src={long}a><img src={long}b>")
   expect found[0] != found[1] and found[0].size < 100
 }
 

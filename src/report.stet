@@ -113,7 +113,7 @@ pub fn details(audit: Audit, number: Int) -> Text {
     ("status", audit.state(finding).name),
     ("group", group_name[..]),
     ("inside", place.parents[..]),
-    ("under", place.title[..]),
+    ("under", place.heading[..]),
     ("follows", place.before[..]),
     ("precedes", place.after[..]),
   ] {
@@ -173,7 +173,7 @@ fn comment_count(comments: [Comment]) -> Text {
 fn summary(finding: Finding) -> Text { "{finding.page}:{finding.line} {wording(finding)}" }
 
 fn wording(finding: Finding) -> Text {
-  "{finding.place.check.label} \"{finding.last_failed().subject}\" {finding.problem}"
+  "{finding.place.check.label} \"{finding.last_failed().name}\" {finding.problem}"
 }
 
 fn time_text(moment: Moment) -> Text {

@@ -18,9 +18,9 @@ fn Side.text(self, place: Place) -> Str {
 fn Side.key(self, place: Place) -> Place {
   Place {
     check: place.check,
-    subject: place.subject,
+    name: place.name,
     parents: if @text(place).is_empty() { place.parents } else { "" },
-    title: "",
+    heading: "",
     before: if self is :before { place.before } else { "" },
     after: if self is :after { place.after } else { "" },
   }
@@ -39,17 +39,17 @@ table beats(is_same_heading: Bool, is_field_by_text_before: Bool, rival: Rival) 
 
 // The matches that can win, strongest first. Each is tried with the same parents and order before
 // it's tried without, in case its text is repeated.
-table Contender       | side: Side | title: Bool | is_close: Bool {
-  close_headed_before | :before    | true        | true
-  headed_before       | :before    | true        | false
-  close_headed_after  | :after     | true        | true
-  headed_after        | :after     | true        | false
-  close_before        | :before    | false       | true
-  any_before          | :before    | false       | false
+table Contender       | side: Side | heading: Bool | is_close: Bool {
+  close_headed_before | :before    | true          | true
+  headed_before       | :before    | true          | false
+  close_headed_after  | :after     | true          | true
+  headed_after        | :after     | true          | false
+  close_before        | :before    | false         | true
+  any_before          | :before    | false         | false
 }
 
 fn Contender.key(self, place: Place) -> Place? {
-  key = Place { ..@side.key(place), title: if @title { place.title } else { "" } }
+  key = Place { ..@side.key(place), heading: if @heading { place.heading } else { "" } }
   if @is_close { Place { ..key, parents: place.parents, twin: place.twin } } else { key }
 }
 
@@ -58,13 +58,16 @@ type Headings = Map<Place, Set<Text>>
 
 fn Side.headings(self, places: [Place]) -> Headings {
   var headings = Headings()
-  for place in places { headings.get_or_insert(@key(place), Set()).add(place.title) }
+  for place in places {
+    headings.get_or_insert(@key(place), Set()).add(place.heading)
+  }
+
   headings
 }
 
 fn Side.rival_of(self, place: Place, others: Headings) -> Rival {
-  titles = others.get(@key(place)) else return :nobody
-  if titles.has(place.title) { :same_heading } else { :other_heading }
+  headings = others.get(@key(place)) else return :nobody
+  if headings.has(place.heading) { :same_heading } else { :other_heading }
 }
 
 // `findings` and `elements` are those that are still free, by the opposite side.
@@ -75,7 +78,7 @@ fn Side.wins(self, was: Place, now: Place, findings: Headings, elements: Heading
   (one, other) = (opposite.rival_of(was, elements), opposite.rival_of(now, findings))
   rival = if one is :same_heading or other is :nobody { one } else { other }
   is_text_before = self is :before and not now.before.is_empty()
-  beats(was.title == now.title, now.check is :field_label and is_text_before, rival)
+  beats(was.heading == now.heading, now.check is :field_label and is_text_before, rival)
 }
 
 // Returns the free elements, and the waiting findings whose match wins, by their keys.
@@ -118,8 +121,9 @@ fn settle_sides(
   for sighting in Sighting.all {
     invariant is_partial(owners, waiting, earlier, now) and keeps_owners(old owners, owners)
 
-    names = Set.of(waiting.map(index => earlier[index].place(sighting).name()))
-    var free = List.filled_by(now.size, at => Size(at)).filter(at => names.has(now[at].name()))
+    names = Set.of(waiting.map(index => earlier[index].place(sighting).namesake_key()))
+    var free =
+      List.filled_by(now.size, at => Size(at)).filter(at => names.has(now[at].namesake_key()))
     for contender in Contender.all {
       invariant is_partial(owners, waiting, earlier, now) and keeps_owners(old owners, owners)
 

@@ -170,7 +170,7 @@ test "whatever a link is called, it's reported if it leads to a folder" {
 test "a page is read in its own encoding" {
   write("site/a.html", concat(["<meta charset=latin1><h1>Caf", [0xe9]]))
   write("site/done", "")
-  expect site().read().pages["a.html"].elements[0].place.subject == "Café"
+  expect site().read().pages["a.html"].elements[0].place.name == "Café"
 }
 
 type Garbling = compressed(List<u8>) | zeroed | unmarked_utf16(is_big_endian: Bool)
@@ -254,7 +254,7 @@ test "whatever is moved or written, a page that's read was at its path when the 
 
     expect build.pages.keys().sorted() == pages_on_disk().keys().sorted()
     for path, page in build.pages {
-      expect vouched.get(path) == "<img src={page.elements[0].place.subject}>"
+      expect vouched.get(path) == "<img src={page.elements[0].place.name}>"
     }
   }
 }
