@@ -3,7 +3,7 @@ part locating, bystanders
 
 import ./addresses
 import ./checks { Check }
-import ./matching { Earlier }
+import ./matching { Earlier, Standing }
 import ./places { Element, Place }
 
 // A finding is unconfirmed when its element has gone or passes, but its page still fails the check.
@@ -313,27 +313,19 @@ fn Finding.update(edit self, page: Page, sighting: Size?, left_out: [Check]) {
   // Its element wasn't looked for, so it's neither fixed nor lost.
   if left_out.has(@place.check) { return }
 
-  if sighting is some(at) {
+  @is_lost = not (sighting is some(seen) and @can_follow(page.elements[seen]))
+  if sighting is some(at) and not @is_lost {
     element = page.elements[at]
     if element.problem is some(problem) {
       (@status, @place, @line, @problem) = (:open, element.place, element.line, problem)
-      (@relative_address, @failed_place, @is_lost) = (element.relative_address, none, false)
+      (@relative_address, @failed_place) = (element.relative_address, none)
       return
     }
 
-    // A finding follows its mended element, so that it's known if the problem returns. It stops
-    // once the trail is doubtful, or each rebuild could attach it to something else.
-    is_close = element.place.name == @place.name or element.place.heading == @place.heading
-    if @status is not :open and not is_close { @is_lost = true }
-
-    // There's no doubt about the only element with its name, if it's back just where it was.
-    if element.place == @place and @place.rank is none { @is_lost = false }
-    if not @is_lost and element.place != @place {
+    if element.place != @place {
       @failed_place = copy @last_failed()
       @place = element.place
     }
-  } else {
-    @is_lost = true
   }
 
   if not page.failed_checks.has(@place.check) {
@@ -341,4 +333,16 @@ fn Finding.update(edit self, page: Page, sighting: Size?, left_out: [Check]) {
   } else if @status is :open {
     @status = :unconfirmed
   }
+}
+
+// A finding follows its mended element, so that it's known if the problem returns. It stops once
+// the trail is doubtful, or each rebuild could attach it to something else.
+fn Finding.can_follow(self, element: Element) -> Bool {
+  if element.problem is not none { return true }
+
+  // There's no doubt about the only element with its name, if it's back just where it was.
+  if element.place == @place and @place.rank is none { return true }
+
+  is_close = element.place.name == @place.name or element.place.heading == @place.heading
+  not @is_lost and (@status is :open or is_close)
 }

@@ -207,10 +207,6 @@ fn owners_in(
 }
 
 fn Finding.as_earlier(self) -> Earlier {
-  Earlier {
-    seen: @place,
-    failed: @last_failed(),
-    is_open: @status is :open,
-    is_followed: not @is_lost,
-  }
+  standing: Standing = if @status is :open { :open } else if @is_lost { :lost } else { :followed }
+  Earlier { seen: @place, failed: @last_failed(), standing }
 }

@@ -7,21 +7,20 @@ part names, sides, proofs/matching
 
 import ./places { NamesakeKey, Place, Rank, is_alike }
 
+// What was known of an element when its page was last checked.
+pub type Standing =
+  | open       // It was there, and failed.
+  | followed   // It was there, and passed.
+  | lost       // Its finding had stopped following it.
+  | bystander  // It has no finding, and is only here to keep the findings from taking it.
+
 // Where a finding's element was last seen, and where it last failed. They differ after a fix that
 // changed its surroundings, and the problem may come back in either place.
-pub data Earlier {
-  seen: read Place,
-  failed: read Place,
-  is_open: Bool,
-  is_followed: Bool = false,   // whether `seen` is from when the page was last checked
-  is_bystander: Bool = false,  // It has no finding, and is only here to keep its element from them.
-}
+pub data Earlier { seen: read Place, failed: read Place, standing: Standing }
 
 pub fn Earlier.of_bystander(place: Place) -> Earlier {
-  Earlier { seen: place, failed: place, is_open: false, is_bystander: true }
+  Earlier { seen: place, failed: place, standing: :bystander }
 }
-
-fn Earlier.had_gone(self) -> Bool { not (@is_open or @is_followed or @is_bystander) }
 
 type Sighting = seen | failed
 
@@ -176,11 +175,11 @@ pub spec fn keeps_only_names(earlier: [Earlier], now: [Place], owners: [Size?]) 
 pub spec fn is_unmoved(earlier: [Earlier], now: [Place], index: Int, at: Int) -> Bool {
   0 <= index < earlier.size
     and 0 <= at < now.size
-    and earlier[index].is_open
+    and earlier[index].standing is :open
     and is_alike(earlier[index].failed, now[at])
     and (every other, place in now { other == at or not is_alike(place, now[at]) })
     and every other, finding in earlier {
-      other == index or not finding.is_open or not is_alike(finding.failed, now[at])
+      other == index or finding.standing is not :open or not is_alike(finding.failed, now[at])
     }
 }
 
@@ -193,7 +192,7 @@ fn Likeness.candidates(self, earlier: [Earlier], waiting: [Size]) -> List<Size> 
 
   // With no text to go by, an element that has a missing bystander's name may be that bystander, so
   // the name decides nothing.
-  bystanders = waiting.filter(index => earlier[index].is_bystander)
+  bystanders = waiting.filter(index => earlier[index].standing is :bystander)
   names = Set.of(bystanders.map(index => earlier[index].seen.namesake_key()))
   waiting.filter(index => not names.has(earlier[index].seen.namesake_key()))
 }
@@ -281,7 +280,7 @@ fn give_out(
   found
 }
 
-// An open finding was there in the last build, so it's likelier than one that had gone. So is a
+// An open finding was there in the last build, so it's likelier than one that's lost. So is a
 // mended one that's followed, which its name may have taken to just where another was lost.
 fn sole_candidate(findings: [Size], earlier: [Earlier]) -> Size? {
   claim if result is some(index) { findings.has(index) }
@@ -290,7 +289,7 @@ fn sole_candidate(findings: [Size], earlier: [Earlier]) -> Size? {
   }
 
   if findings is [only] { return only }
-  if findings.filter(index => earlier[index].is_open) is [open] { return open }
-  [there] = findings.filter(index => not earlier[index].had_gone()) else return none
-  if earlier[there].is_bystander { none } else { there }
+  if findings.filter(index => earlier[index].standing is :open) is [open] { return open }
+  [there] = findings.filter(index => earlier[index].standing is not :lost) else return none
+  if earlier[there].standing is :bystander { none } else { there }
 }

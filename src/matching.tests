@@ -2,20 +2,22 @@ import ./checks { Check }
 import ./places { Rank }
 import ./samples { places_in }
 
-fn open_at(place: Place) -> Earlier { Earlier { seen: place, failed: place, is_open: true } }
+fn finding_at(place: Place, standing: Standing = :open) -> Earlier {
+  Earlier { seen: place, failed: place, standing }
+}
 
 // Takes each element of the first page as a finding, and names them a, b, c and so on.
 // Returns the second page's elements by those names, with ? for one that's new. Findings that
-// had gone can't go by their names alone, so they try the likenesses.
-fn follow_findings(first: Str, second: Str, had_gone: Bool) -> Text {
+// are lost can't go by their names alone, so they try the likenesses.
+fn follow_findings(first: Str, second: Str, standing: Standing) -> Text {
   known = places_in(first)
-  earlier = known.map(place => Earlier { ..open_at(place), is_open: not had_gone })
+  earlier = known.map(place => finding_at(place, standing))
   recognize(earlier, places_in(second))
     .map(owner => if owner is some(index) { "{Char(u8('a' + index))}" } else { "?" })
     .join("")
 }
 
-fn follow(first: Str, second: Str) -> Text { follow_findings(first, second, each(false, true)) }
+fn follow(first: Str, second: Str) -> Text { follow_findings(first, second, each(:open, :lost)) }
 
 const story = "<main><h1>Farm</h1><p>Our barn</p><img src=barn.jpg><p>is red.</p></main>"
 
@@ -37,8 +39,8 @@ test "an element is recognized after an edit to it or around it" {
 test "one thing in common is enough, but none isn't for a finding that had gone" {
   // The image keeps its heading and the text after it. Nothing around the h1 is the same.
   edited = story.replace("main", "div").replace("Our", "The")
-  expect follow_findings(story, edited, had_gone: true) == "?b"
-  expect follow_findings(story, edited, had_gone: false) == "ab"
+  expect follow_findings(story, edited, :lost) == "?b"
+  expect follow_findings(story, edited, :open) == "ab"
 }
 
 test "the text on both sides is enough, but on one side it isn't" {
@@ -57,13 +59,13 @@ test "a name alone is enough only if one element had it in the last build, and o
   header = "<header>Hi<img src=logo></header>"
   footer = "<footer>Bye<img src=logo></footer>"
   aside = "<aside>See<img src=logo></aside>"
-  expect follow_findings(header, footer, had_gone: false) == "a"
-  expect follow_findings(header, footer, had_gone: true) == "?"
+  expect follow_findings(header, footer, :open) == "a"
+  expect follow_findings(header, footer, :lost) == "?"
   expect follow(header, footer + aside) == "??"
   expect follow(header + aside, footer) == "?"
 
   // The namesake passed, so it has no finding.
-  expect recognize([open_at(places_in(header + aside)[0])], places_in(footer)) == [none]
+  expect recognize([finding_at(places_in(header + aside)[0])], places_in(footer)) == [none]
 }
 
 test "pictures that trade places keep their findings" {
@@ -83,12 +85,9 @@ test "identical elements side by side are told apart by their order" {
 
 test "an open finding is preferred to one that had gone, and two open ones are left alone" {
   known = places_in("<p>Ann<img src=x><p>Bo<img src=x>")
-  is_first_open = each(false, true)
-  earlier = [
-    Earlier { seen: known[0], failed: known[0], is_open: is_first_open },
-    open_at(known[1]),
-  ]
-  expected: Size? = if is_first_open { none } else { 1 }
+  first = each(Standing.lost, Standing.open)
+  earlier = [finding_at(known[0], first), finding_at(known[1])]
+  expected: Size? = if first is :open { none } else { 1 }
   expect recognize(earlier, places_in("<p>Cy<img src=x>")) == [expected]
 }
 
@@ -96,7 +95,7 @@ test "if a finding's two places fit two elements, the one where it failed has to
   failing = "<form>Join us <input name=a> No spam</form>"
   mended = "<form><label>Email <input name=a></label></form>"
   (failed, seen) = (places_in(failing)[0], places_in(mended)[0])
-  earlier = [Earlier { seen, failed, is_open: false }]
+  earlier = [Earlier { seen, failed, standing: :lost }]
   expect recognize(earlier, places_in(mended + failing)) == [none, 0]
 
   reworded = mended.replace("Email", "Address") + "<form>Sign in <input name=a> Welcome</form>"
@@ -124,7 +123,7 @@ test "however rows are added, removed and reordered, each keeps its own finding"
 ) {
   (were, are) = (Set.of(first).keys(), Set.of(second).keys())
   known = places_in(roster(layout, were))
-  owners = recognize(known.map(place => open_at(place)), places_in(roster(layout, are)))
+  owners = recognize(known.map(place => finding_at(place)), places_in(roster(layout, are)))
 
   // A list's only row can't be told from the same row with its name corrected.
   if were.size == 1 and are.size == 1 {
@@ -139,7 +138,7 @@ test "the text on both sides counts for more than the same parents and the text 
   failed = places_in("<h1>Farm</h1><p>Our barn<img src=a>is red.")[1]
   seen = places_in("<h1>Farm</h1><p>Our barn<a><img src=a>More</a>is red.")[1]
   now = places_in("<h1>Ranch</h1><div>Our barn<img src=b>is red.</div><p><a><img src=c>More</a>")
-  expect recognize([Earlier { seen, failed, is_open: false }], now) == [none, 0, none]
+  expect recognize([Earlier { seen, failed, standing: :lost }], now) == [none, 0, none]
 }
 
 // What a namesake shares with a place, besides the text on one side.
@@ -181,6 +180,6 @@ test "between the text before and the text after, the heading decides, and then 
 
   // The rivals may be two findings or two elements.
   owner: Size = if is_before_winner { 0 } else { 1 }
-  expect recognize(rivals.map(rival => open_at(rival)), [place]) == [owner]
-  expect recognize([open_at(place)], rivals).find(0) == owner
+  expect recognize(rivals.map(rival => finding_at(rival)), [place]) == [owner]
+  expect recognize([finding_at(place)], rivals).find(0) == owner
 }

@@ -3,7 +3,11 @@ part of matching
 
 // Returns its element's place when the page was last checked, or none if that isn't known.
 fn Earlier.last_seen(self) -> read Place? {
-  if @is_open { @failed } else if @is_followed { @seen } else { none }
+  match @standing {
+    :open => @failed
+    :followed => @seen
+    :lost | :bystander => none
+  }
 }
 
 spec fn was_there_as(finding: Earlier, namesake: Place) -> Bool {

@@ -84,7 +84,9 @@ spec fn singles_out(
 }
 
 spec fn is_only_open(index: Size, group: [Size], earlier: [Earlier]) -> Bool {
-  is_rising(group) and every other in group { earlier.get(other)?.is_open == (other == index) }
+  is_rising(group) and every other in group {
+    earlier.get(other) is some(finding) and (finding.standing is :open) == (other == index)
+  }
 }
 
 // If this key singles out an element that was free, and a finding, then they're now together.
