@@ -5,7 +5,7 @@
 // nuisance, but a comment on the wrong element misleads.
 part names, sides, proofs/matching
 
-import ./places { NamesakeKey, Place, Rank, is_alike }
+import ./places { NamesakeKey, Parts, Place, Rank, is_alike }
 
 // What was known of an element when its page was last checked.
 pub type Standing =
@@ -53,17 +53,15 @@ claim every likeness: Likeness { likeness.name or (likeness.before and likeness.
 
 // Returns a place with only the parts that count, or none if those say too little.
 fn Likeness.key(self, place: Place) -> Place? {
-  key = Place {
-    check: place.check,
-    name: if @name { place.name } else { "" },
-    parents: if @parents { place.parents } else { "" },
-    heading: if @heading { place.heading } else { "" },
-    before: if @before { place.before } else { "" },
-    after: if @after { place.after } else { "" },
-    slot: if @name { 0 } else { place.slot },
-    twin: if @name { place.twin } else { 0 },
-    rank: none,
-  }
+  key = place.only(Parts {
+    name: @name,
+    parents: @parents,
+    heading: @heading,
+    before: @before,
+    after: @after,
+    slot: not @name,
+    twin: @name,
+  })
 
   if self is :regrouped {
     return Place { ..key, twin: 0, rank: Rank { ..(try place.rank), twins: 0 } }
@@ -77,8 +75,7 @@ fn Likeness.key(self, place: Place) -> Place? {
 
 // Every likeness needs the name or both texts, so places that share neither clue can't match.
 pub fn clues(place: Place) -> [Place; 2] {
-  bare = Place { ..place, parents: "", heading: "", slot: 0, twin: 0, rank: none }
-  [Place { ..bare, before: "", after: "" }, Place { ..bare, name: "" }]
+  [place.only(Parts { name: true }), place.only(Parts { before: true, after: true })]
 }
 
 // A finding's two places may each fit an element. One that's between the texts where it failed is
@@ -117,7 +114,7 @@ pub fn recognize(earlier: [Earlier], now: [Place]) -> List<Size?> {
 
     // Elements that are taken still count. A key that fits several says nothing about any of them,
     // as when every row of a table has the same icon.
-    elements = group_elements(now, likeness)
+    elements = bucket_elements(now, likeness)
     for turn, sighting in likeness.sightings() {
       invariant is_partial(owners, waiting, earlier, now) and keeps_only_names(earlier, now, owners)
       invariant if round == 0 and turn == 0 {
@@ -132,7 +129,7 @@ pub fn recognize(earlier: [Earlier], now: [Place]) -> List<Size?> {
         likeness.candidates(earlier, waiting)
       }
 
-      findings = group_findings(earlier, candidates, likeness, sighting)
+      findings = bucket_findings(earlier, candidates, likeness, sighting)
       prove if round == 0 and turn == 0 {
         singles_out_unmoved(earlier, now, waiting, elements, findings)
       } by {
@@ -199,7 +196,7 @@ fn Likeness.candidates(self, earlier: [Earlier], waiting: [Size]) -> List<Size> 
 
 // Identical elements are counted within their surroundings, so a label that comes between them, or
 // goes, makes those counts useless. They then go by their order on the whole page.
-fn is_regrouped(was: Place, now: [Place], by_rank: Groups) -> Bool {
+fn is_regrouped(was: Place, now: [Place], by_rank: Buckets) -> Bool {
   some([at]) = by_rank.get(Likeness.regrouped.key(was)) else return false
   was.twin != now[at].twin or was.rank != now[at].rank or is_in_label(was) != is_in_label(now[at])
 }
@@ -207,22 +204,22 @@ fn is_regrouped(was: Place, now: [Place], by_rank: Groups) -> Bool {
 fn is_in_label(place: Place) -> Bool { place.parents.ends_with("label") }
 
 // Indexes, by their places' keys.
-type Groups = Map<Place?, List<Size>>
+type Buckets = Map<Place?, List<Size>>
 
-fn group_elements(now: [Place], likeness: Likeness) -> Groups {
-  claim groups_elements(result, now, likeness) and are_disjoint(result)
+fn bucket_elements(now: [Place], likeness: Likeness) -> Buckets {
+  claim holds_elements(result, now, likeness) and are_disjoint(result)
 
   List.filled_by(now.size, at => Size(at)).group_by(at => likeness.key(now[at]))
 }
 
-fn group_findings(
+fn bucket_findings(
   earlier: [Earlier],
   waiting: [Size],
   likeness: Likeness,
   sighting: Sighting,
-) -> Groups {
+) -> Buckets {
   proved require every index in waiting { index < earlier.size }
-  claim groups_findings(result, earlier, waiting, likeness, sighting) and are_disjoint(result)
+  claim holds_findings(result, earlier, waiting, likeness, sighting) and are_disjoint(result)
 
   waiting.group_by(index => likeness.key(earlier[index].place(sighting)))
 }
@@ -231,13 +228,13 @@ fn group_findings(
 // findings that it gave.
 fn give_out(
   edit owners: List<Size?>,
-  elements: Groups,
-  findings: Groups,
+  elements: Buckets,
+  findings: Buckets,
   earlier: [Earlier],
 ) -> Set<Size> {
   proved require gives_each_once(owners)
-  proved require every _, group in findings {
-    every index in group { not owners.has(index) }
+  proved require every _, bucket in findings {
+    every index in bucket { not owners.has(index) }
   }
 
   proved require are_disjoint(findings) and are_disjoint(elements)
@@ -248,7 +245,7 @@ fn give_out(
       or ((old owners)[at] is none
         and owner is some(index)
         and result.has(index)
-        and any _, group in findings { group.has(index) })
+        and any _, bucket in findings { bucket.has(index) })
   }
 
   claim every key, _ in findings {
@@ -256,7 +253,7 @@ fn give_out(
   }
 
   var found = Set<Size>()
-  for key, group in findings {
+  for key, bucket in findings {
     invariant every other, _ in findings {
       if _rest.has(other) {
         every at in elements.get(other) else [] { owners.get(at) == (old owners).get(at) }
@@ -272,7 +269,7 @@ fn give_out(
     if key is none { continue }
     [at] = (elements.get(key) else continue) else continue
     if owners[at] is not none { continue }
-    owner = sole_candidate(group, earlier) else continue
+    owner = sole_candidate(bucket, earlier) else continue
     owners[at] = owner
     found.add(owner)
   }

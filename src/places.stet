@@ -31,6 +31,31 @@ pub Place is Json {
 // its surroundings.
 pub data Rank { index: Size, count: Size, twins: Size }
 
+// A choice of a place's parts to compare.
+pub data Parts {
+  name: Bool = false,
+  parents: Bool = false,
+  heading: Bool = false,
+  before: Bool = false,
+  after: Bool = false,
+  slot: Bool = false,
+  twin: Bool = false,
+}
+
+// Returns a key that's the same for places that have the same check and these parts in common.
+pub fn Place.only(self, parts: Parts) -> Place {
+  Place {
+    check: @check,
+    name: if parts.name { @name } else { "" },
+    parents: if parts.parents { @parents } else { "" },
+    heading: if parts.heading { @heading } else { "" },
+    before: if parts.before { @before } else { "" },
+    after: if parts.after { @after } else { "" },
+    slot: if parts.slot { @slot } else { 0 },
+    twin: if parts.twin { @twin } else { 0 },
+  }
+}
+
 // Two places that differ at most in their slots and ranks, which change whenever another element
 // is put beside them or given their name.
 pub spec fn is_alike(a: Place, b: Place) -> Bool {

@@ -13,18 +13,14 @@ fn Side.text(self, place: Place) -> Str {
   if self is :before { place.before } else { place.after }
 }
 
-// Namesakes share this side if they have the same key. Having no text there says little, so that
-// only counts in the same parents.
-fn Side.key(self, place: Place) -> Place {
-  Place {
-    check: place.check,
-    name: place.name,
-    parents: if @text(place).is_empty() { place.parents } else { "" },
-    heading: "",
-    before: if self is :before { place.before } else { "" },
-    after: if self is :after { place.after } else { "" },
-  }
+// Namesakes share this side if they have these parts in common. Having no text there says little,
+// so that only counts in the same parents.
+fn Side.parts(self, place: Place) -> Parts {
+  has_no_text = @text(place).is_empty()
+  Parts { name: true, parents: has_no_text, before: self is :before, after: self is :after }
 }
+
+fn Side.key(self, place: Place) -> Place { place.only(@parts(place)) }
 
 // The strongest match on the opposite side that either place of a match has.
 type Rival = nobody | other_heading | same_heading
@@ -49,8 +45,8 @@ table Contender       | side: Side | heading: Bool | is_close: Bool {
 }
 
 fn Contender.key(self, place: Place) -> Place? {
-  key = Place { ..@side.key(place), heading: if @heading { place.heading } else { "" } }
-  if @is_close { Place { ..key, parents: place.parents, twin: place.twin } } else { key }
+  parts = Parts { ..@side.parts(place), heading: @heading }
+  place.only(if @is_close { Parts { ..parts, parents: true, twin: true } } else { parts })
 }
 
 // The headings that some places are under, by their keys on one side.
@@ -89,19 +85,19 @@ fn Contender.winners(
   sighting: Sighting,
   now: [Place],
   free: [Size],
-) -> (Groups, Groups) {
+) -> (Buckets, Buckets) {
   claim are_disjoint(result.0) and are_disjoint(result.1)
-  claim every _, group in result.1 {
-    every index in group { waiting.has(index) }
+  claim every _, bucket in result.1 {
+    every index in bucket { waiting.has(index) }
   }
 
   were = @side.opposite().headings(waiting.map(index => copy earlier[index].place(sighting)))
   are = @side.opposite().headings(free.map(at => copy now[at]))
   elements = free.group_by(at => @key(now[at]))
   var findings = waiting.group_by(index => @key(earlier[index].place(sighting)))
-  findings.retain((key, group) => {
+  findings.retain((key, bucket) => {
     elements.get(key) is some([at])
-      and sole_candidate(group, earlier) is some(index)
+      and sole_candidate(bucket, earlier) is some(index)
       and @side.wins(earlier[index].place(sighting), now[at], were, are)
   })
 

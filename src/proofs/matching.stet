@@ -32,25 +32,25 @@ spec fn is_rising(indexes: [Size]) -> Bool {
   }
 }
 
-spec fn are_disjoint(groups: Groups) -> Bool {
-  every key, group in groups {
-    every other_key, other in groups {
-      key == other_key or every index in group { not other.has(index) }
+spec fn are_disjoint(buckets: Buckets) -> Bool {
+  every key, bucket in buckets {
+    every other_key, other in buckets {
+      key == other_key or every index in bucket { not other.has(index) }
     }
   }
 }
 
-spec fn groups_elements(groups: Groups, now: [Place], likeness: Likeness) -> Bool {
+spec fn holds_elements(buckets: Buckets, now: [Place], likeness: Likeness) -> Bool {
   (every at, place in now {
-    groups.get(likeness.key(place)) is some(group) and any member in group { member == at }
+    buckets.get(likeness.key(place)) is some(bucket) and any member in bucket { member == at }
   })
-    and every key, group in groups {
-      is_rising(group) and every at in group { at < now.size and likeness.key(now[at]) == key }
+    and every key, bucket in buckets {
+      is_rising(bucket) and every at in bucket { at < now.size and likeness.key(now[at]) == key }
     }
 }
 
-spec fn groups_findings(
-  groups: Groups,
+spec fn holds_findings(
+  buckets: Buckets,
   earlier: [Earlier],
   waiting: [Size],
   likeness: Likeness,
@@ -58,11 +58,11 @@ spec fn groups_findings(
 ) -> Bool {
   (every index in waiting {
     index < earlier.size
-      and groups.get(likeness.key(earlier[index].place(sighting))) is some(group)
-      and group.has(index)
+      and buckets.get(likeness.key(earlier[index].place(sighting))) is some(bucket)
+      and bucket.has(index)
   })
-    and every key, group in groups {
-      (is_rising(group) or not is_rising(waiting)) and every index in group {
+    and every key, bucket in buckets {
+      (is_rising(bucket) or not is_rising(waiting)) and every index in bucket {
         waiting.has(index) and likeness.key(earlier[index].place(sighting)) == key
       }
     }
@@ -70,8 +70,8 @@ spec fn groups_findings(
 
 spec fn singles_out(
   earlier: [Earlier],
-  elements: Groups,
-  findings: Groups,
+  elements: Buckets,
+  findings: Buckets,
   key: Place?,
   index: Int,
   at: Int,
@@ -79,12 +79,12 @@ spec fn singles_out(
   key is not none
     and elements.get(key) is some([only])
     and only == at
-    and findings.get(key) is some(group)
-    and any owner in group { owner == index and is_only_open(owner, group, earlier) }
+    and findings.get(key) is some(bucket)
+    and any owner in bucket { owner == index and is_only_open(owner, bucket, earlier) }
 }
 
-spec fn is_only_open(index: Size, group: [Size], earlier: [Earlier]) -> Bool {
-  is_rising(group) and every other in group {
+spec fn is_only_open(index: Size, bucket: [Size], earlier: [Earlier]) -> Bool {
+  is_rising(bucket) and every other in bucket {
     earlier.get(other) is some(finding) and (finding.standing is :open) == (other == index)
   }
 }
@@ -94,15 +94,15 @@ spec fn is_settled(
   key: Place?,
   were: [Size?],
   owners: [Size?],
-  elements: Groups,
-  findings: Groups,
+  elements: Buckets,
+  findings: Buckets,
   earlier: [Earlier],
 ) -> Bool {
   some([at]) = elements.get(key) else return true
-  group = findings.get(key) else return true
+  bucket = findings.get(key) else return true
   if key is none or at >= were.size or at >= owners.size or were[at] is not none { return true }
-  every index in group {
-    not is_only_open(index, group, earlier) or owners[at] == index
+  every index in bucket {
+    not is_only_open(index, bucket, earlier) or owners[at] == index
   }
 }
 
@@ -110,8 +110,8 @@ spec fn singles_out_unmoved(
   earlier: [Earlier],
   now: [Place],
   waiting: [Size],
-  elements: Groups,
-  findings: Groups,
+  elements: Buckets,
+  findings: Buckets,
 ) -> Bool {
   every index in 0..earlier.size {
     every at in 0..now.size {
@@ -126,12 +126,12 @@ proof fn exact_keys_single_out(
   earlier: [Earlier],
   now: [Place],
   waiting: [Size],
-  elements: Groups,
-  findings: Groups,
+  elements: Buckets,
+  findings: Buckets,
 ) {
   require is_rising(waiting)
-  require groups_elements(elements, now, :exact)
-  require groups_findings(findings, earlier, waiting, :exact, :failed)
+  require holds_elements(elements, now, :exact)
+  require holds_findings(findings, earlier, waiting, :exact, :failed)
   claim singles_out_unmoved(earlier, now, waiting, elements, findings)
 
   prove every index: Int, at: Int {
