@@ -24,6 +24,19 @@ spec fn has_only_name(earlier: [Earlier], now: [Place], index: Int, at: Int) -> 
     and every other, finding in earlier { other == index or not was_there_as(finding, now[at]) }
 }
 
+// Starts with the matches that the names make.
+fn Matcher.by_names(earlier: [Earlier], now: [Place]) -> Matcher {
+  claim result.earlier == earlier and result.now == now
+  claim keeps_only_names(earlier, now, result.owners)
+  claim is_start(result.owners, result.waiting, earlier, now)
+
+  owners = follow_names(earlier, now)
+  named = Set.of(owners)
+  var waiting = indexes_of(earlier)
+  waiting.retain(index => not named.has(some(index)))
+  Matcher { earlier, now, owners, waiting }
+}
+
 // Returns, for each place in `now`, the index in `earlier` of the finding that its name gives it.
 fn follow_names(earlier: [Earlier], now: [Place]) -> List<Size?> {
   claim result.size == now.size

@@ -105,30 +105,17 @@ fn Contender.winners(
 }
 
 // Gives out the matches that win, and leaves the rest for the likenesses.
-fn settle_sides(
-  edit owners: List<Size?>,
-  edit waiting: List<Size>,
-  earlier: [Earlier],
-  now: [Place],
-) {
-  proved require is_partial(owners, waiting, earlier, now)
-  claim is_partial(owners, waiting, earlier, now) and keeps_owners(old owners, owners)
-
+fn Matcher.settle_sides(edit self) {
+  if @is_done() { return }
   for sighting in Sighting.all {
-    invariant is_partial(owners, waiting, earlier, now) and keeps_owners(old owners, owners)
-
-    names = Set.of(waiting.map(index => earlier[index].place(sighting).namesake_key()))
-    var free =
-      List.filled_by(now.size, at => Size(at)).filter(at => names.has(now[at].namesake_key()))
+    names = Set.of(@waiting.map(index => @earlier[index].place(sighting).namesake_key()))
+    var free = indexes_of(@now).filter(at => names.has(@now[at].namesake_key()))
     for contender in Contender.all {
-      invariant is_partial(owners, waiting, earlier, now) and keeps_owners(old owners, owners)
-
-      free.retain(at => owners[at] is none)
+      free.retain(at => @owners[at] is none)
       if free.is_empty() { break }
 
-      (elements, findings) = contender.winners(earlier, waiting, sighting, now, free)
-      found = give_out(edit owners, elements, findings, earlier)
-      waiting.retain(index => not found.has(index))
+      (elements, findings) = contender.winners(@earlier, @waiting, sighting, @now, free)
+      @pair_up(elements, findings)
     }
   }
 }
