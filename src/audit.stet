@@ -1,9 +1,9 @@
 // All that's kept about a site: its findings, their groups, and what each build did to them.
 import json { Json }
+import ./builds { Build, Skipped, Stamp }
 import ./checks { Check }
 import ./findings { Bystanders, Comment, Finding, Pages, Status }
 import ./groups { Groups }
-import ./site { Build, Skipped, Stamp }
 
 // `absent` means that the finding's page was in the build before, and isn't in this one.
 pub type ChangeKind = new | returned | fixed | unconfirmed | absent

@@ -1,9 +1,9 @@
 // Helpers for tests that follow an audit through a history of builds.
 import system { FileTime }
 import ./audit { Audit }
+import ./builds { Build, Stamp }
 import ./checks { Check }
 import ./samples { pages_of }
-import ./site { Build, Stamp }
 
 // Builds have the same marker if they have the same `serial`.
 pub fn build_of(serial: Int, sources: [(Text, Text)], left_out: [Check] = []) -> Build {

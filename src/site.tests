@@ -1,5 +1,6 @@
 import system { FakeDisk }
 import ./machine { list_of }
+import ./outline
 import ./samples { barn }
 
 with Fs, Disk, FileInfo, FileControl = FakeDisk.new()

@@ -4,8 +4,8 @@ import file_details
 import io
 import json
 import ./audit { Audit, Target }
+import ./builds { Build }
 import ./findings { Comment }
-import ./site { Build }
 
 pub data Store { folder: Path }
 

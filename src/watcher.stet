@@ -5,8 +5,9 @@ import io
 import tasks
 import ./attachment { Attachment }
 import ./audit { Audit }
+import ./builds { Compared, Obstacles, Stamp }
 import ./report
-import ./site { Changed, Compared, NotReady, Obstacles, Site, Stamp }
+import ./site { Changed, NotReady, Site }
 import ./store { Store }
 
 // A deep page's change makes no event, and has to be named within ten seconds. A look at 5,000
