@@ -33,9 +33,9 @@ pub fn Site.explain(self, reason: NotReady) -> LogLine {
   }
 }
 
-fn Site.reason_for(self, what: Changed, marker: Stamp, list: Listing?) -> NotReady {
+fn Site.reason_for(self, what: Changed, marker: Stamp, is_listed: Bool) -> NotReady {
   if @marker() != marker { return :replaced }
-  if list is none { return :altered(marker, what) }
+  if not is_listed { return :altered(marker, what) }
   :page(path) | :folder(path) = what
   :unlike_list(path, :changing)
 }

@@ -94,10 +94,25 @@ pub fn Site.read(self, suspect: Str? = none) -> Build {
   }
 
   marker = @marker() else fail NotReady.no_marker
-  list = @read_listing(marker)
-  @read_between_surveys(marker, list, suspect) catch failure {
+  @under_marker(marker, list => @read_between_surveys(marker, list, suspect))
+}
+
+// Calls `look` with the marker's list, if it has one. Whatever shows meanwhile that the build isn't
+// finished, or has been replaced, becomes a NotReady.
+fn Site.under_marker<T: Owned>(
+  self,
+  marker: Stamp,
+  look: fn(Listing?) -> T fails Changed | NotReady | io.Error,
+) -> T {
+  var is_listed = false
+  {
+    list = @read_listing(marker)
+    is_listed = list is not none
+    look(list)
+  } catch failure {
     match failure {
-      Changed(what) => fail @reason_for(what, marker, list)
+      BadLine(line) => fail NotReady.bad_line(line.number)
+      Changed(what) => fail @reason_for(what, marker, is_listed)
       NotReady(reason) => fail reason
       io.Error(error) => if is_gone(error) { fail NotReady.replaced } else { fail error }
     }
@@ -109,8 +124,7 @@ const longest_tick = 3s  // FAT's times are the coarsest, and are 2 seconds apar
 // Fails as a read of this marker's build now would, but is cheap enough to repeat while nothing
 // happens. It reads a page only under a list, and only if `compared` lacks that version.
 pub fn Site.recheck(self, marker: Stamp, edit compared: Compared) {
-  list = @read_listing(marker)
-  {
+  @under_marker(marker, list => {
     folder = io.Folder.open_to_read(@folder)
     survey = @survey(folder)
     @expect_finished(folder, survey, marker, list)
@@ -119,16 +133,10 @@ pub fn Site.recheck(self, marker: Stamp, edit compared: Compared) {
     changed = survey.pages.filter((path, stamp) => compared.get(path) != stamp)
     if not changed.is_empty() { pause(folder, min(@settle, longest_tick)) }
     for path, stamp in changed {
-      _ = read_page(folder, path, stamp, list) catch io.Error { reason: :denied, .. } {}
+      _ = read_unless_denied(folder, path, stamp, list)
       compared[path] = stamp
     }
-  } catch failure {
-    match failure {
-      Changed(what) => fail @reason_for(what, marker, list)
-      NotReady(reason) => fail reason
-      io.Error(error) => if is_gone(error) { fail NotReady.replaced } else { fail error }
-    }
-  }
+  })
 }
 
 fn pause(folder: io.Folder, length: Duration) {
@@ -140,7 +148,7 @@ fn Site.read_between_surveys(self, marker: Stamp, list: Listing?, suspect: Str?)
   first = @survey(folder)
   @expect_finished(folder, first, marker, list)
   if list is not none and suspect is some(path) and first.pages.get(path) is some(stamp) {
-    _ = read_page(folder, path, stamp, list) catch io.Error { reason: :denied, .. } {}
+    _ = read_unless_denied(folder, path, stamp, list)
   }
 
   pause(folder, @settle)
@@ -185,7 +193,7 @@ fn read_pages(folder: io.Folder, survey: Survey, list: Listing?, left_out: [Chec
   }
 
   for path, stamp in survey.pages {
-    contents = read_page(folder, path, stamp, list) catch io.Error { reason: :denied, .. } {
+    contents = read_unless_denied(folder, path, stamp, list) else {
       build.skipped.push(Skipped { path, reason: "{system.FsError.denied}" })
       continue
     }
@@ -201,6 +209,11 @@ fn read_pages(folder: io.Folder, survey: Survey, list: Listing?, left_out: [Chec
   }
 
   build
+}
+
+// A page that the program may not read is passed over, whatever a list says of it.
+fn read_unless_denied(folder: io.Folder, path: Str, surveyed: Stamp, list: Listing?) -> List<u8>? {
+  read_page(folder, path, surveyed, list) catch io.Error { reason: :denied, .. } { none }
 }
 
 // The surveys alone would miss a subfolder that's swapped for another, and then swapped back.

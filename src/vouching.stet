@@ -6,19 +6,11 @@ part of site
 fn Site.read_listing(self, marker: Stamp) -> Listing? {
   // A marker that's this short needn't be readable.
   if marker.size < listing.shortest_line { return none }
-  {
-    file = io.Folder.open_to_read(@folder).open(@marker_name)
-    start = file.read_exact(0, listing.shortest_line) else fail NotReady.replaced
-    contents = if listing.may_start_list(start) { file.read_all() } else { start }
-    if Stamp.of(file_details.metadata_of(file)) != marker { fail NotReady.replaced }
-    listing.parse(contents)
-  } catch failure {
-    match failure {
-      BadLine(line) => fail NotReady.bad_line(line.number)
-      NotReady(reason) => fail reason
-      io.Error(error) => if is_gone(error) { fail NotReady.replaced } else { fail error }
-    }
-  }
+  file = io.Folder.open_to_read(@folder).open(@marker_name)
+  start = file.read_exact(0, listing.shortest_line) else fail NotReady.replaced
+  contents = if listing.may_start_list(start) { file.read_all() } else { start }
+  if Stamp.of(file_details.metadata_of(file)) != marker { fail NotReady.replaced }
+  listing.parse(contents)
 }
 
 // This is all that can be told without reading a page.
