@@ -28,17 +28,8 @@ pub data Build {
   pages: Pages,
   skipped: List<Skipped>,
   is_listed: Bool = false,
-  obstacles: Obstacles = Map(),
-  compared: Compared = Map(),
   left_out: List<Check> = [],  // the checks that weren't run on its pages
 }
-
-// What was skipped under a list, apart from redirects. If one of these changes, the same marker may
-// vouch for more pages, as when a copy sets its modes last.
-pub type Obstacles = Map<Text, Stamp?>
-
-// The versions of pages that have been compared with a list, and needn't be read for it again.
-pub type Compared = Map<Text, Stamp>
 
 pub fn Build.add_page(edit self, path: Str, contents: [u8]) {
   source = mime.decode_web_page_lossy(contents, "text/html")

@@ -12,7 +12,7 @@ import ./watcher
 
 // Whatever is recorded is what the latest read of the site returned.
 claim before Store.record(_, build, _, _, _) {
-  last Site.read returned finished and identical(finished, build)
+  last Site.read returned reading and identical(reading.build, build)
 }
 
 // There's no other way to change the audit.
@@ -99,11 +99,11 @@ fn site_at(folder: cli.File, options: BuildOptions) -> Site {
 
 fn check(site: Site, store: Store, is_grouped: Bool) -> u8 {
   lock = store.lock_for_builds(site.folder)
-  build = site.read() catch NotReady(reason) {
+  reading = site.read() catch NotReady(reason) {
     return io.report(not_ready_code, "findings: no finished build: {site.explain(reason)}")
   }
 
-  audit = store.record(build, Clock.now(), lock)
+  audit = store.record(reading.build, Clock.now(), lock)
   io.write_stdout(report.build(audit, audit.builds.size, is_grouped))
   0
 }

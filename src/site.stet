@@ -3,13 +3,13 @@
 // It surveys the folder, reads the pages, and then surveys whatever the path leads to by then. The
 // pages count only if the two surveys agree, and the marker vouches for them. A marker that lists
 // its pages does that by their bytes, and a plain one by being newer.
-part survey, vouching, reasons
+part survey, vouching, reasons, snapshot
 
 import file_details
 import io
 import system { FileTime }
 import tasks
-import ./builds { Build, Compared, Obstacles, Skipped, Stamp }
+import ./builds { Build, Skipped, Stamp }
 import ./checks { Check }
 import ./findings
 import ./listing { BadLine, Listing }
@@ -18,6 +18,9 @@ import ./places
 // `settle` has to be longer than a tick of the disk's clock, or a page that's rewritten during the
 // read could keep its stamp.
 pub data Site { folder: Path, marker_name: Text, settle: Duration, left_out: List<Check> = [] }
+
+// A finished build, and what's needed to tell cheaply whether the folder still holds it.
+pub data Reading { build: Build, snapshot: Snapshot }
 
 // Returns the stamp of the marker that's there now.
 pub fn Site.marker(self) -> Stamp? {
@@ -31,27 +34,14 @@ fn Site.marker_in(self, folder: io.Folder) -> Stamp? {
   if file.kind is :file { Stamp.of(file) } else { none }
 }
 
-// If it can't tell, it returns false, and a read will say why.
-pub fn Site.still_has(self, obstacles: Obstacles) -> Bool {
-  if obstacles.is_empty() { return true }
-  (stamps_of(io.Folder.open_to_read(@folder), obstacles.keys()) == obstacles) catch _ { false }
-}
-
-fn stamps_of(folder: io.Folder, paths: [Text]) -> Map<Text, Stamp?> {
-  Map.of(
-    paths,
-    path => (copy path, file_details.metadata_in(folder, path).map(file => Stamp.of(file))),
-  )
-}
-
 // Returns the finished build that's in the folder, or fails with NotReady. `suspect` is a page to
 // compare with the list first, so that waiting for it doesn't take a read of all the others.
-pub fn Site.read(self, suspect: Str? = none) -> Build {
+pub fn Site.read(self, suspect: Str? = none) -> Reading {
   // There were two surveys, which found the same marker and the same pages.
   claim if succeeds { Site.survey.calls.size == 2 }
   claim if succeeds {
     last Site.survey returned second
-      and second.marker == result.marker
+      and second.marker == result.build.marker
       and every Site.survey returned survey {
         survey.marker == second.marker and survey.pages == second.pages
       }
@@ -59,7 +49,7 @@ pub fn Site.read(self, suspect: Str? = none) -> Build {
 
   // In both, a plain marker vouched for the pages and for every folder above them, and a list had
   // no page that was missing.
-  claim if succeeds { Site.read_listing(_, result.marker) returned _ }
+  claim if succeeds { Site.read_listing(_, result.build.marker) returned _ }
   claim if succeeds {
     last Site.read_listing returned list
       and every Site.survey returned survey { is_vouched_for(survey, list) }
@@ -78,7 +68,8 @@ pub fn Site.read(self, suspect: Str? = none) -> Build {
 
   // The build has no page that they didn't find.
   claim if succeeds {
-    last Site.survey returned survey and every path, _ in result.pages { survey.pages.has(path) }
+    last Site.survey returned survey
+      and every path, _ in result.build.pages { survey.pages.has(path) }
   }
 
   // Every page is read between the two.
@@ -90,7 +81,7 @@ pub fn Site.read(self, suspect: Str? = none) -> Build {
   // The build says just which checks were left out, and has nothing from them.
   claim before places.inspect(_, left_out) { left_out == @left_out }
   claim if succeeds {
-    result.left_out == @left_out and findings.leaves_out(result.pages, @left_out)
+    result.build.left_out == @left_out and findings.leaves_out(result.build.pages, @left_out)
   }
 
   marker = @marker() else fail NotReady.no_marker
@@ -119,31 +110,11 @@ fn Site.under_marker<T: Owned>(
   }
 }
 
-const longest_tick = 3s  // FAT's times are the coarsest, and are 2 seconds apart.
-
-// Fails as a read of this marker's build now would, but is cheap enough to repeat while nothing
-// happens. It reads a page only under a list, and only if `compared` lacks that version.
-pub fn Site.recheck(self, marker: Stamp, edit compared: Compared) {
-  @under_marker(marker, list => {
-    folder = io.Folder.open_to_read(@folder)
-    survey = @survey(folder)
-    @expect_finished(folder, survey, marker, list)
-    if list is none { return }
-
-    changed = survey.pages.filter((path, stamp) => compared.get(path) != stamp)
-    if not changed.is_empty() { pause(folder, min(@settle, longest_tick)) }
-    for path, stamp in changed {
-      _ = read_unless_denied(folder, path, stamp, list)
-      compared[path] = stamp
-    }
-  })
-}
-
 fn pause(folder: io.Folder, length: Duration) {
   if tasks.sleep(length) is not :woke { fail folder.error("", :canceled) }
 }
 
-fn Site.read_between_surveys(self, marker: Stamp, list: Listing?, suspect: Str?) -> Build {
+fn Site.read_between_surveys(self, marker: Stamp, list: Listing?, suspect: Str?) -> Reading {
   folder = io.Folder.open_to_read(@folder)
   first = @survey(folder)
   @expect_finished(folder, first, marker, list)
@@ -153,6 +124,9 @@ fn Site.read_between_surveys(self, marker: Stamp, list: Listing?, suspect: Str?)
 
   pause(folder, @settle)
   build = read_pages(folder, first, list, @left_out)
+
+  // The second survey comes after this, and notices an obstacle that has already gone.
+  snapshot = if build.is_listed { Snapshot.of(folder, first, build.skipped) } else { Snapshot() }
   second = @survey(io.Folder.open_to_read(@folder))
   if second.marker != marker { fail NotReady.replaced }
 
@@ -162,7 +136,7 @@ fn Site.read_between_surveys(self, marker: Stamp, list: Listing?, suspect: Str?)
   }
 
   second.expect_vouched_for(list)
-  build
+  Reading { build, snapshot }
 }
 
 fn first_difference(a: Map<Text, Stamp>, b: Map<Text, Stamp>) -> Text {
@@ -189,6 +163,7 @@ fn read_pages(folder: io.Folder, survey: Survey, list: Listing?, left_out: [Chec
     marker: survey.marker,
     pages: Map(),
     skipped: survey.skipped,
+    is_listed: list is not none,
     left_out: copy left_out,
   }
 
@@ -199,13 +174,6 @@ fn read_pages(folder: io.Folder, survey: Survey, list: Listing?, left_out: [Chec
     }
 
     build.add_page(path, contents)
-  }
-
-  // The second survey comes after this, and notices an obstacle that has already gone.
-  if list is not none {
-    paths = build.skipped.filter(entry => not entry.is_redirect()).map(entry => copy entry.path)
-    (build.is_listed, build.obstacles) = (true, stamps_of(folder, paths))
-    build.compared = survey.pages
   }
 
   build

@@ -7,6 +7,8 @@ with Fs, Disk, FileInfo, FileControl = FakeDisk.new()
 
 fn site() -> Site { Site { folder: "site", marker_name: "done", settle: 200ms } }
 
+fn read_build(suspect: Str? = none) -> Build { site().read(suspect).build }
+
 // Each file is written a moment after the one before it.
 fn write(path: Str, contents: [u8]) {
   Fs.time += 1_000_000
@@ -25,7 +27,7 @@ fn build_in(folder: Str) {
 // Reads the site, and runs `disturb` after the first survey.
 fn read_while(disturb: concurrent fn() fails io.Error) -> Build {
   (build, _) = tasks.all(
-    () => site().read(),
+    () => read_build(),
     () => {
       _ = tasks.sleep(100ms)
       disturb()
@@ -36,23 +38,23 @@ fn read_while(disturb: concurrent fn() fails io.Error) -> Build {
 
 test "a finished build's pages are read, at any depth" {
   build_in("site")
-  build = site().read()
+  build = read_build()
   expect build.pages.keys() == ["blog/POST.HTM", "index.html"] and build.skipped == []
   expect site().marker() == build.marker
 }
 
 test "a build isn't read until it has its marker" {
-  expect site().read() fails NotReady.no_marker
+  expect read_build() fails NotReady.no_marker
   write("site/index.html", "<img>")
-  expect site().read() fails NotReady.no_marker
+  expect read_build() fails NotReady.no_marker
 }
 
 test "the last build's marker doesn't vouch for a newer page" {
   build_in("site")
   write("site/index.html", "<p>Half a pa")
-  expect site().read() fails NotReady.altered(_, :page("index.html"))
+  expect read_build() fails NotReady.altered(_, :page("index.html"))
   write("site/done", "")
-  expect site().read().pages.size == 2
+  expect read_build().pages.size == 2
 }
 
 fn path_of(text: Str) -> Path {
@@ -74,16 +76,16 @@ test "the marker doesn't vouch for an older page in a folder that was moved in a
 
   // This makes the folder look as if only its contents had changed.
   if each(false, true) { write("site/{folder}/feed.xml", "") }
-  expect site().read() fails NotReady.altered(_, :folder(path)) and path == folder
+  expect read_build() fails NotReady.altered(_, :folder(path)) and path == folder
   write("site/done", "")
-  expect site().read().pages.has("{folder}/2027/a.html")
+  expect read_build().pages.has("{folder}/2027/a.html")
 }
 
 test "a build that still has a page or its marker open isn't finished" {
   build_in("site")
   name = each("index.html", "done")
   _file = io.open_to_write("site/{name}")
-  expect site().read() fails NotReady.still_writing(path) and path == name
+  expect read_build() fails NotReady.still_writing(path) and path == name
 }
 
 test "a build that's wiped, rebuilt or moved aside during the read is replaced" {
@@ -119,13 +121,13 @@ test "other files may come and go" {
   build_in("site")
   path = each("site/sitemap.xml", "site/blog/2027/feed.xml", "site/pictures/barn.jpg")
   expect read_while(() => write(path, "")).pages.size == 3
-  expect site().read().pages.size == 3
+  expect read_build().pages.size == 3
 }
 
 test "a whole site may be moved into place after its marker" {
   build_in("next")
   rename("next", "site")
-  expect site().read().pages.size == 2
+  expect read_build().pages.size == 2
 }
 
 test "a page that's empty, linked or unreadable is skipped" {
@@ -136,7 +138,7 @@ test "a page that's empty, linked or unreadable is skipped" {
   file_details.chmod("site/private", 0)
   file_details.chmod("site/secret.html", 0)
   build_in("site")
-  build = site().read()
+  build = read_build()
   expect build.pages.size == 2
   expect build.skipped.map(skipped => skipped.path).sorted()
     == ["empty.html", "link.html", "private", "secret.html"]
@@ -146,13 +148,13 @@ test "a link to a folder is reported, and one to a picture isn't" {
   build_in("site")
   file_details.make_symlink("blog", "site/news")
   file_details.make_symlink("logo.svg", "site/icon.svg")
-  expect site().read().skipped == [Skipped { path: "news", reason: "links aren't followed" }]
+  expect read_build().skipped == [Skipped { path: "news", reason: "links aren't followed" }]
 }
 
 test "a link to a folder is reported though its name has a dot" {
   build_in("site")
   file_details.make_symlink("blog", "site/v1.2")
-  expect site().read().skipped == [Skipped { path: "v1.2", reason: "links aren't followed" }]
+  expect read_build().skipped == [Skipped { path: "v1.2", reason: "links aren't followed" }]
 }
 
 test "whatever a link is called, it's reported if it leads to a folder" {
@@ -165,13 +167,13 @@ test "whatever a link is called, it's reported if it leads to a folder" {
   relative = way_up
     + if target.strip_prefix("site/") is some(rest) { "{rest}" } else { "../{target}" }
   file_details.make_symlink(system.any_path(relative), path_of("site/{name}"))
-  expect site().read().skipped.any(skipped => skipped.path == name) == (target != "site/logo.svg")
+  expect read_build().skipped.any(skipped => skipped.path == name) == (target != "site/logo.svg")
 }
 
 test "a page is read in its own encoding" {
   write("site/a.html", concat(["<meta charset=latin1><h1>Caf", [0xe9]]))
   write("site/done", "")
-  expect site().read().pages["a.html"].elements[0].place.name == "Café"
+  expect read_build().pages["a.html"].elements[0].place.name == "Café"
 }
 
 type Garbling = compressed(List<u8>) | zeroed | unmarked_utf16(is_big_endian: Bool)
@@ -194,7 +196,7 @@ test "a page that can't be read as HTML is skipped, and one with a stray byte is
   write("site/garbled.html", garbling.apply(barn))
   write("site/stray.html", concat(["\n<!doctype html><p>Barn ", [stray], " <img src=barn.jpg>"]))
   write("site/done", "")
-  build = site().read()
+  build = read_build()
   expect build.skipped.map(skipped => skipped.path) == ["garbled.html"]
   expect build.pages.keys() == ["stray.html"] and build.pages["stray.html"].elements.size == 1
 }
@@ -248,7 +250,7 @@ test "whatever is moved or written, a page that's read was at its path when the 
   for serial, step in start + [Step.write_marker] + steps {
     step.perform(serial)
     if step is :write_marker { vouched = pages_on_disk() }
-    build = site().read() catch NotReady(_) {
+    build = read_build() catch NotReady(_) {
       expect step is not :write_marker
       continue
     }
@@ -286,7 +288,7 @@ test "whatever is moved or written, the reason for waiting names a page that cha
   for serial, step in start + [Step.write_marker] + steps {
     step.perform(serial)
     if serial < start.size { continue }
-    reason = refusal_of(() => site().read()) else continue
+    reason = refusal_of(() => read_build()) else continue
     changed = pages_on_disk().keys().filter(path => is_newer_than_marker(path))
     true_reasons = if changed.is_empty() {
       folders_with_pages()
@@ -367,7 +369,7 @@ test "in whatever order its files come, a listed build is read just when it matc
     step.perform(edit listed)
     on_disk = pages_on_disk()
     wrong = Name.all.filter(name => on_disk.get(name.path) != listed.get(name)?.source)
-    build = site().read(suspect?.path) catch NotReady(reason) {
+    build = read_build(suspect?.path) catch NotReady(reason) {
       expect wrong.any(name => "{site().explain(reason)}".contains(name.path))
       continue
     }
@@ -397,7 +399,7 @@ test "under a list, what can't be read is still skipped, whether or not it's lis
   file_details.chmod("site/secret.html", 0)
   unread = each([], ["private/deep/a.html", "secret.html", "link.html", "news/POST.HTM"])
   write_list([("empty.html", "")] + unread.map(path => (path, "<img>")))
-  build = site().read()
+  build = read_build()
   expect build.pages.size == 2
   expect build.skipped.map(skipped => skipped.path).sorted()
     == ["empty.html", "link.html", "news", "private", "secret.html"]
@@ -410,16 +412,16 @@ test "a listed page is missing unless that very page, or a folder above it, is s
   write("site/folder.html/feed.xml", "")
   name = each("news.html", "newsletter/a.html", "folder.html", "../outside.html", "/index.html")
   write_list([(name, "<img>")])
-  expect site().read() fails NotReady.unlike_list(path, :missing) and path == name
+  expect read_build() fails NotReady.unlike_list(path, :missing) and path == name
 }
 
 test "a list has to be closed, but a page with the listed bytes needn't be" {
   build_in("site")
   write_list()
   _page = io.open_to_write("site/index.html")
-  expect site().read().pages.size == 2
+  expect read_build().pages.size == 2
   _marker = io.open_to_write("site/done")
-  expect site().read() fails NotReady.still_writing("done")
+  expect read_build() fails NotReady.still_writing("done")
 }
 
 test "a page that's touched during the read only delays a listed build" {
@@ -429,32 +431,32 @@ test "a page that's touched during the read only delays a listed build" {
     "index.html",
     :changing,
   )
-  expect site().read().pages.size == 2
+  expect read_build().pages.size == 2
 }
 
 test "an unreadable marker is only taken for a plain one if it's too short to be a list" {
   build_in("site")
   write("site/done", "build 42\n")
   file_details.chmod("site/done", 0)
-  expect site().read().pages.size == 2
+  expect read_build().pages.size == 2
   io.remove("site/done")
   write_list()
   file_details.chmod("site/done", 0)
-  expect site().read() fails io.Error { reason: :denied, .. }
+  expect read_build() fails io.Error { reason: :denied, .. }
 }
 
 test "a long marker that isn't a list is a plain one" {
   build_in("site")
   write("site/done", "build 42\n{list_of([("gone.html", "")])}")
-  expect site().read().pages.size == 2
+  expect read_build().pages.size == 2
   write("site/index.html", "<img>")
-  expect site().read() fails NotReady.altered(_, _)
+  expect read_build() fails NotReady.altered(_, _)
 }
 
 test "a suspect is compared with the list before any other page" {
   build_in("site")
   write_list()
   for path in ["blog/POST.HTM", "index.html"] { write("site/{path}", "<p>Half a pa") }
-  expect site().read() fails NotReady.unlike_list("blog/POST.HTM", :different)
-  expect site().read("index.html") fails NotReady.unlike_list("index.html", :different)
+  expect read_build() fails NotReady.unlike_list("blog/POST.HTM", :different)
+  expect read_build("index.html") fails NotReady.unlike_list("index.html", :different)
 }

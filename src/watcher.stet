@@ -5,9 +5,9 @@ import io
 import tasks
 import ./attachment { Attachment }
 import ./audit { Audit }
-import ./builds { Compared, Obstacles, Stamp }
+import ./builds { Stamp }
 import ./report
-import ./site { Changed, NotReady, Site }
+import ./site { Changed, NotReady, Site, Snapshot }
 import ./store { Store }
 
 // A deep page's change makes no event, and has to be named within ten seconds. A look at 5,000
@@ -22,10 +22,9 @@ type Watcher {
   site: Site,
   store: Store,
   lock: io.Lock,
-  known_builds: Int,             // how many the audit had when it was last read
-  audited: Stamp?,               // the marker of the latest build in the audit
-  obstacles: Obstacles = Map(),  // that build's
-  compared: Compared = Map(),    // with its list
+  known_builds: Int,                // how many the audit had when it was last read
+  audited: Stamp?,                  // the marker of the latest build in the audit
+  snapshot: Snapshot = Snapshot(),  // that build's
   spoiled: Spoiled? = none,
   next_recheck: MonotonicTime,
   suspect: Text? = none,  // the last page that didn't match a list
@@ -86,12 +85,12 @@ pub fn run(site: Site, store: Store, is_grouped: Bool) {
 fn Watcher.audit_new_build(edit self) -> Audit? {
   marker = @site.marker() catch e { return @postpone("can't read the site: {e}") }
   if marker is some(stamp) {
-    if @spoiled?.marker == stamp or (@audited == stamp and @site.still_has(@obstacles)) {
+    if @spoiled?.marker == stamp or (@audited == stamp and @site.has_same_obstacles(@snapshot)) {
       return @recheck(stamp)
     }
   }
 
-  build = @site.read(@suspect) catch failure {
+  reading = @site.read(@suspect) catch failure {
     if failure is NotReady(:altered(stamp, what)) { @spoiled = Spoiled { marker: stamp, what } }
     if failure is NotReady(:unlike_list(path, _)) { @suspect = path }
     return @postpone(match failure {
@@ -101,14 +100,14 @@ fn Watcher.audit_new_build(edit self) -> Audit? {
   }
 
   // A full disk may clear, but an audit that has been removed won't come back.
-  audit = @store.record(build, Clock.now(), @lock, @known_builds) catch io.Error(error) {
+  audit = @store.record(reading.build, Clock.now(), @lock, @known_builds) catch io.Error(error) {
     if error.reason is :missing { fail error }
     return @postpone("can't save the audit: {error}")
   }
 
   is_new = audit.builds.size > @known_builds
   (@known_builds, @last_notice) = (audit.builds.size, "")
-  (@audited, @obstacles, @compared) = (build.marker, build.obstacles, build.compared)
+  (@audited, @snapshot) = (reading.build.marker, reading.snapshot)
   @next_recheck = Clock.monotonic() + recheck_interval
   if is_new { audit } else { none }
 }
@@ -118,7 +117,7 @@ fn Watcher.recheck(edit self, marker: Stamp) -> Audit? {
   if Clock.monotonic() < @next_recheck { return none }
   @next_recheck = Clock.monotonic() + recheck_interval
   is_spoiled = @spoiled?.marker == marker
-  @site.recheck(marker, edit @compared) catch failure {
+  @site.recheck(marker, edit @snapshot) catch failure {
     if is_spoiled and failure is NotReady(:altered(_, what)) { @spoiled = Spoiled { marker, what } }
     return match failure {
       NotReady(:replaced) => none  // The next look will find what's there instead.
