@@ -4,46 +4,50 @@ import error
 import io
 import tasks
 import ./attachment { Attachment }
-import ./audit { Audit }
 import ./builds { Stamp }
+import ./lookout { Lookout }
 import ./report
-import ./site { Changed, NotReady, Site, Snapshot }
+import ./site { NotReady, Reading, Site }
 import ./store { Store }
 
 // A deep page's change makes no event, and has to be named within ten seconds. A look at 5,000
 // pages takes 50 to 150 ms.
 const recheck_interval = 5s
 
-// A plain marker whose pages have changed. It stays refused, or a slow wipe that takes the marker
-// last could pass for a smaller build.
-data Spoiled { marker: Stamp, what: Changed }
+// Why the watcher is waiting.
+type Delay = not_ready(NotReady) | cant_read(io.Error) | cant_save(io.Error)
+
+// A page that's late for one marker and then for the next is one reason.
+fn Delay.is_same_as(self, other: Delay) -> Bool {
+  match (self, other) {
+    (:not_ready(:altered(_, what)), :not_ready(:altered(_, other_what))) => what == other_what
+    else => self == other
+  }
+}
 
 type Watcher {
   site: Site,
   store: Store,
+  is_grouped: Bool,
   lock: io.Lock,
-  known_builds: Int,                // how many the audit had when it was last read
-  audited: Stamp?,                  // the marker of the latest build in the audit
-  snapshot: Snapshot = Snapshot(),  // that build's
-  spoiled: Spoiled? = none,
+  lookout: Lookout,
+  known_builds: Int,  // how many the audit had when it was last read
   next_recheck: MonotonicTime,
-  suspect: Text? = none,  // the last page that didn't match a list
-  last_notice: Text = "",
+  delay: Delay? = none,  // the one that it last gave, unless that's over
 }
 
-fn Watcher.new(site: Site, store: Store) -> Watcher {
+fn Watcher.new(site: Site, store: Store, is_grouped: Bool) -> Watcher {
   lock = store.lock_for_builds(site.folder)
-  builds = store.load().builds
-
-  // Obstacles aren't saved, so a build that may have had some is read again.
-  audited: Stamp? = if builds.last() is some(latest)
-      and latest.skipped.all(entry => entry.is_redirect()) {
-    latest.marker
-  } else {
-    none
+  records = store.load().builds
+  Watcher {
+    site,
+    store,
+    is_grouped,
+    lock,
+    lookout: Lookout(site, records),
+    known_builds: records.size,
+    next_recheck: Clock.monotonic(),
   }
-
-  Watcher { site, store, lock, known_builds: builds.size, audited, next_recheck: Clock.monotonic() }
 }
 
 // A path such as . or .. leads to the working folder or one above it, but not by its name. So it
@@ -68,81 +72,76 @@ pub fn run(site: Site, store: Store, is_grouped: Bool) {
     )
   }
 
-  var watcher = Watcher(site, store)
+  var watcher = Watcher(site, store, is_grouped)
   var attachment = Attachment(site.folder)
   Log.line("watching {site.folder.display()}")
   while not tasks.is_canceled() {
     attachment.renew()
-    if watcher.audit_new_build() is some(audit) {
-      io.write_stdout(report.build(audit, audit.builds.size, is_grouped))
-    }
-
+    watcher.look()
     attachment.wait()
   }
 }
 
-// Returns the audit if it now has another build.
-fn Watcher.audit_new_build(edit self) -> Audit? {
-  marker = @site.marker() catch e { return @postpone("can't read the site: {e}") }
-  if marker is some(stamp) {
-    if @spoiled?.marker == stamp or (@audited == stamp and @site.has_same_obstacles(@snapshot)) {
-      return @recheck(stamp)
-    }
-  }
-
-  reading = @site.read(@suspect) catch failure {
-    if failure is NotReady(:altered(stamp, what)) { @spoiled = Spoiled { marker: stamp, what } }
-    if failure is NotReady(:unlike_list(path, _)) { @suspect = path }
+// Audits the site's build if it's new, or says why that has to wait.
+fn Watcher.look(edit self) {
+  reading = {
+    if @lookout.known_marker() is some(marker) { return @recheck(marker) }
+    @lookout.read()
+  } catch failure {
     return @postpone(match failure {
-      NotReady(reason) => @site.explain(reason)
-      io.Error(error) => "can't read the site: {error}"
+      NotReady(reason) => :not_ready(reason)
+      io.Error(error) => :cant_read(error)
     })
   }
 
+  @audit(reading)
+}
+
+fn Watcher.audit(edit self, take reading: Reading) {
   // A full disk may clear, but an audit that has been removed won't come back.
   audit = @store.record(reading.build, Clock.now(), @lock, @known_builds) catch io.Error(error) {
     if error.reason is :missing { fail error }
-    return @postpone("can't save the audit: {error}")
+    return @postpone(:cant_save(error))
   }
 
   is_new = audit.builds.size > @known_builds
-  (@known_builds, @last_notice) = (audit.builds.size, "")
-  (@audited, @snapshot) = (reading.build.marker, reading.snapshot)
+  (@known_builds, @delay) = (audit.builds.size, none)
+  @lookout.note_audited(reading)
   @next_recheck = Clock.monotonic() + recheck_interval
-  if is_new { audit } else { none }
+  if is_new {
+    io.write_stdout(report.build(audit, audit.builds.size, @is_grouped))
+  }
 }
 
-// Says so if the site isn't a finished build, under a marker that won't be read again.
-fn Watcher.recheck(edit self, marker: Stamp) -> Audit? {
-  if Clock.monotonic() < @next_recheck { return none }
+// Every so often, fails if the site has stopped being a finished build under a known marker.
+fn Watcher.recheck(edit self, marker: Stamp) {
+  if Clock.monotonic() < @next_recheck { return }
   @next_recheck = Clock.monotonic() + recheck_interval
-  is_spoiled = @spoiled?.marker == marker
-  @site.recheck(marker, edit @snapshot) catch failure {
-    if is_spoiled and failure is NotReady(:altered(_, what)) { @spoiled = Spoiled { marker, what } }
-    return match failure {
-      NotReady(:replaced) => none  // The next look will find what's there instead.
-      // A page that's being written is sometimes different and sometimes changing.
-      NotReady(:unlike_list(path, :changing)) if @has_said(:unlike_list(path, :different)) => none
-      NotReady(reason) => @postpone(@site.explain(reason))
-      io.Error(error) => @postpone("can't read the site: {error}")
-    }
+  @lookout.recheck(marker) catch NotReady(reason) {
+    if is_news(reason, @delay) { fail reason } else { return }
   }
 
-  // Removing a late page satisfies `check`, but that marker is still refused.
-  if is_spoiled and @spoiled is some(spoiled) {
-    return @postpone(@site.explain(:altered(marker, spoiled.what)))
-  }
-
-  @last_notice = ""
-  none
+  @delay = none
 }
 
-fn Watcher.has_said(self, reason: NotReady) -> Bool { "{@site.explain(reason)}" == @last_notice }
+// A recheck can catch the site in the middle of a change.
+fn is_news(reason: NotReady, delay: Delay?) -> Bool {
+  match reason {
+    :replaced => false  // The next look will find what's there instead.
+    // A page that's being written is sometimes different and sometimes changing.
+    :unlike_list(path, :changing) => delay != Delay.not_ready(:unlike_list(path, :different))
+    else => true
+  }
+}
 
 // Says why there's nothing to report yet, unless that has just been said.
-fn Watcher.postpone(edit self, reason: LogLine) -> Audit? {
-  notice = "{reason}"
-  if notice != @last_notice { Log.line("waiting: {reason}") }
-  @last_notice = notice
-  none
+fn Watcher.postpone(edit self, take delay: Delay) {
+  if @delay is some(said) and delay.is_same_as(said) { return }
+  match delay {
+    :not_ready(reason) => Log.line("waiting: {@site.explain(reason)}")
+    :cant_read(error) => Log.line("waiting: can't read the site: {error}")
+    :cant_save(error) => Log.line("waiting: can't save the audit: {error}")
+  }
+
+  @delay = delay
 }
