@@ -17,11 +17,11 @@ const recheck_interval = 5s
 // Why the watcher is waiting.
 type Delay = not_ready(NotReady) | cant_read(io.Error) | cant_save(io.Error)
 
-// A page that's late for one marker and then for the next is one reason.
-fn Delay.is_same_as(self, other: Delay) -> Bool {
-  match (self, other) {
-    (:not_ready(:altered(_, what)), :not_ready(:altered(_, other_what))) => what == other_what
-    else => self == other
+fn Delay.explain(self, site: Site) -> LogLine {
+  match self {
+    :not_ready(reason) => site.explain(reason)
+    :cant_read(error) => "can't read the site: {error}"
+    :cant_save(error) => "can't save the audit: {error}"
   }
 }
 
@@ -134,14 +134,10 @@ fn is_news(reason: NotReady, delay: Delay?) -> Bool {
   }
 }
 
-// Says why there's nothing to report yet, unless that has just been said.
+// Says why there's nothing to report yet, unless that would print the same line again.
 fn Watcher.postpone(edit self, take delay: Delay) {
-  if @delay is some(said) and delay.is_same_as(said) { return }
-  match delay {
-    :not_ready(reason) => Log.line("waiting: {@site.explain(reason)}")
-    :cant_read(error) => Log.line("waiting: can't read the site: {error}")
-    :cant_save(error) => Log.line("waiting: can't save the audit: {error}")
-  }
-
+  line = delay.explain(@site)
+  is_repeat = @delay is some(last) and "{last.explain(@site)}" == "{line}"
+  if not is_repeat { Log.line("waiting: {line}") }
   @delay = delay
 }

@@ -524,6 +524,19 @@ test "a page that comes after one marker and then after the next is named once" 
   })
 }
 
+test "two late pages whose paths are cut to the same words in the log make one line" {
+  folder = "{"d".repeat(200)}/".repeat(6)
+  with_machine(() => {
+    watcher = watch_first_build()
+    for name in ["b.html", "a.html"] {
+      write_file("site/{folder}{name}", barn)
+      wait(10s)
+    }
+
+    expect watcher.stderr().count("has changed since") == 1
+  })
+}
+
 test "a listed page that became readable while the disk was full is audited once there's room" {
   with_machine(() => {
     build_in("site", [("a.html", barn)], is_listed: true)
