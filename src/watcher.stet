@@ -5,6 +5,7 @@ import io
 import tasks
 import ./attachment { Attachment }
 import ./builds { Stamp }
+import ./findings
 import ./lookout { Lookout }
 import ./report
 import ./site { NotReady, Reading, Site }
@@ -98,6 +99,8 @@ fn Watcher.look(edit self) {
 }
 
 fn Watcher.audit(edit self, take reading: Reading) {
+  proved require findings.leaves_out(reading.build.pages, reading.build.left_out)
+
   // A full disk may clear, but an audit that has been removed won't come back.
   audit = @store.record(reading.build, Clock.now(), @lock, @known_builds) catch io.Error(error) {
     if error.reason is :missing { fail error }
