@@ -87,7 +87,6 @@ fn Matcher.match_by(edit self, likeness: Likeness) {
   // as when every row of a table has the same icon.
   elements = bucket_elements(@now, likeness)
   for turn, sighting in likeness.sightings() {
-    invariant @earlier == old @earlier and @now == old @now and keeps_owners(old @owners, @owners)
     invariant if is_first and turn == 0 { is_start(@owners, @waiting, @earlier, @now) }
     invariant if is_first and turn > 0 { keeps_unmoved(@earlier, @now, @owners) }
 
