@@ -71,6 +71,7 @@ fn Likeness.sightings(self) -> [Sighting; 2] {
 }
 
 fn Matcher.match_alike(edit self, stage: Stage) {
+  if @is_done() { return }
   for likeness in Likeness.all {
     if likeness.stage == stage { @match_by(likeness) }
   }
