@@ -1,31 +1,26 @@
 # Notes
 
 ## Rules that must always hold
-1. A finding is marked fixed only when its page is in a finished build and passes that check. A
-   page that's merely absent, or is a redirect, changes none of its findings. Nor does a check
-   that's left out.
-2. Shifting line numbers never changes a finding's identity.
+1. A finding is marked fixed only when its page is in a finished build and passes that check, and
+   never because of an `alt` that a screen reader ignores. A page that's merely absent, or is a
+   redirect, changes none of its findings.
+2. Shifting line numbers never changes a finding's identity, and the only element with its name on a
+   page keeps its finding wherever it moves there.
 3. A build that's unfinished, or is replaced while it's being read, changes no findings. Under a
    list, findings change only when every page read has the listed bytes, and no listed page is
    missing. Under a plain marker, a page has to have been at its path when the marker was written.
-4. A finding keeps its number and its comments for good, and no number is used twice.
+4. A finding or a group keeps its number and its comments for good, and a group keeps its findings.
+   No number is used twice.
 5. Every problem that a finished build's checks find has an open finding of its own.
-6. However the output folder is wiped or replaced, the build that stays there is audited, once, if
-   its marker vouches for its pages (see below). One that matches its list and stays is
-   audited, whatever order its files came in.
-7. A build's new, fixed and returned rows are exactly the findings that it changed in that way. A
-   comment changes no status.
-8. A group is listed as fixed only when every one of its findings is fixed.
-9. A group keeps its number, its findings and its comments for good.
-10. A grouped list or report accounts for each row of the plain one exactly once, and grouping
-    changes no finding's number, status or comments.
-11. A problem gets a new finding only in a build that runs its check.
-12. Leaving one check out doesn't change what the others find, or which earlier findings they
-    recognize.
-13. A field is never called fixed because of an `alt` that a screen reader ignores.
-14. The only element with its name on a page keeps its number and comments wherever it moves there.
-15. A running watcher audits the build that stays, or says why it's waiting. While `check` would exit
-    with 3, it gives such a reason within ten seconds, and doesn't repeat it.
+6. However the output folder is wiped or replaced, a running watcher audits the build that stays,
+   once, if its marker vouches for its pages, as a list does in whatever order they came. While
+   `check` would exit with 3, the watcher gives such a reason within ten seconds, and doesn't repeat it.
+7. A build's new, fixed and returned rows are exactly the findings that it changed in that way. Only
+   a build changes a status.
+8. A grouped list or report accounts for each row of the plain one exactly once, and lists a group as
+   fixed only when every one of its findings is. Grouping changes no finding.
+9. A check that's left out gets no new finding and changes none of its own, nor what the other checks
+   find or recognize.
 
 ## Other rules that a user would notice
 Builds
@@ -34,44 +29,49 @@ Builds
   is a relative one to a file in the site, and isn't named like a page.
 - A page that's empty, unreadable, not text or not a regular file is skipped, and so is an
   unreadable folder. A page that's cut short is present if its marker vouches for it.
-- A redirect's tag is read as a browser reads it, so `url=` and quotes are optional, and it doesn't
-  count in a comment or a `<template>`. A delay of `0.0` is 0, but one of `0.5` isn't.
+- A redirect has a tag such as `<meta http-equiv="refresh" content="0; url=/new/">`, with an address
+  and a delay of 0 or `0.0`. It's read as a browser reads it, so `url=` and quotes are optional, and
+  it doesn't count in a comment, a `<template>` or a `<noscript>`. A redirect isn't counted among the
+  pages, and has a `skipped` row only while one of its findings is unfixed.
 - A build isn't finished while its marker is open for writing, where Linux can tell.
 - A marker that can't be read is an error, unless it's too short to be a list.
 - Writing the marker again makes another build, and so do a `chmod` of it and moving an older
-  folder back.
-- Builds that come and go faster than they can be read aren't audited.
-- The watcher says nothing when a reason for waiting goes away under an audited marker, and gives it
-  again if it comes back.
-- `watch` refuses any relative SITE that comes to just `.` or `..`s, such as `blog/..`. One that names
-  the folder, such as `../site`, works from inside it too. `check` takes both.
-- One audit has one `watch` or `check` at a time, and can't be kept inside the site.
-- The watcher retries when it can't read the site or save, and stops if its audit is damaged,
-  removed or put back to an earlier build, or the audit's folder is replaced.
-- An audit doesn't remember its site. Checking another site into it fixes the findings of any page
-  with the same path that passes.
+  folder back. Otherwise `check` only prints a recorded build's report again, whatever `--without` says.
+- One audit has one `watch` or `check` at a time.
+- If an option is given twice, the last one counts.
 
 Under a list
+- A marker is a list if its first line is in `sha256sum`'s form, so `--tag` doesn't make one, nor does
+  a site with no pages. `./` is optional, and lines for files that aren't pages are ignored.
 - A list may have `sha256sum`'s escapes and `*`, capital hex digits and CR LF, and needs no last
-  newline. A blank line is a bad one, and `--tag` doesn't make a list. A page with two digests is
-  always different.
+  newline. A blank line is a bad one. A page with two digests is always different.
 - A page that can be read has to be listed and match, even if it's empty or a redirect. One that
   can't is skipped, listed or not, and so is a listed page below an unreadable or linked folder.
+- The reason for waiting names a page that's missing, different or unlisted, or a bad line's number.
 - If a listed page that was skipped can be read later, that makes another build, with no new marker.
 
 Under a plain marker
 - A build isn't finished while a page is open for writing, where Linux can tell.
-- If a page has changed since the marker, the build waits for the marker to be written again. That
-  goes by the inode's change time, so it includes a `chmod`, a new or removed hard link, and a
-  `cp -r` or `rsync` that copies the marker before the pages.
-- A running watcher that has refused a marker for that goes on refusing it, even if the late page is
-  removed and `check` would accept it.
-- It also waits if a folder that holds pages may have been moved in since the marker, which is when
-  both that folder and its parent have changed. Other files may come and go in one of the two, but
-  not in both. Moving the whole site changes its top folder, and so can creating the marker.
-- A change within the same tick of the disk's clock as the marker counts as before it.
+- A page has changed since the marker if its inode has. That includes a `chmod`, a new or removed
+  hard link, and a `cp -r` or `rsync` that copies the marker first. A change within the same tick of
+  the disk's clock as the marker counts as before it. The reason for waiting names the page or folder.
+- A folder that holds pages looks moved if both it and its parent have changed since the marker. Other
+  files may come and go in one of the two, but not in both. Moving the whole site changes its top
+  folder, and so can creating the marker.
+- A running watcher that has refused a marker for either reason goes on refusing it, even if the late
+  page is removed and `check` would accept it.
 - Pages that were removed after the marker, but before the read began, are reported as absent,
   unless that makes a folder look moved. So a slow wipe should remove the marker first.
+
+The watcher
+- The site's folder needn't exist yet. `watch` refuses any relative SITE that comes to just `.` or
+  `..`s, such as `blog/..`. One that names the folder, such as `../site`, works from inside it too.
+- Builds that come and go faster than they can be read aren't audited.
+- It looks at an audited build's pages again about every five seconds. If it finds a reason for
+  waiting, the recorded build stands. It says nothing when that reason goes away, and gives it again
+  if it comes back.
+- It retries when it can't read the site or save, and stops if its audit is damaged, removed or put
+  back to an earlier build, or the audit's folder is replaced.
 
 Checks
 - They read the HTML as written, without scripts or styles. Hidden elements are checked, since a
@@ -92,28 +92,28 @@ Checks
   heading that skips a level is a fix. One that's only inside a hidden element is still checked.
 
 Leaving a check out
-- Its earlier findings keep their status, and are listed and counted, until a build runs it again.
-- They still go by their page. They're reported as absent when it leaves, are listed
-  with their last status when it's back, and give a redirect its `skipped` row.
-- They stay in their groups, but one that has none joins none until the check runs again.
+- A report's first line says what its build left out, and a list's says what the latest build did.
+- The check's findings are reported as absent when their page leaves, and have their last status when
+  it's back. One that has no group joins none until the check runs again.
 - When the check runs again, they're matched against the page as it last saw it.
-- `check` on a build that's already recorded prints its report, with what was left out then.
-- If `--without` is given twice, the last one counts, as with any other option.
 
 Findings
 - A finding belongs to its page's path. If a page is renamed, its old findings are absent and its
   problems get new numbers.
-- An element with no name of its own goes by its `id`, type or tag.
 - A name alone is enough only from one build that checks the page to the next, and only if no other
-  element has it in either, even one that passes. A heading's name is its first 80 bytes.
-- Otherwise an element keeps its finding if its file, name or heading text is the same and some of its
-  surroundings are, or if that has changed but the text on both sides hasn't. The closest likeness wins,
-  and a name counts for more than surroundings. Where it fits several elements, or there's none, the
-  problem gets a new number. Identical elements go by their order. If labels come between them, that's
-  their order among the page's elements of that name, as long as there are as many as before.
-- Between the text before and the text after (see README.md), the heading is `under` in `show`, so it
-  may be a row's first words. Two elements under no heading are under the same one. Having no text
-  on a side counts as sharing it, in the same parents, but a field doesn't win by that alone.
+  element of that kind has it in either, even one that passes. A heading's name is its first 80 bytes.
+- Otherwise an element keeps its finding if its name is the same and some of its surroundings are, or
+  if its name has changed but the text on both sides hasn't. The closest likeness wins, and a name
+  counts for more than surroundings. Where it fits several elements, or there's none, the problem gets
+  a new number.
+- If labels come between identical elements, they go by their order among the page's elements of that
+  name, as long as there are as many as before.
+- Among namesakes, even those that pass, one match may share only the text before, and another only
+  the text after. The one under the same heading wins. If that's both or neither, a field goes by the
+  text before, and anything else by the same parents and then by the text after.
+- That heading is `under` in `show`, so it may be a row's first words, and two elements under no
+  heading are under the same one. Having no text on a side counts as sharing it, in the same parents,
+  but a field doesn't win by that alone.
 - An element that passed beside a finding's element doesn't take over that finding. One that first
   appears as or after the other goes may, since that looks like a move or a rename.
 - A problem that comes back is compared with its element as it last failed, and as it was last
@@ -124,13 +124,19 @@ Findings
   an old build's report.
 
 Groups
-- Findings are compared once the build has updated them. So when a grouped finding's element is
-  renamed or moved and still fails, its group takes in what's alike to it now, and not as it was.
-- A new group takes all the open findings that are alike, even several on one page.
-- Checking the latest build again isn't another build, so it gives an older audit no groups.
-- An address that starts with `/` is resolved too, so `/a/../b.png` is `/b.png`, and `..` stops at the
-  top of the site. One that's only a `?query` or a `#fragment` is resolved from the folder.
-- A group's row in a list counts its fixed findings even without `--all`. In a report, a group has
-  its row even if only one of its findings changed, and `of 2000` is its size today.
-- `show G1` lists the findings by number, and its comments don't say `on G1`.
+- Findings are compared as they last failed, once the build has updated them. The elements around one
+  are its `inside` in `show`, which has the tags and ids of the six nearest.
+- An image's address is first resolved from its page's folder, even if it's only a `?query` or a
+  `#fragment`, so `../logo.png` in blog/a.html is `/logo.png`. `/` is the site's folder, `/a/../b.png`
+  is `/b.png`, and `..` stops at the top. `<base>` and a picture's `?v=2` are ignored, but a host isn't.
+- After each build, with or without `--grouped`, an open finding that has no group joins the
+  lowest-numbered group that has an alike one, even a fixed or absent one. A new group takes all the
+  open findings that are alike, even several on one page. An older audit has none until its next build.
+- A group is open if any of its findings is, else unconfirmed if any is, else absent if any is. It's
+  worded as its lowest-numbered open finding, or else as its lowest-numbered.
+- Groups' rows come ahead of the others, and the first line counts findings. A group's row in a list
+  counts its fixed findings even without `--all`. In a report it says how many changed in each way, as
+  in `1 of 10`, by today's groups, sizes and wording.
+- A row counts only its own comments, but `show` gives a finding's own and then its group's. `show G1`
+  lists the findings by number, and its comments don't say `on G1`.
 - A group is named by a capital G and digits. Anything else but a number is a wrong command line.
