@@ -27,6 +27,10 @@ pub fn Lookout.new(site: Site, records: [BuildRecord]) -> Lookout {
   Lookout { site }
 }
 
+pub spec fn Lookout.knows(self, marker: Stamp) -> Bool {
+  @refused?.marker == marker or @audited?.marker == marker
+}
+
 // Returns the site's marker, if reading its build again would give nothing new to audit.
 pub fn Lookout.known_marker(self) -> Stamp? {
   marker = try @site.marker()
@@ -54,6 +58,8 @@ pub fn Lookout.note_audited(edit self, take reading: Reading) {
 
 // Fails with NotReady if the site isn't a finished build under this known marker.
 pub fn Lookout.recheck(edit self, marker: Stamp) {
+  proved require @knows(marker)
+
   if edit @refused is some(refused) and refused.marker == marker {
     var snapshot = Snapshot()
     @site.recheck(marker, edit snapshot) catch NotReady(:altered(_, what)) { refused.what = what }

@@ -118,6 +118,8 @@ fn Watcher.audit(edit self, take reading: Reading) {
 
 // Every so often, fails if the site has stopped being a finished build under a known marker.
 fn Watcher.recheck(edit self, marker: Stamp) {
+  proved require @lookout.knows(marker)
+
   if Clock.monotonic() < @next_recheck { return }
   @next_recheck = Clock.monotonic() + recheck_interval
   @lookout.recheck(marker) catch NotReady(reason) {
